@@ -1,0 +1,21 @@
+# Notes
+
+## Open questions
+- **What happens inside a branch that was replaced?** SPEC.md says that it's closed, and also that a
+  node that keeps its path is entered exactly once. A node can keep its path while a branch above it
+  is replaced, as when a folder is swapped for a copy made of hard links. Walking the replacement
+  from its start would enter such a node twice, and skipping the replacement would miss it. So the
+  walk closes the old branch, enters the new one, and carries on from the place that it had reached.
+  New nodes before that place wait for the next walk.
+- **When is a replaced branch closed, if a branch that's open inside it is still there?** Closing it
+  at once would mean leaving the inner branch and entering it again. So the inner one is finished
+  first, and its summary goes to the old branch.
+
+## Rules that must always hold
+1. A node that keeps its path throughout is entered exactly once.
+2. Every enter gets one leave, innermost first, even when the branch has since vanished.
+3. The bookmark holds only one entry for each level of the current path.
+4. Stopping, saving the bookmark and starting again loses nothing: if the tree hasn't changed, the
+   events and summaries are those of one long walk.
+5. Every slice moves the walk forward, however often a branch is replaced.
+6. A slice that fails changes nothing, and children that are out of order are never walked.
