@@ -31,7 +31,7 @@ pub trait Tree {
   summarize(self, path: [Self.Key], info: Self.Info) -> Self.Summary fails Self.Failure
 
   // Adds a child's summary to its parent's. It's called when the child is left.
-  merge(self, edit parent: Self.Summary, child: Self.Summary)
+  merge(self, edit parent: Self.Summary, child: Self.Summary, ending: Ending)
 }
 
 // A node, as its parent lists it. The walk asks only a branch for its children.
@@ -42,7 +42,12 @@ pub type Event<K, I, N, S> = enter(Enter<K, I, N>) | leave(Leave<K, I, S>)
 pub data Enter<K, I, N> { path: List<K>, id: I, info: N, is_branch: Bool }
 
 // The summary covers the node and all that was walked below it.
-pub data Leave<K, I, S> { path: List<K>, id: I, summary: S }
+pub data Leave<K, I, S> { path: List<K>, id: I, ending: Ending, summary: S }
+
+// Why a node was left.
+pub type Ending =
+  | finished  // The walk reached the end of its children.
+  | vanished  // Nothing has its path any more, so its summary is partial.
 
 // Where a walk has got to.
 pub data Bookmark<K, I, S> {
@@ -82,9 +87,11 @@ pub fn walk<T: Tree>(tree: T, bookmark: BookmarkOf<T>, limit: Limit) -> Progress
   var walker = Walker<T> {
     bookmark,
     path: bookmark.levels.map(level => level.key),
-    unvisited: List.filled_by(bookmark.levels.size + 1, _ => Siblings<T>.unread()),
+    unvisited: [Siblings<T>.unread()],
     events: [],
   }
+
+  walker.check_path(tree)
 
   var entered = 0
   while entered < limit and not walker.bookmark.is_finished {
@@ -104,12 +111,22 @@ type Walker<T: Tree> {
   events: List<EventOf<T>>,
 }
 
+// Looks for the saved path in the present tree, and leaves the branches that are no longer there.
+fn Walker.check_path(edit self, tree: T) {
+  for depth, key in @path {
+    node = @unvisited[depth].find(tree, @path[..depth], key) else break
+    @unvisited.push(Siblings<T>.below(node))
+  }
+
+  while @path.size >= @unvisited.size { @leave(tree, :vanished) }
+}
+
 // Goes to the next child of the innermost branch, or out of that branch if it has no more. Returns
 // true if it entered a node.
 fn Walker.step(edit self, tree: T) -> Bool {
   if @unvisited[@path.size].next_after(tree, @path, @bookmark.after) is some(child) {
     @enter(tree, child)
-    if child.is_branch { @unvisited.push(Siblings<T>.unread()) } else { @leave(tree) }
+    if child.is_branch { @unvisited.push(Siblings<T>.unread()) } else { @leave(tree, :finished) }
     return true
   }
 
@@ -117,7 +134,7 @@ fn Walker.step(edit self, tree: T) -> Bool {
     @bookmark.is_finished = true
   } else {
     _ = @unvisited.pop()
-    @leave(tree)
+    @leave(tree, :finished)
   }
 
   false
@@ -136,14 +153,14 @@ fn Walker.enter(edit self, tree: T, child: ChildOf<T>) {
   }))
 }
 
-fn Walker.leave(edit self, tree: T) {
+fn Walker.leave(edit self, tree: T, ending: Ending) {
   level = @bookmark.levels.pop() else panic("only an open node is left")
   if edit @bookmark.levels.last() is some(parent) {
-    tree.merge(edit parent.summary, level.summary)
+    tree.merge(edit parent.summary, level.summary, ending)
   } else {
-    tree.merge(edit @bookmark.total, level.summary)
+    tree.merge(edit @bookmark.total, level.summary, ending)
   }
 
-  @events.push(:leave(Leave { path: @path, id: level.id, summary: level.summary }))
+  @events.push(:leave(Leave { path: @path, id: level.id, ending, summary: level.summary }))
   @bookmark.after = @path.pop()
 }

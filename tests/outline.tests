@@ -1,6 +1,6 @@
 // A small tree for the tests, written as a list of paths.
 
-import treewalk { BookmarkOf, Child, EventOf, Tree }
+import treewalk { BookmarkOf, Child, Ending, EventOf, Tree }
 
 // A node's summary counts it and the nodes below it.
 pub data Outline { nodes: List<Node> }
@@ -33,15 +33,18 @@ pub Outline is Tree {
   }
 
   fn summarize(self, _path: [Text], weight: Int) -> Int { weight }
-  fn merge(self, edit parent: Int, child: Int) { parent += child }
+  fn merge(self, edit parent: Int, child: Int, _ending: Ending) { parent += child }
 }
 
-// Writes an enter as "+a/x", and a leave with its summary as "-a/x=1".
+// Writes an enter as "+a/x", and a leave with its summary as "-a/x=1", or "-a=1(vanished)".
 pub fn shown(events: [EventOf<Outline>]) -> Text {
   events
     .map(event => match event {
       :enter(node) => "+{node.path.join("/")}"
-      :leave(node) => "-{node.path.join("/")}={node.summary}"
+      :leave(node) => {
+        note = if node.ending is :finished { "" } else { "({node.ending.name})" }
+        "-{node.path.join("/")}={node.summary}{note}"
+      }
     })
     .join(" ")
 }
