@@ -39,15 +39,19 @@ pub data Child<K, I, N> { key: K, id: I, info: N, is_branch: Bool }
 
 pub type Event<K, I, N, S> = enter(Enter<K, I, N>) | leave(Leave<K, I, S>)
 
-pub data Enter<K, I, N> { path: List<K>, id: I, info: N, is_branch: Bool }
+// A replacement has taken the path of a branch that was open. The walk goes on in it from the place
+// that it had reached in that branch, so that nothing below is missed or entered twice.
+pub data Enter<K, I, N> { path: List<K>, id: I, info: N, is_branch: Bool, is_replacement: Bool }
 
 // The summary covers the node and all that was walked below it.
 pub data Leave<K, I, S> { path: List<K>, id: I, ending: Ending, summary: S }
 
 // Why a node was left.
 pub type Ending =
-  | finished  // The walk reached the end of its children.
-  | vanished  // Nothing has its path any more, so its summary is partial.
+  | finished   // The walk reached the end of its children.
+  | vanished   // Nothing has its path any more, so its summary is partial.
+  | replaced   // A node with another id has its path, so its summary is partial.
+  | remainder  // It's a replacement that's now finished. Its summary covers what was left to walk.
 
 // Where a walk has got to.
 pub data Bookmark<K, I, S> {
@@ -61,7 +65,7 @@ pub data Bookmark<K, I, S> {
 }
 
 // An open branch. Its summary covers itself and the children that have been left.
-pub data Level<K, I, S> { key: K, id: I, summary: S }
+pub data Level<K, I, S> { key: K, id: I, summary: S, is_replacement: Bool }
 
 pub type BookmarkOf<T: Tree> = Bookmark<T.Key, T.Id, T.Summary>
 pub type ChildOf<T: Tree> = Child<T.Key, T.Id, T.Info>
@@ -78,8 +82,9 @@ pub fn start<T: Tree>(_tree: T, take empty: T.Summary) -> BookmarkOf<T> {
   Bookmark { levels: [], after: none, total: empty, is_finished: false }
 }
 
-// Walks on from a bookmark until `limit` nodes have been entered, or the tree ends. If it fails,
-// no event has happened, and the same bookmark can be tried again.
+// Walks on from a bookmark until `limit` nodes have been entered, or the tree ends. Replacements
+// aren't counted, so a branch that's replaced before every slice can't hold the walk up. If this
+// fails, no event has happened, and the same bookmark can be tried again.
 pub fn walk<T: Tree>(tree: T, bookmark: BookmarkOf<T>, limit: Limit) -> Progress<T>
     fails T.Failure {
   if bookmark.is_finished { return Progress { events: [], bookmark } }
@@ -87,7 +92,7 @@ pub fn walk<T: Tree>(tree: T, bookmark: BookmarkOf<T>, limit: Limit) -> Progress
   var walker = Walker<T> {
     bookmark,
     path: bookmark.levels.map(level => level.key),
-    unvisited: [Siblings<T>.unread()],
+    frames: [Frame { children: Siblings<T>.unread() }],
     events: [],
   }
 
@@ -95,6 +100,7 @@ pub fn walk<T: Tree>(tree: T, bookmark: BookmarkOf<T>, limit: Limit) -> Progress
 
   var entered = 0
   while entered < limit and not walker.bookmark.is_finished {
+    walker.switch_to_replacements(tree)
     if walker.step(tree) { entered += 1 }
   }
 
@@ -106,50 +112,76 @@ type Walker<T: Tree> {
   bookmark: BookmarkOf<T>,
   // The keys of the bookmark's levels.
   path: List<T.Key>,
-  // The children of the top, and then those of each level.
-  unvisited: List<Siblings<T>>,
+  // One for the top, and then one for each level that's still in the tree.
+  frames: List<Frame<T>>,
   events: List<EventOf<T>>,
 }
 
+// What's now at the path of an open branch. `replacement` is set if it's another node.
+type Frame<T: Tree> { children: Siblings<T>, replacement: ChildOf<T>? = none }
+
 // Looks for the saved path in the present tree, and leaves the branches that are no longer there.
 fn Walker.check_path(edit self, tree: T) {
-  for depth, key in @path {
-    node = @unvisited[depth].find(tree, @path[..depth], key) else break
-    @unvisited.push(Siblings<T>.below(node))
+  for depth, level in @bookmark.levels {
+    node = @frames[depth].children.find(tree, @path[..depth], level.key) else break
+    children = Siblings<T>.below(node)
+    @frames.push(Frame { children, replacement: if node.id == level.id { none } else { node } })
   }
 
-  while @path.size >= @unvisited.size { @leave(tree, :vanished) }
+  while @path.size >= @frames.size { @leave(tree, :vanished) }
+}
+
+// Leaves the innermost branches that were replaced, and enters their replacements. A replaced
+// branch waits until it's innermost, since one that survives inside it mustn't be entered twice.
+fn Walker.switch_to_replacements(edit self, tree: T) {
+  if @frames[@path.size].replacement is none { return }
+
+  after = @bookmark.after
+  var replacements = List<ChildOf<T>>()
+  while @frames[@path.size].replacement.take() is some(node) {
+    replacements.push(node)
+    @leave(tree, :replaced)
+  }
+
+  for node in reverse replacements { @enter(tree, node, is_replacement: true) }
+  @bookmark.after = after
 }
 
 // Goes to the next child of the innermost branch, or out of that branch if it has no more. Returns
 // true if it entered a node.
 fn Walker.step(edit self, tree: T) -> Bool {
-  if @unvisited[@path.size].next_after(tree, @path, @bookmark.after) is some(child) {
-    @enter(tree, child)
-    if child.is_branch { @unvisited.push(Siblings<T>.unread()) } else { @leave(tree, :finished) }
+  if @frames[@path.size].children.next_after(tree, @path, @bookmark.after) is some(child) {
+    @enter(tree, child, is_replacement: false)
+    if child.is_branch {
+      @frames.push(Frame { children: Siblings<T>.unread() })
+    } else {
+      @leave(tree, :finished)
+    }
+
     return true
   }
 
-  if @path.is_empty() {
-    @bookmark.is_finished = true
+  if @bookmark.levels.last() is some(level) {
+    _ = @frames.pop()
+    @leave(tree, if level.is_replacement { :remainder } else { :finished })
   } else {
-    _ = @unvisited.pop()
-    @leave(tree, :finished)
+    @bookmark.is_finished = true
   }
 
   false
 }
 
-fn Walker.enter(edit self, tree: T, child: ChildOf<T>) {
+fn Walker.enter(edit self, tree: T, child: ChildOf<T>, is_replacement: Bool) {
   @path.push(child.key)
   summary = tree.summarize(@path, child.info)
-  @bookmark.levels.push(Level { key: child.key, id: child.id, summary })
+  @bookmark.levels.push(Level { key: child.key, id: child.id, summary, is_replacement })
   @bookmark.after = none
   @events.push(:enter(Enter {
     path: @path,
     id: child.id,
     info: child.info,
     is_branch: child.is_branch,
+    is_replacement,
   }))
 }
 

@@ -1,6 +1,7 @@
 // Walks of a tree that changes between two slices.
 
-import ./outline { outline, rest, stopped }
+import treewalk { walk }
+import ./outline { outline, rest, shown, stopped }
 
 // Stops just after a/b/m, and shows the rest of the walk once the tree has become `changed`.
 fn resumed_in(changed: Str) -> Text {
@@ -35,4 +36,39 @@ test "a branch that's renamed to an earlier key waits for the next walk" {
 
 test "a branch that can no longer have children is just finished" {
   expect resumed_in("a a/b/ a/b/y e") == "-a/b=2(vanished) -a=3 +e -e=1"
+}
+
+test "a replaced branch is closed, and its replacement is walked from the same place" {
+  expect resumed_in("a/ a/b/#2 a/b/c a/b/m a/b/y")
+    == "-a/b=2(replaced) *a/b +a/b/y -a/b/y=1 -a/b=2(remainder) -a=5"
+}
+
+test "nested branches that were replaced are all closed before any is entered" {
+  expect resumed_in("a/#2 a/b/#2 a/b/y")
+    == "-a/b=2(replaced) -a=3(replaced) *a *a/b +a/b/y -a/b/y=1 -a/b=2(remainder) -a=3(remainder)"
+}
+
+test "a branch that survives inside a replaced one isn't entered twice" {
+  expect resumed_in("a/#2 a/b/ a/b/m a/b/y a/d")
+    == "+a/b/y -a/b/y=1 -a/b=3 -a=4(replaced) *a +a/d -a/d=1 -a=2(remainder)"
+}
+
+test "a branch can be replaced by a leaf" {
+  expect resumed_in("a#2 e") == "-a/b=2(vanished) -a=3(replaced) *a -a=1(remainder) +e -e=1"
+}
+
+test "a branch that's replaced before every slice doesn't hold the walk up" {
+  var bookmark = stopped(outline("a/ a/x a/y"), 1), slices = List<Text>()
+  for id in 2..=4 {
+    progress = walk(outline("a/#{id} a/x a/y"), bookmark, 1)
+    slices.push(shown(progress.events))
+    bookmark = progress.bookmark
+  }
+
+  expect bookmark.is_finished
+  expect slices == [
+    "-a=1(replaced) *a +a/x -a/x=1",
+    "-a=2(replaced) *a +a/y -a/y=1",
+    "-a=2(replaced) *a -a=1(remainder)",
+  ]
 }

@@ -36,11 +36,12 @@ pub Outline is Tree {
   fn merge(self, edit parent: Int, child: Int, _ending: Ending) { parent += child }
 }
 
-// Writes an enter as "+a/x", and a leave with its summary as "-a/x=1", or "-a=1(vanished)".
+// Writes an enter as "+a/x", or "*a/x" for a replacement. A leave has its summary, and any
+// unusual ending, as in "-a/x=1" and "-a=2(vanished)".
 pub fn shown(events: [EventOf<Outline>]) -> Text {
   events
     .map(event => match event {
-      :enter(node) => "+{node.path.join("/")}"
+      :enter(node) => "{if node.is_replacement { "*" } else { "+" }}{node.path.join("/")}"
       :leave(node) => {
         note = if node.ending is :finished { "" } else { "({node.ending.name})" }
         "-{node.path.join("/")}={node.summary}{note}"

@@ -1,6 +1,6 @@
 // Walks of a tree that doesn't change.
 
-import treewalk { EventOf, Level, start, walk }
+import treewalk { EventOf, start, walk }
 import ./outline { Outline, outline, rest, shown, stopped }
 
 const sample = "a/ a/b/ a/b/x a/b/y a/c/ a/d e"
@@ -29,8 +29,7 @@ test "slices of any size add up to one long walk" {
 
 test "the bookmark holds the open branches and their partial summaries" {
   bookmark = stopped(outline(sample), 4)
-  expect bookmark.levels
-    == [Level { key: "a", id: 1, summary: 1 }, Level { key: "b", id: 1, summary: 3 }]
+  expect bookmark.levels.map(level => (level.key[..], level.summary)) == [("a", 1), ("b", 3)]
   expect bookmark.after == "y" and bookmark.total == 0
 }
 
