@@ -1,6 +1,6 @@
 // Reads the children of one branch during a slice, asking the tree for them only when needed.
 
-import ./treewalk { ChildOf, Tree }
+import ./treewalk { ChildOf, OutOfOrder, Tree }
 
 pub type Siblings<T: Tree> {
   // The children that have been listed and not yet passed, with the next one last.
@@ -37,7 +37,13 @@ pub fn Siblings.next_after(edit self, tree: T, path: [T.Key], after: T.Key?) -> 
 }
 
 fn Siblings.fetch(edit self, tree: T, path: [T.Key]) {
-  @waiting = tree.children(path)
+  children = tree.children(path)
+  for at in 1..children.size {
+    key = children[at].key
+    if key <= children[at - 1].key { fail OutOfOrder<T.Key> { path, key } }
+  }
+
+  @waiting = children
   @waiting.reverse()
   @has_more = false
 }

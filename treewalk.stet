@@ -74,6 +74,16 @@ pub type EventOf<T: Tree> = Event<T.Key, T.Id, T.Info, T.Summary>
 // What happened in one slice of a walk, and the bookmark for the next.
 pub data Progress<T: Tree> { events: List<EventOf<T>>, bookmark: BookmarkOf<T> }
 
+// The children of `path` weren't in ascending order, since `key` isn't above the one before it. A
+// bookmark says what's done by its keys alone, so walking them would miss nodes or repeat them.
+pub data OutOfOrder<K> { path: List<K>, key: K }
+
+pub OutOfOrder<K: Shown> is Shown {
+  fn text(self) -> Text {
+    "the children of {@path} are out of order or repeated at {@key}"
+  }
+}
+
 // How many nodes a slice may enter.
 pub type Limit = Int where it >= 1
 
@@ -86,7 +96,7 @@ pub fn start<T: Tree>(_tree: T, take empty: T.Summary) -> BookmarkOf<T> {
 // aren't counted, so a branch that's replaced before every slice can't hold the walk up. If this
 // fails, no event has happened, and the same bookmark can be tried again.
 pub fn walk<T: Tree>(tree: T, bookmark: BookmarkOf<T>, limit: Limit) -> Progress<T>
-    fails T.Failure {
+    fails T.Failure | OutOfOrder<T.Key> {
   if bookmark.is_finished { return Progress { events: [], bookmark } }
 
   var walker = Walker<T> {
