@@ -1,6 +1,6 @@
-// Reads the children of one branch during a slice, asking the tree for them only when needed.
+// Reads the children of one branch during a slice, asking the tree for a page only when needed.
 
-import ./treewalk { ChildOf, OutOfOrder, Tree }
+import ./treewalk { ChildOf, EmptyPage, From, OutOfOrder, Page, Tree }
 
 pub type Siblings<T: Tree> {
   // The children that have been listed and not yet passed, with the next one last.
@@ -14,30 +14,24 @@ pub fn Siblings.below(node: ChildOf<T>) -> Siblings<T> {
   Siblings { waiting: [], has_more: node.is_branch }
 }
 
-// Returns the child that has this key, if there is one, and passes those before it.
+// Removes and returns the child that has this key, if there is one, and passes those before it.
 pub fn Siblings.find(edit self, tree: T, path: [T.Key], key: T.Key) -> ChildOf<T>? {
-  if @has_more { @fetch(tree, path) }
-  while @waiting.last() is some(child) and child.key <= key {
-    if child.key == key { return @waiting.pop() }
-    _ = @waiting.pop()
-  }
-
-  none
+  @seek(tree, path, :at(key))
+  if @waiting.last() is some(child) and child.key == key { @waiting.pop() } else { none }
 }
 
 // Removes and returns the first child whose key is beyond `after`.
 pub fn Siblings.next_after(edit self, tree: T, path: [T.Key], after: T.Key?) -> ChildOf<T>? {
-  if @has_more { @fetch(tree, path) }
-  while @waiting.pop() is some(child) {
-    if after is some(key) and child.key <= key { continue }
-    return child
-  }
-
-  none
+  @seek(tree, path, if after is some(key) { :after(key) } else { :first })
+  @waiting.pop()
 }
 
-fn Siblings.fetch(edit self, tree: T, path: [T.Key]) {
-  children = tree.children(path)
+// Makes the first child that `from` includes the next one, or leaves none waiting if there's none.
+fn Siblings.seek(edit self, tree: T, path: [T.Key], from: From<T.Key>) {
+  @skip_to(from)
+  if not @waiting.is_empty() or not @has_more { return }
+
+  Page { children, has_more } = take tree.children(path, from)
   for at in 1..children.size {
     key = children[at].key
     if key <= children[at - 1].key { fail OutOfOrder<T.Key> { path, key } }
@@ -45,5 +39,11 @@ fn Siblings.fetch(edit self, tree: T, path: [T.Key]) {
 
   @waiting = children
   @waiting.reverse()
-  @has_more = false
+  @has_more = has_more
+  @skip_to(from)
+  if @waiting.is_empty() and @has_more { fail EmptyPage<T.Key> { path } }
+}
+
+fn Siblings.skip_to(edit self, from: From<T.Key>) {
+  while @waiting.last() is some(child) and not from.includes(child.key) { _ = @waiting.pop() }
 }

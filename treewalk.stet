@@ -24,8 +24,10 @@ pub trait Tree {
 
   type Failure
 
-  // Lists the present children of a branch, or of the top, in ascending order of key.
-  children(self, path: [Self.Key]) -> List<Child<Self.Key, Self.Id, Self.Info>> fails Self.Failure
+  // Lists the present children of a branch, or of the top, in ascending order of key. Those before
+  // `from` aren't needed, and are passed over if you list them anyway.
+  children(self, path: [Self.Key], from: From<Self.Key>) -> Page<Self.Key, Self.Id, Self.Info>
+    fails Self.Failure
 
   // Returns the summary of a node by itself. It's called when the node is entered.
   summarize(self, path: [Self.Key], info: Self.Info) -> Self.Summary fails Self.Failure
@@ -36,6 +38,21 @@ pub trait Tree {
 
 // A node, as its parent lists it. The walk asks only a branch for its children.
 pub data Child<K, I, N> { key: K, id: I, info: N, is_branch: Bool }
+
+// All of a branch's children, or with `has_more`, the next few. The walk then asks for the rest.
+pub data Page<K, I, N> { children: List<Child<K, I, N>>, has_more: Bool = false }
+
+// Where a listing has to begin. The key needn't be that of a child.
+pub type From<K> = first | at(K) | after(K)
+
+// Whether a child with this key is wanted.
+pub fn From.includes<K: Ordered>(self, key: K) -> Bool {
+  match self {
+    :first => true
+    :at(lowest) => key >= lowest
+    :after(passed) => key > passed
+  }
+}
 
 pub type Event<K, I, N, S> = enter(Enter<K, I, N>) | leave(Leave<K, I, S>)
 
@@ -84,6 +101,16 @@ pub OutOfOrder<K: Shown> is Shown {
   }
 }
 
+// A page of the children of `path` said that there were more, and had none that was wanted. Asking
+// for the same page again might never end.
+pub data EmptyPage<K> { path: List<K> }
+
+pub EmptyPage<K: Shown> is Shown {
+  fn text(self) -> Text {
+    "a page of the children of {@path} has nothing new, and isn't the last"
+  }
+}
+
 // How many nodes a slice may enter.
 pub type Limit = Int where it >= 1
 
@@ -96,7 +123,7 @@ pub fn start<T: Tree>(_tree: T, take empty: T.Summary) -> BookmarkOf<T> {
 // aren't counted, so a branch that's replaced before every slice can't hold the walk up. If this
 // fails, no event has happened, and the same bookmark can be tried again.
 pub fn walk<T: Tree>(tree: T, bookmark: BookmarkOf<T>, limit: Limit) -> Progress<T>
-    fails T.Failure | OutOfOrder<T.Key> {
+    fails T.Failure | OutOfOrder<T.Key> | EmptyPage<T.Key> {
   if bookmark.is_finished { return Progress { events: [], bookmark } }
 
   var walker = Walker<T> {

@@ -1,6 +1,6 @@
 // Listings that are refused, and trees that fail.
 
-import treewalk { Child, Ending, OutOfOrder, Tree, start, walk }
+import treewalk { Ending, From, OutOfOrder, Page, Tree, start, walk }
 import ./outline { Outline, outline, stopped }
 
 test "children that are out of order are refused" {
@@ -27,9 +27,9 @@ data Damaged { tree: Outline, path: Text }
 data Unreadable { path: Text }
 
 Damaged is Tree {
-  fn children(self, path: [Text]) -> List<Child<Text, Int, Int>> fails Unreadable {
+  fn children(self, path: [Text], from: From<Text>) -> Page<Text, Int, Int> fails Unreadable {
     if path.join("/") + "/" == @path { fail Unreadable { path: @path } }
-    @tree.children(path)
+    @tree.children(path, from)
   }
 
   fn summarize(self, path: [Text], weight: Int) -> Int fails Unreadable {

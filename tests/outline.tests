@@ -1,6 +1,6 @@
 // A small tree for the tests, written as a list of paths.
 
-import treewalk { BookmarkOf, Child, Ending, EventOf, Tree }
+import treewalk { BookmarkOf, Child, Ending, EventOf, From, Page, Tree }
 
 // A node's summary counts it and the nodes below it.
 pub data Outline { nodes: List<Node> }
@@ -21,8 +21,8 @@ pub fn outline(text: Str) -> Outline {
 }
 
 pub Outline is Tree {
-  fn children(self, path: [Text]) -> List<Child<Text, Int, Int>> {
-    @nodes
+  fn children(self, path: [Text], _from: From<Text>) -> Page<Text, Int, Int> {
+    children = @nodes
       .filter(node => node.path.size == path.size + 1 and node.path[..path.size] == path)
       .map(node => Child {
         key: node.path[path.size],
@@ -30,6 +30,8 @@ pub Outline is Tree {
         info: 1,
         is_branch: node.is_branch,
       })
+
+    Page { children }
   }
 
   fn summarize(self, _path: [Text], weight: Int) -> Int { weight }
