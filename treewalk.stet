@@ -5,6 +5,8 @@
 
 pub module
 
+import bytes { Bytes }
+import json { Json }
 import ./siblings { Siblings }
 
 // A hierarchy to walk. A path is the list of keys that leads from the top to a node. The top
@@ -56,6 +58,10 @@ pub fn From.includes<K: Ordered>(self, key: K) -> Bool {
 
 pub type Event<K, I, N, S> = enter(Enter<K, I, N>) | leave(Leave<K, I, S>)
 
+// Events can be saved too, so that they and their bookmark can go in one write.
+pub Event<K: Json, I: Json, N: Json, S: Json> is Json
+pub Event<K: Bytes<For>, I: Bytes<For>, N: Bytes<For>, S: Bytes<For>> is Bytes
+
 // A replacement has taken the path of a branch that was open. The walk goes on in it from the place
 // that it had reached in that branch, so that nothing below is missed or entered twice.
 pub data Enter<K, I, N> { path: List<K>, id: I, info: N, is_branch: Bool, is_replacement: Bool }
@@ -70,7 +76,7 @@ pub type Ending =
   | replaced   // A node with another id has its path, so its summary is partial.
   | remainder  // It's a replacement that's now finished. Its summary covers what was left to walk.
 
-// Where a walk has got to.
+// Where a walk has got to. It's plain data, which you can save as JSON or bytes.
 pub data Bookmark<K, I, S> {
   // The branches that have been entered and not left, outermost first.
   levels: List<Level<K, I, S>>,
@@ -79,7 +85,10 @@ pub data Bookmark<K, I, S> {
   // The summaries of the top-level nodes that have been left.
   total: S,
   is_finished: Bool,
-}
+} where not is_finished or levels.is_empty(), "a finished walk can't have open branches"
+
+pub Bookmark<K: Json, I: Json, S: Json> is Json
+pub Bookmark<K: Bytes<For>, I: Bytes<For>, S: Bytes<For>> is Bytes
 
 // An open branch. Its summary covers itself and the children that have been left.
 pub data Level<K, I, S> { key: K, id: I, summary: S, is_replacement: Bool }
