@@ -72,3 +72,7 @@ test "a branch that's replaced before every slice doesn't hold the walk up" {
     "-a=2(replaced) *a -a=1(remainder)",
   ]
 }
+
+test "a leaf that was left isn't entered again when it becomes a branch" {
+  expect resumed_in("a/ a/b/ a/b/m/ a/b/m/x") == "-a/b=2 -a=3"
+}

@@ -1,0 +1,232 @@
+// Whole walks of trees that keep changing, checked against the rules and against a plain model.
+
+import bytes
+import random
+import treewalk { BookmarkOf, Child, Ending, EventOf, From, Page, Tree, start, walk }
+
+type Route = List<Int>
+data Node { path: Route, id: Int, is_branch: Bool }
+
+// The nodes are sorted by path, which is the order of a depth-first walk.
+data Snapshot { nodes: List<Node>, page_size: Int }
+
+// A summary lists the paths that it covers, so that one which is lost or added twice is noticed.
+Snapshot is Tree {
+  fn children(self, path: [Int], from: From<Int>) -> Page<Int, Int, Bool> {
+    wanted = @nodes
+      .filter(node => node.path.size == path.size + 1 and is_within(node.path, path))
+      .map(node => Child {
+        key: node.path[path.size],
+        id: node.id,
+        info: true,
+        is_branch: node.is_branch,
+      })
+      .filter(child => from.includes(child.key))
+    Page { children: copy wanted.first_items(@page_size), has_more: wanted.size > @page_size }
+  }
+
+  fn summarize(self, path: [Int], _info: Bool) -> List<Route> { [copy path] }
+  fn merge(self, edit parent: List<Route>, child: List<Route>, _ending: Ending) { parent += child }
+}
+
+fn is_within(path: [Int], branch: [Int]) -> Bool { path.first_items(branch.size) == branch }
+
+fn Snapshot.id_at(self, path: [Int]) -> Int? { @nodes.first_where(node => node.path == path)?.id }
+
+// Keys and ids have few values, so that a path or an id often comes back.
+fn Snapshot.grow(edit self, parent: [Int], edit rng: random.Rng) {
+  for key in 0..3 {
+    path = copy parent + [key]
+    if @id_at(path) is not none or rng.below(4) == 0 { continue }
+
+    is_branch = path.size < 4 and rng.below(4) > 0
+    @nodes.push(Node { path, id: rng.below(2), is_branch })
+    if is_branch { @grow(path, edit rng) }
+  }
+}
+
+// Half of the changes are to the path that the walk is on, where they matter most.
+fn Snapshot.change(edit self, open: [Int], edit rng: random.Rng) {
+  path = if not open.is_empty() and rng.below(2) == 0 {
+    copy open[..1 + rng.below(open.size)]
+  } else {
+    copy rng.choice(@nodes)?.path else [0]
+  }
+
+  depth = path.size - 1
+  match rng.below(8) {
+    0 => @nodes.retain(node => not is_within(node.path, path))
+    1 | 2 => for edit node in @nodes {
+      if node.path == path { node.id = rng.below(3) }
+    }
+    3 => for edit node in @nodes {
+      if is_within(node.path, path) { node.id = rng.below(3) }
+    }
+    4 => {
+      renamed = copy path[..depth] + [rng.below(4)]
+      if renamed != path { @nodes.retain(node => not is_within(node.path, renamed)) }
+      for edit node in @nodes {
+        if is_within(node.path, path) { node.path[depth] = renamed[depth] }
+      }
+    }
+    5 => {
+      @nodes.retain(node => node.path == path or not is_within(node.path, path))
+      for edit node in @nodes {
+        if node.path == path { node.is_branch = not node.is_branch }
+      }
+    }
+    else => if depth == 0 or @nodes.any(node => node.path == path[..depth] and node.is_branch) {
+      @grow(path[..depth], edit rng)
+    }
+  }
+
+  @nodes.sort_by(node => node.path[..])
+}
+
+fn random_tree(edit rng: random.Rng) -> Snapshot {
+  var tree = Snapshot { nodes: [], page_size: 1 + rng.below(4) }
+  tree.grow([], edit rng)
+  tree
+}
+
+// What a user who saw only the events would know. `since` is a position in `entered`.
+data Visit { path: Route, id: Int, since: Int, is_replacement: Bool }
+data Observer { entered: List<Visit> = [], open: List<Visit> = [] }
+
+// Checks that enters and leaves pair up, and that each summary covers just what lay between them.
+fn Observer.see(edit self, events: [EventOf<Snapshot>], bookmark: BookmarkOf<Snapshot>) {
+  for event in events {
+    match event {
+      :enter(node) => {
+        expect node.path[..node.path.size - 1] == @open_path()
+        visit = Visit {
+          path: node.path,
+          id: node.id,
+          since: @entered.size,
+          is_replacement: node.is_replacement,
+        }
+
+        @entered.push(visit)
+        @open.push(visit)
+      }
+      :leave(node) => {
+        visit = @open.pop() else panic("a leave had no enter")
+        expect node.path == visit.path and node.id == visit.id
+        expect node.summary == @entered[visit.since..].map(below => below.path)
+        expect node.ending != if visit.is_replacement { Ending.finished } else { Ending.remainder }
+      }
+    }
+  }
+
+  expect bookmark.levels.map(level => level.key) == @open_path()
+  expect bookmark.levels.map(level => level.id) == @open.map(visit => visit.id)
+}
+
+fn Observer.open_path(self) -> Route { @open.last()?.path else [] }
+
+fn Observer.new_paths(self) -> List<Route> {
+  @entered.filter(visit => not visit.is_replacement).map(visit => visit.path)
+}
+
+// `lasting` has the nodes that kept their path throughout.
+fn Observer.see_end(self, bookmark: BookmarkOf<Snapshot>, lasting: [Node]) {
+  expect @open.is_empty()
+  expect bookmark.total == @entered.map(visit => visit.path)
+  for node in lasting {
+    expect @entered.count(visit => visit.path == node.path) == 1
+    expect @entered.any(visit => visit.path == node.path and visit.id == node.id)
+  }
+}
+
+fn check_endings(events: [EventOf<Snapshot>], tree: Snapshot) {
+  for event in events {
+    match event {
+      :enter(node) => expect tree.id_at(node.path) == node.id
+      :leave(node) => match tree.id_at(node.path) {
+        none => expect node.ending is :vanished
+        some(id) if id != node.id => expect node.ending is :replaced
+        else => expect node.ending is :finished | :remainder
+      }
+    }
+  }
+}
+
+fn restarted(bookmark: BookmarkOf<Snapshot>) -> BookmarkOf<Snapshot> {
+  bytes.try_decode<BookmarkOf<Snapshot>>(bytes.encode(bookmark)) else panic("it didn't read back")
+}
+
+test "the rules hold whatever changes between slices" (seed: u32) {
+  var rng = random.new(seed)
+  var tree = random_tree(edit rng), observer = Observer {}
+  var bookmark = start(tree, []), lasting = copy tree.nodes
+  while not bookmark.is_finished {
+    limit = 1 + rng.below(4)
+    before = observer.new_paths()
+    was_open = observer.open_path()
+    progress = walk(tree, bookmark, limit)
+    bookmark = restarted(progress.bookmark)
+    observer.see(progress.events, bookmark)
+    check_endings(progress.events, tree)
+
+    // The model: a slice enters the next few paths, in order, that the tree now has. It can't go
+    // back into a node that it has left.
+    reached = before.last() else []
+    ahead = tree.nodes
+      .map(node => node.path)
+      .filter(path => path > reached and (was_open == reached or not is_within(path, reached)))
+    expect observer.new_paths()[before.size..] == ahead.first_items(limit)
+    expect bookmark.is_finished == (ahead.size < limit)
+
+    // No slice ends inside a node that has gone.
+    if observer.open.last() is some(visit) { expect tree.id_at(visit.path) == visit.id }
+
+    for _ in 0..rng.below(4) { tree.change(observer.open_path(), edit rng) }
+    lasting.retain(node => tree.id_at(node.path) == node.id)
+  }
+
+  observer.see_end(bookmark, lasting)
+}
+
+port Storage {
+  list(path: [Int], from: From<Int>) -> Page<Int, Int, Bool>
+}
+
+data Live {}
+
+Live is Tree {
+  fn children(self, path: [Int], from: From<Int>) -> Page<Int, Int, Bool> {
+    Storage.list(path, from)
+  }
+
+  fn summarize(self, path: [Int], _info: Bool) -> List<Route> { [copy path] }
+  fn merge(self, edit parent: List<Route>, child: List<Route>, _ending: Ending) { parent += child }
+}
+
+// Storage that may change each time that it's listed, as a real disk does.
+data Restless { tree: Snapshot, lasting: List<Node>, rng: random.Rng }
+
+Restless is Storage {
+  fn list(edit self, path: [Int], from: From<Int>) -> Page<Int, Int, Bool> {
+    if @rng.below(4) == 0 {
+      @tree.change(path, edit @rng)
+      @lasting.retain(node => @tree.id_at(node.path) == node.id)
+    }
+
+    @tree.children(path, from)
+  }
+}
+
+test "the rules hold when the tree changes in the middle of a slice" (seed: u32) {
+  var rng = random.new(seed)
+  tree = random_tree(edit rng)
+  limit = 1 + rng.below(8)
+  var storage = Restless { tree, lasting: tree.nodes, rng }
+  var bookmark = start(Live {}, []), observer = Observer {}
+  while not bookmark.is_finished {
+    progress = with Storage = edit storage { walk(Live {}, bookmark, limit) }
+    bookmark = progress.bookmark
+    observer.see(progress.events, bookmark)
+  }
+
+  observer.see_end(bookmark, storage.lasting)
+}
