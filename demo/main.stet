@@ -1,0 +1,80 @@
+// Adds up the sizes of folders, one slice for each run. Change the folder between runs, and the
+// scan carries on from its bookmark.
+
+import cli
+import io
+import json { Json }
+import treewalk { BookmarkOf, Child, Ending, EventOf, From, Page, Tree }
+
+// Scans a little more of a folder, and prints what it found.
+data Options {
+  folder: cli.File,              // the folder to scan
+  bookmark: cli.File,            // a file outside it, where the place is kept between runs
+  limit: treewalk.Limit = 1000,  // how many files and folders to look at
+}
+
+Options is cli.Cli { folder as "FOLDER", bookmark as "BOOKMARK", limit as "-n" }
+
+data Usage is Json { files: Int = 0, bytes: Int = 0 }
+data Folders { top: Path }
+
+Folders is Tree {
+  fn children(self, path: [Text], _from: From<Text>) -> Page<Text, Int, io.Stat> fails io.Error {
+    var folder = copy @top
+    for name in path { folder = "{folder}/{name}" }
+
+    entries = io.list(folder) catch e {
+      // A folder may go while a slice is running. But if the top is missing, its disk may only be
+      // unmounted, and that mustn't end the walk.
+      if path.is_empty() or e.reason is not :missing | :not_folder { fail e }
+      []
+    }
+
+    children = entries.map(entry => Child {
+      key: entry.name,
+      id: entry.stat.inode,
+      info: entry.stat,
+      is_branch: entry.stat.kind is :folder,
+    })
+
+    Page { children }
+  }
+
+  fn summarize(self, _path: [Text], stat: io.Stat) -> Usage {
+    if stat.kind is :file { Usage { files: 1, bytes: stat.size } } else { Usage {} }
+  }
+
+  fn merge(self, edit parent: Usage, child: Usage, _ending: Ending) {
+    parent.files += child.files
+    parent.bytes += child.bytes
+  }
+}
+
+fn describe(usage: Usage) -> Text {
+  "{usage.files.with_noun("file", "files")}, {usage.bytes.with_noun("byte", "bytes")}"
+}
+
+fn line_for(event: EventOf<Folders>) -> Text {
+  match event {
+    :enter(node) => "enter {node.path.join("/")}\n"
+    :leave(node) => "leave {node.path.join("/")} ({node.ending.name}): {describe(node.summary)}\n"
+  }
+}
+
+fn load_bookmark(tree: Folders, file: Path) -> BookmarkOf<Folders> {
+  if not io.exists(file) { return treewalk.start(tree, Usage {}) }
+  json.decode<BookmarkOf<Folders>>(io.read(file))
+}
+
+fn main() -> u8 {
+  options = cli.read<Options>("scan") catch e { return cli.report(e) }
+  tree = Folders { top: options.folder.path() }
+  progress = treewalk.walk(tree, load_bookmark(tree, options.bookmark.path()), options.limit)
+
+  // The events go out before the bookmark is saved, so a crash repeats a slice and never loses one.
+  io.write_stdout(progress.events.map(line_for).join(""))
+  io.save(options.bookmark.path(), json.encode(progress.bookmark))
+
+  if progress.bookmark.is_finished { Console.print("done: {describe(progress.bookmark.total)}") }
+  0
+}
