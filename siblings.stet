@@ -16,6 +16,8 @@ pub fn Siblings.below(node: ChildOf<T>) -> Siblings<T> {
 
 // Removes and returns the child that has this key, if there is one, and passes those before it.
 pub fn Siblings.find(edit self, tree: T, path: [T.Key], key: T.Key) -> ChildOf<T>? {
+  claim if succeeds and result is some(child) { child.key == key }
+
   @seek(tree, path, :at(key))
   if @waiting.last() is some(child) and child.key == key { @waiting.pop() } else { none }
 }

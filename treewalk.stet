@@ -7,6 +7,7 @@ pub module
 
 import bytes { Bytes }
 import json { Json }
+import ./rules { is_new, open_after, open_in }
 import ./walker
 
 // A hierarchy to walk. A path is the list of keys that leads from the top to a node. The top
@@ -133,6 +134,15 @@ pub fn start<T: Tree>(_tree: T, take empty: T.Summary) -> BookmarkOf<T> {
 // fails, no event has happened, and the same bookmark can be tried again.
 pub fn walk<T: Tree>(tree: T, bookmark: BookmarkOf<T>, limit: Limit) -> Progress<T>
     fails T.Failure | OutOfOrder<T.Key> | EmptyPage<T.Key> {
+  claim if succeeds {
+    open_after(open_in(bookmark), result.events) == open_in(result.bookmark)
+  }
+
+  claim if succeeds {
+    entered = result.events.count(event => is_new(event))
+    entered == limit or (entered < limit and result.bookmark.is_finished)
+  }
+
   if bookmark.is_finished { return Progress { events: [], bookmark } }
   walker.run(tree, bookmark, limit)
 }

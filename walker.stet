@@ -1,22 +1,37 @@
 // Runs one slice of a walk.
 
+import ./rules { Open, is_new, open_after, open_in }
 import ./siblings { Siblings }
 import ./treewalk {
   BookmarkOf, ChildOf, Ending, Enter, EventOf, Leave, Level, Limit, Progress, Tree,
 }
 
 pub fn run<T: Tree>(tree: T, bookmark: BookmarkOf<T>, limit: Limit) -> Progress<T> {
+  claim if succeeds {
+    open_after(open_in(bookmark), result.events) == open_in(result.bookmark)
+  }
+
+  claim if succeeds {
+    entered = result.events.count(event => is_new(event))
+    entered == limit or (entered < limit and result.bookmark.is_finished)
+  }
+
   var walker = Walker<T> {
     bookmark,
     path: bookmark.levels.map(level => level.key),
     frames: [Frame { children: Siblings<T>.unread() }],
     events: [],
+    origin: proof_only(bookmark),
   }
 
   walker.check_path(tree)
 
   var entered = 0
   while entered < limit and not walker.bookmark.is_finished {
+    invariant walker.is_nested() and walker.has_frames() and identical(walker.origin, bookmark)
+    invariant entered == walker.new_count() and entered <= limit
+    decreases (limit - entered, walker.path.size, if walker.bookmark.is_finished { 0 } else { 1 })
+
     walker.switch_to_replacements(tree)
     if walker.step(tree) { entered += 1 }
   }
@@ -32,41 +47,114 @@ type Walker<T: Tree> {
   // One for the top, and then one for each level that's still in the tree.
   frames: List<Frame<T>>,
   events: List<EventOf<T>>,
+  // The bookmark that the slice began with.
+  origin: ProofOnly<BookmarkOf<T>>,
 }
+
+// The events so far lead from the first bookmark to the present one.
+spec fn Walker.is_nested(self) -> Bool {
+  @path == open_in(@bookmark).keys and open_after(open_in(@origin), @events) == open_in(@bookmark)
+}
+
+// Each level has a frame, and the top is never replaced.
+spec fn Walker.has_frames(self) -> Bool {
+  @frames.size == @path.size + 1 and frames_fit(@frames, @path)
+}
+
+spec fn frames_fit<T: Tree>(frames: [Frame<T>], path: [T.Key]) -> Bool {
+  1 <= frames.size <= path.size + 1
+    and frames[0].replacement is none
+    and every depth in 1..frames.size {
+      if frames[depth].replacement is some(node) { node.key == path[depth - 1] }
+    }
+}
+
+spec fn Walker.new_count(self) -> Int { @events.count(event => is_new(event)) }
 
 // What's now at the path of an open branch. `replacement` is set if it's another node.
 type Frame<T: Tree> { children: Siblings<T>, replacement: ChildOf<T>? = none }
 
 // Looks for the saved path in the present tree, and leaves the branches that are no longer there.
 fn Walker.check_path(edit self, tree: T) {
+  proved require @is_nested() and @frames.size == 1 and @frames[0].replacement is none
+  claim if succeeds {
+    @is_nested() and @has_frames() and @new_count() == (old self).new_count()
+  }
+
+  claim identical(@origin, old @origin)
+
   for depth, level in @bookmark.levels {
+    invariant @frames.size == depth + 1 and frames_fit(@frames, @path)
+
     node = @frames[depth].children.find(tree, @path[..depth], level.key) else break
     children = Siblings<T>.below(node)
     @frames.push(Frame { children, replacement: if node.id == level.id { none } else { node } })
   }
 
-  while @path.size >= @frames.size { @leave(tree, :vanished) }
+  while @path.size >= @frames.size {
+    invariant @is_nested() and @new_count() == (old self).new_count()
+    invariant frames_fit(@frames, @path)
+    invariant identical(@origin, old @origin)
+
+    @leave(tree, :vanished)
+  }
 }
 
 // Leaves the innermost branches that were replaced, and enters their replacements. A replaced
 // branch waits until it's innermost, since one that survives inside it mustn't be entered twice.
 fn Walker.switch_to_replacements(edit self, tree: T) {
+  proved require @is_nested() and @has_frames() and not @bookmark.is_finished
+  claim if succeeds {
+    @is_nested() and @has_frames() and @new_count() == (old self).new_count()
+  }
+
+  claim if succeeds { @path == old @path and not @bookmark.is_finished }
+  claim identical(@origin, old @origin)
+
   if @frames[@path.size].replacement is none { return }
 
   after = @bookmark.after
   var replacements = List<ChildOf<T>>()
   while @frames[@path.size].replacement.take() is some(node) {
+    invariant @is_nested() and @new_count() == (old self).new_count() and not @bookmark.is_finished
+    invariant @frames.size == old @frames.size and frames_fit(@frames, old @path)
+    invariant identical(@origin, old @origin)
+    invariant @path.size + replacements.size == old @path.size
+      and @path == (old @path)[..@path.size]
+    invariant every at, waiting in replacements {
+      waiting.key == (old @path)[old @path.size - 1 - at]
+    }
+
     replacements.push(node)
     @leave(tree, :replaced)
   }
 
-  for node in reverse replacements { @enter(tree, node, is_replacement: true) }
+  for at, node in reverse replacements {
+    invariant @is_nested() and @new_count() == (old self).new_count() and not @bookmark.is_finished
+    invariant identical(@origin, old @origin)
+    invariant @path == (old @path)[..old @path.size - at]
+
+    @enter(tree, node, is_replacement: true)
+  }
+
   @bookmark.after = after
 }
 
 // Goes to the next child of the innermost branch, or out of that branch if it has no more. Returns
 // true if it entered a node.
 fn Walker.step(edit self, tree: T) -> Bool {
+  proved require @is_nested() and @has_frames() and not @bookmark.is_finished
+  claim if succeeds { @is_nested() and @has_frames() }
+  claim if succeeds {
+    @new_count() == (old self).new_count() + if result { 1 } else { 0 }
+  }
+
+  claim if succeeds and not result {
+    @path.size < old @path.size or (@path.size == 0 and @bookmark.is_finished)
+  }
+
+  claim identical(@origin, old @origin)
+
   if @frames[@path.size].children.next_after(tree, @path, @bookmark.after) is some(child) {
     @enter(tree, child, is_replacement: false)
     if child.is_branch {
@@ -89,6 +177,16 @@ fn Walker.step(edit self, tree: T) -> Bool {
 }
 
 fn Walker.enter(edit self, tree: T, child: ChildOf<T>, is_replacement: Bool) {
+  proved require @is_nested() and not @bookmark.is_finished
+  claim if succeeds { @is_nested() and @path == old @path + [child.key] }
+  claim if succeeds {
+    @new_count() == (old self).new_count() + if is_replacement { 0 } else { 1 }
+  }
+
+  claim identical(@origin, old @origin)
+    and identical(@frames, old @frames)
+    and not @bookmark.is_finished
+
   @path.push(child.key)
   summary = tree.summarize(@path, child.info)
   @bookmark.levels.push(Level { key: child.key, id: child.id, summary, is_replacement })
@@ -103,6 +201,13 @@ fn Walker.enter(edit self, tree: T, child: ChildOf<T>, is_replacement: Bool) {
 }
 
 fn Walker.leave(edit self, tree: T, ending: Ending) {
+  proved require @is_nested() and @path.size > 0
+  claim @is_nested() and @path == (old @path)[..old @path.size - 1]
+  claim @new_count() == (old self).new_count()
+  claim identical(@origin, old @origin)
+    and identical(@frames, old @frames)
+    and not @bookmark.is_finished
+
   level = @bookmark.levels.pop() else panic("only an open node is left")
   if edit @bookmark.levels.last() is some(parent) {
     tree.merge(edit parent.summary, level.summary, ending)
