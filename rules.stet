@@ -35,7 +35,33 @@ pub spec fn open_after<K: Equal, I: Equal, N, S>(
   }
 }
 
-// The path that an event enters, unless it's that of a replacement.
-pub spec fn is_new<K, I, N, S>(event: Event<K, I, N, S>) -> Bool {
-  event is :enter(node) and not node.is_replacement
+// The paths that these events enter, apart from those of replacements.
+pub spec fn new_paths<K, I, N, S>(events: [Event<K, I, N, S>]) -> [[K]] {
+  event = events.last() else return []
+  earlier = new_paths(events[..events.size - 1])
+  if event is :enter(node) and not node.is_replacement { earlier + [node.path] } else { earlier }
+}
+
+// Whether `path` leads to something below `branch`.
+pub spec fn is_below<K: Equal>(path: [K], branch: [K]) -> Bool {
+  path.size > branch.size and path[..branch.size] == branch
+}
+
+// Whether a walk that's in `branch`, and has passed its children up to `after`, has yet to come to
+// `path`.
+pub spec fn is_ahead<K: Ordered>(path: [K], branch: [K], after: K?) -> Bool {
+  if is_below(path, branch) {
+    return if after is some(key) { path[branch.size] > key } else { true }
+  }
+
+  branch.size > 0 and is_ahead(path, branch[..branch.size - 1], branch[branch.size - 1])
+}
+
+// How many more times a walk from this bookmark may enter `path`.
+pub spec fn visits_left<K: Ordered, I, S>(bookmark: Bookmark<K, I, S>, path: [K]) -> Int {
+  if not bookmark.is_finished and is_ahead(path, open_in(bookmark).keys, bookmark.after) {
+    1
+  } else {
+    0
+  }
 }

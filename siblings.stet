@@ -24,6 +24,8 @@ pub fn Siblings.find(edit self, tree: T, path: [T.Key], key: T.Key) -> ChildOf<T
 
 // Removes and returns the first child whose key is beyond `after`.
 pub fn Siblings.next_after(edit self, tree: T, path: [T.Key], after: T.Key?) -> ChildOf<T>? {
+  claim if succeeds and result is some(child) and after is some(key) { child.key > key }
+
   @seek(tree, path, if after is some(key) { :after(key) } else { :first })
   @waiting.pop()
 }

@@ -7,7 +7,7 @@ pub module
 
 import bytes { Bytes }
 import json { Json }
-import ./rules { is_new, open_after, open_in }
+import ./rules { new_paths, open_after, open_in, visits_left }
 import ./walker
 
 // A hierarchy to walk. A path is the list of keys that leads from the top to a node. The top
@@ -139,8 +139,15 @@ pub fn walk<T: Tree>(tree: T, bookmark: BookmarkOf<T>, limit: Limit) -> Progress
   }
 
   claim if succeeds {
-    entered = result.events.count(event => is_new(event))
+    entered = new_paths(result.events).size
     entered == limit or (entered < limit and result.bookmark.is_finished)
+  }
+
+  claim if succeeds {
+    every path: List<T.Key> {
+      new_paths(result.events).count_of(path) + visits_left(result.bookmark, path)
+        <= visits_left(bookmark, path)
+    }
   }
 
   if bookmark.is_finished { return Progress { events: [], bookmark } }

@@ -1,6 +1,6 @@
 // Runs one slice of a walk.
 
-import ./rules { Open, is_new, open_after, open_in }
+import ./rules { Open, new_paths, open_after, open_in, visits_left }
 import ./siblings { Siblings }
 import ./treewalk {
   BookmarkOf, ChildOf, Ending, Enter, EventOf, Leave, Level, Limit, Progress, Tree,
@@ -12,8 +12,15 @@ pub fn run<T: Tree>(tree: T, bookmark: BookmarkOf<T>, limit: Limit) -> Progress<
   }
 
   claim if succeeds {
-    entered = result.events.count(event => is_new(event))
+    entered = new_paths(result.events).size
     entered == limit or (entered < limit and result.bookmark.is_finished)
+  }
+
+  claim if succeeds {
+    every path: List<T.Key> {
+      new_paths(result.events).count_of(path) + visits_left(result.bookmark, path)
+        <= visits_left(bookmark, path)
+    }
   }
 
   var walker = Walker<T> {
@@ -29,7 +36,8 @@ pub fn run<T: Tree>(tree: T, bookmark: BookmarkOf<T>, limit: Limit) -> Progress<
   var entered = 0
   while entered < limit and not walker.bookmark.is_finished {
     invariant walker.is_nested() and walker.has_frames() and identical(walker.origin, bookmark)
-    invariant entered == walker.new_count() and entered <= limit
+    invariant entered == new_paths(walker.events).size and entered <= limit
+    invariant every path: List<T.Key> { walker.visits(path) <= visits_left(bookmark, path) }
     decreases (limit - entered, walker.path.size, if walker.bookmark.is_finished { 0 } else { 1 })
 
     walker.switch_to_replacements(tree)
@@ -69,7 +77,10 @@ spec fn frames_fit<T: Tree>(frames: [Frame<T>], path: [T.Key]) -> Bool {
     }
 }
 
-spec fn Walker.new_count(self) -> Int { @events.count(event => is_new(event)) }
+// How many times this slice has entered `path`, and how many more times the walk may.
+spec fn Walker.visits(self, path: [T.Key]) -> Int {
+  new_paths(@events).count_of(path) + visits_left(@bookmark, path)
+}
 
 // What's now at the path of an open branch. `replacement` is set if it's another node.
 type Frame<T: Tree> { children: Siblings<T>, replacement: ChildOf<T>? = none }
@@ -78,10 +89,13 @@ type Frame<T: Tree> { children: Siblings<T>, replacement: ChildOf<T>? = none }
 fn Walker.check_path(edit self, tree: T) {
   proved require @is_nested() and @frames.size == 1 and @frames[0].replacement is none
   claim if succeeds {
-    @is_nested() and @has_frames() and @new_count() == (old self).new_count()
+    @is_nested() and @has_frames() and new_paths(@events) == new_paths(old @events)
   }
 
   claim identical(@origin, old @origin)
+  claim if succeeds {
+    every path: List<T.Key> { @visits(path) <= (old self).visits(path) }
+  }
 
   for depth, level in @bookmark.levels {
     invariant @frames.size == depth + 1 and frames_fit(@frames, @path)
@@ -92,8 +106,9 @@ fn Walker.check_path(edit self, tree: T) {
   }
 
   while @path.size >= @frames.size {
-    invariant @is_nested() and @new_count() == (old self).new_count()
+    invariant @is_nested() and new_paths(@events) == new_paths(old @events)
     invariant frames_fit(@frames, @path)
+    invariant every path: List<T.Key> { @visits(path) <= (old self).visits(path) }
     invariant identical(@origin, old @origin)
 
     @leave(tree, :vanished)
@@ -105,10 +120,13 @@ fn Walker.check_path(edit self, tree: T) {
 fn Walker.switch_to_replacements(edit self, tree: T) {
   proved require @is_nested() and @has_frames() and not @bookmark.is_finished
   claim if succeeds {
-    @is_nested() and @has_frames() and @new_count() == (old self).new_count()
+    @is_nested() and @has_frames() and new_paths(@events) == new_paths(old @events)
   }
 
-  claim if succeeds { @path == old @path and not @bookmark.is_finished }
+  claim if succeeds {
+    @path == old @path and @bookmark.after == old @bookmark.after and not @bookmark.is_finished
+  }
+
   claim identical(@origin, old @origin)
 
   if @frames[@path.size].replacement is none { return }
@@ -116,7 +134,9 @@ fn Walker.switch_to_replacements(edit self, tree: T) {
   after = @bookmark.after
   var replacements = List<ChildOf<T>>()
   while @frames[@path.size].replacement.take() is some(node) {
-    invariant @is_nested() and @new_count() == (old self).new_count() and not @bookmark.is_finished
+    invariant @is_nested()
+      and new_paths(@events) == new_paths(old @events)
+      and not @bookmark.is_finished
     invariant @frames.size == old @frames.size and frames_fit(@frames, old @path)
     invariant identical(@origin, old @origin)
     invariant @path.size + replacements.size == old @path.size
@@ -130,7 +150,9 @@ fn Walker.switch_to_replacements(edit self, tree: T) {
   }
 
   for at, node in reverse replacements {
-    invariant @is_nested() and @new_count() == (old self).new_count() and not @bookmark.is_finished
+    invariant @is_nested()
+      and new_paths(@events) == new_paths(old @events)
+      and not @bookmark.is_finished
     invariant identical(@origin, old @origin)
     invariant @path == (old @path)[..old @path.size - at]
 
@@ -146,7 +168,7 @@ fn Walker.step(edit self, tree: T) -> Bool {
   proved require @is_nested() and @has_frames() and not @bookmark.is_finished
   claim if succeeds { @is_nested() and @has_frames() }
   claim if succeeds {
-    @new_count() == (old self).new_count() + if result { 1 } else { 0 }
+    new_paths(@events).size == new_paths(old @events).size + if result { 1 } else { 0 }
   }
 
   claim if succeeds and not result {
@@ -154,6 +176,9 @@ fn Walker.step(edit self, tree: T) -> Bool {
   }
 
   claim identical(@origin, old @origin)
+  claim if succeeds {
+    every path: List<T.Key> { @visits(path) <= (old self).visits(path) }
+  }
 
   if @frames[@path.size].children.next_after(tree, @path, @bookmark.after) is some(child) {
     @enter(tree, child, is_replacement: false)
@@ -178,9 +203,12 @@ fn Walker.step(edit self, tree: T) -> Bool {
 
 fn Walker.enter(edit self, tree: T, child: ChildOf<T>, is_replacement: Bool) {
   proved require @is_nested() and not @bookmark.is_finished
-  claim if succeeds { @is_nested() and @path == old @path + [child.key] }
   claim if succeeds {
-    @new_count() == (old self).new_count() + if is_replacement { 0 } else { 1 }
+    @is_nested() and @path == old @path + [child.key] and @bookmark.after is none
+  }
+
+  claim if succeeds {
+    new_paths(@events) == new_paths(old @events) + if is_replacement { [] } else { [@path] }
   }
 
   claim identical(@origin, old @origin)
@@ -203,7 +231,8 @@ fn Walker.enter(edit self, tree: T, child: ChildOf<T>, is_replacement: Bool) {
 fn Walker.leave(edit self, tree: T, ending: Ending) {
   proved require @is_nested() and @path.size > 0
   claim @is_nested() and @path == (old @path)[..old @path.size - 1]
-  claim @new_count() == (old self).new_count()
+  claim @bookmark.after == (old @path).last()
+  claim new_paths(@events) == new_paths(old @events)
   claim identical(@origin, old @origin)
     and identical(@frames, old @frames)
     and not @bookmark.is_finished
