@@ -1,7 +1,8 @@
 // This file is only here for its proofs. A generic function is proved for the types that it's
 // given, so this gives `walk` a tree that may answer anything, and differently each time.
 
-import ./treewalk { BookmarkOf, Ending, From, Limit, Page, Progress, Tree }
+import ./rules { Lasting, Open, entered_paths, new_paths, open_after, open_in, visits_left }
+import ./treewalk { BookmarkOf, Ending, EventOf, From, Limit, Page, Progress, Tree }
 
 pub data Failed {}
 
@@ -9,13 +10,19 @@ pub port Answers {
   children(path: [Text], from: From<Text>) -> Page<Text, Int, Int> fails Failed
   summarize(path: [Text], info: Int) -> Int fails Failed
   merge(parent: Int, child: Int, ending: Ending) -> Int
+  limit() -> Limit
 }
 
-pub data AnyTree {}
+// Its only rule is that it keeps listing one node, if it has one, and that may be any node.
+pub data AnyTree { node: Lasting<Text, Int>? }
 
 pub AnyTree is Tree {
+  spec fn lasting(self) -> Lasting<Text, Int>? { @node }
+
   fn children(self, path: [Text], from: From<Text>) -> Page<Text, Int, Int> fails Failed {
-    Answers.children(path, from)
+    page = Answers.children(path, from)
+    if @node is some(node) and drops(page, path, from, node) { fail Failed {} }
+    page
   }
 
   fn summarize(self, path: [Text], info: Int) -> Int fails Failed { Answers.summarize(path, info) }
@@ -25,9 +32,80 @@ pub AnyTree is Tree {
   }
 }
 
-pub fn walk_any(tree: AnyTree, bookmark: BookmarkOf<AnyTree>, limit: Limit) -> Progress<AnyTree> {
+// Whether this page shows that the node is no longer at its path.
+fn drops(
+  page: Page<Text, Int, Int>,
+  path: [Text],
+  from: From<Text>,
+  node: Lasting<Text, Int>,
+) -> Bool {
+  key = node.path.get(path.size) else return false
+  if node.path[..path.size] != path or not from.includes(key) { return false }
+
+  if not page.children.any(child => child.key == key) {
+    return not page.has_more or page.children.any(child => child.key > key)
+  }
+
+  is_above = path.size + 1 < node.path.size
+  page.children.any(
+    child => child.key == key and if is_above { not child.is_branch } else { child.id != node.id }
+  )
+}
+
+pub fn one_slice(tree: AnyTree, bookmark: BookmarkOf<AnyTree>, limit: Limit) -> Progress<AnyTree> {
   claim never panics
   claim terminates
 
   treewalk.walk(tree, bookmark, limit)
+}
+
+// Returns the events of a whole walk, in slices of any sizes. A slice that fails is tried again.
+pub fn whole_walk(tree: AnyTree) -> List<EventOf<AnyTree>> {
+  spec nothing = Open<Text, Int> { keys: [], ids: [] }
+
+  // Every enter gets one leave.
+  claim open_after(nothing, result) == nothing
+
+  // No path is entered twice, unless by a replacement.
+  claim every path: List<Text> { new_paths(result).count_of(path) <= 1 }
+
+  // A node that keeps its path throughout is entered exactly once.
+  claim if tree.node is some(node) and not node.path.is_empty() {
+    entered_paths(result).count_of(node.path) == 1
+  }
+
+  var bookmark = treewalk.start(tree, 0), events = List<EventOf<AnyTree>>()
+  while not bookmark.is_finished {
+    // The bookmark holds one entry for each node that's been entered and not left.
+    invariant open_after(nothing, events) == open_in(bookmark)
+    invariant every path: List<Text> {
+      new_paths(events).count_of(path) + visits_left(bookmark, path) <= 1
+    }
+
+    invariant if tree.node is some(node) and not node.path.is_empty() {
+      node.is_known(bookmark)
+        and entered_paths(events).count_of(node.path) + visits_left(bookmark, node.path) == 1
+    }
+
+    progress = treewalk.walk(tree, bookmark, Answers.limit()) catch _ { continue }
+    proof slices_join(nothing, events, progress.events)
+    events += progress.events
+    bookmark = progress.bookmark
+  }
+
+  events
+}
+
+proof fn slices_join(
+  first: Open<Text, Int>,
+  earlier: [EventOf<AnyTree>],
+  later: [EventOf<AnyTree>],
+) {
+  claim entered_paths(earlier + later) == entered_paths(earlier) + entered_paths(later)
+  claim new_paths(earlier + later) == new_paths(earlier) + new_paths(later)
+  claim if open_after(first, earlier) is some(open) {
+    open_after(first, earlier + later) == open_after(open, later)
+  }
+
+  if later.size > 0 { slices_join(first, earlier, later[..later.size - 1]) }
 }

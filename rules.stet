@@ -2,7 +2,7 @@
 
 pub module
 
-import ./treewalk { Bookmark, Event }
+import ./treewalk { Bookmark, Child, Event }
 
 // The nodes that have been entered and not left, outermost first.
 pub spec data Open<K, I> { keys: List<K>, ids: List<I> }
@@ -35,6 +35,13 @@ pub spec fn open_after<K: Equal, I: Equal, N, S>(
   }
 }
 
+// The paths that these events enter.
+pub spec fn entered_paths<K, I, N, S>(events: [Event<K, I, N, S>]) -> [[K]] {
+  event = events.last() else return []
+  earlier = entered_paths(events[..events.size - 1])
+  if event is :enter(node) { earlier + [node.path] } else { earlier }
+}
+
 // The paths that these events enter, apart from those of replacements.
 pub spec fn new_paths<K, I, N, S>(events: [Event<K, I, N, S>]) -> [[K]] {
   event = events.last() else return []
@@ -47,12 +54,14 @@ pub spec fn is_below<K: Equal>(path: [K], branch: [K]) -> Bool {
   path.size > branch.size and path[..branch.size] == branch
 }
 
+pub spec fn is_beyond<K: Ordered>(key: K, after: K?) -> Bool {
+  if after is some(passed) { key > passed } else { true }
+}
+
 // Whether a walk that's in `branch`, and has passed its children up to `after`, has yet to come to
 // `path`.
 pub spec fn is_ahead<K: Ordered>(path: [K], branch: [K], after: K?) -> Bool {
-  if is_below(path, branch) {
-    return if after is some(key) { path[branch.size] > key } else { true }
-  }
+  if is_below(path, branch) { return is_beyond(path[branch.size], after) }
 
   branch.size > 0 and is_ahead(path, branch[..branch.size - 1], branch[branch.size - 1])
 }
@@ -63,5 +72,39 @@ pub spec fn visits_left<K: Ordered, I, S>(bookmark: Bookmark<K, I, S>, path: [K]
     1
   } else {
     0
+  }
+}
+
+// A node that keeps its path and its id throughout a walk. The branches above it may be replaced.
+pub data Lasting<K, I> { path: List<K>, id: I }
+
+// Whether the child of `branch` that has the right key is this node, or a branch above it.
+pub spec fn Lasting.fits<K, I: Equal, N>(self, branch: [K], child: Child<K, I, N>) -> Bool {
+  if @path.size == branch.size + 1 { child.id == @id } else { child.is_branch }
+}
+
+// Whether these children of `branch` lead to this node, or stop short of it with more to come.
+pub spec fn Lasting.is_offered<K: Ordered, I: Equal, N>(
+  self,
+  branch: [K],
+  children: [Child<K, I, N>],
+  has_more: Bool,
+) -> Bool {
+  key = @path.get(branch.size) else return true
+  (every child in children {
+    if child.key == key { @fits(branch, child) }
+  })
+    and ((any child in children { child.key == key })
+      or (has_more and every child in children { child.key < key }))
+}
+
+// Whether the bookmark has this node's id, if it has its path open. A new bookmark does.
+pub spec fn Lasting.is_known<K: Equal, I: Equal, S>(self, bookmark: Bookmark<K, I, S>) -> Bool {
+  open = open_in(bookmark)
+  depth = @path.size
+  if 0 < depth <= open.keys.size and open.keys[..depth] == @path {
+    open.ids[depth - 1] == @id
+  } else {
+    true
   }
 }

@@ -1,11 +1,23 @@
 // Reads the children of one branch during a slice, asking the tree for a page only when needed.
 
+import ./rules { Lasting, is_below, is_beyond }
 import ./treewalk { ChildOf, EmptyPage, From, OutOfOrder, Page, Tree }
 
 pub type Siblings<T: Tree> {
   // The children that have been listed and not yet passed, with the next one last.
   waiting: List<ChildOf<T>>,
   has_more: Bool,
+}
+
+pub spec fn Siblings.is_sorted(self) -> Bool {
+  every at in 0..@waiting.size {
+    every later in 0..at { @waiting[at].key < @waiting[later].key }
+  }
+}
+
+// Whether the node is below `path`, and reading on will lead to it.
+pub spec fn Siblings.leads_to(self, node: Lasting<T.Key, T.Id>, path: [T.Key]) -> Bool {
+  is_below(node.path, path) and @is_sorted() and node.is_offered(path, @waiting, @has_more)
 }
 
 pub fn Siblings.unread() -> Siblings<T> { Siblings { waiting: [], has_more: true } }
@@ -17,6 +29,14 @@ pub fn Siblings.below(node: ChildOf<T>) -> Siblings<T> {
 // Removes and returns the child that has this key, if there is one, and passes those before it.
 pub fn Siblings.find(edit self, tree: T, path: [T.Key], key: T.Key) -> ChildOf<T>? {
   claim if succeeds and result is some(child) { child.key == key }
+  claim if succeeds and tree.lasting() is some(node) and (old self).leads_to(node, path) {
+    wanted = node.path[path.size]
+    if key == wanted {
+      result is some(child) and node.fits(path, child)
+    } else {
+      key > wanted or @leads_to(node, path)
+    }
+  }
 
   @seek(tree, path, :at(key))
   if @waiting.last() is some(child) and child.key == key { @waiting.pop() } else { none }
@@ -25,6 +45,18 @@ pub fn Siblings.find(edit self, tree: T, path: [T.Key], key: T.Key) -> ChildOf<T
 // Removes and returns the first child whose key is beyond `after`.
 pub fn Siblings.next_after(edit self, tree: T, path: [T.Key], after: T.Key?) -> ChildOf<T>? {
   claim if succeeds and result is some(child) and after is some(key) { child.key > key }
+  claim if succeeds
+      and tree.lasting() is some(node)
+      and (old self).leads_to(node, path)
+      and is_beyond(node.path[path.size], after) {
+    wanted = node.path[path.size]
+    result is some(child)
+      and if child.key == wanted {
+        node.fits(path, child)
+      } else {
+        child.key < wanted and @leads_to(node, path)
+      }
+  }
 
   @seek(tree, path, if after is some(key) { :after(key) } else { :first })
   @waiting.pop()
@@ -32,11 +64,21 @@ pub fn Siblings.next_after(edit self, tree: T, path: [T.Key], after: T.Key?) -> 
 
 // Makes the first child that `from` includes the next one, or leaves none waiting if there's none.
 fn Siblings.seek(edit self, tree: T, path: [T.Key], from: From<T.Key>) {
+  claim if succeeds and @waiting.last() is some(child) { from.includes(child.key) }
+  claim if succeeds { not @waiting.is_empty() or not @has_more }
+  claim if succeeds and tree.lasting() is some(node) and (old self).leads_to(node, path) {
+    if from.includes(node.path[path.size]) { @leads_to(node, path) }
+  }
+
   @skip_to(from)
   if not @waiting.is_empty() or not @has_more { return }
 
   Page { children, has_more } = take tree.children(path, from)
   for at in 1..children.size {
+    invariant every later in 0..min(at, children.size) {
+      every earlier in 0..later { children[earlier].key < children[later].key }
+    }
+
     key = children[at].key
     if key <= children[at - 1].key { fail OutOfOrder<T.Key> { path, key } }
   }
@@ -49,5 +91,9 @@ fn Siblings.seek(edit self, tree: T, path: [T.Key], from: From<T.Key>) {
 }
 
 fn Siblings.skip_to(edit self, from: From<T.Key>) {
+  claim @waiting.size <= old @waiting.size and identical(@waiting, (old @waiting)[..@waiting.size])
+  claim every at in @waiting.size..old @waiting.size { not from.includes((old @waiting)[at].key) }
+  claim if @waiting.last() is some(child) { from.includes(child.key) }
+
   while @waiting.last() is some(child) and not from.includes(child.key) { _ = @waiting.pop() }
 }

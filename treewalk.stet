@@ -7,7 +7,7 @@ pub module
 
 import bytes { Bytes }
 import json { Json }
-import ./rules { new_paths, open_after, open_in, visits_left }
+import ./rules { Lasting, entered_paths, is_below, new_paths, open_after, open_in, visits_left }
 import ./walker
 
 // A hierarchy to walk. A path is the list of keys that leads from the top to a node. The top
@@ -31,12 +31,20 @@ pub trait Tree {
   // `from` aren't needed, and are passed over if you list them anyway.
   children(self, path: [Self.Key], from: From<Self.Key>) -> Page<Self.Key, Self.Id, Self.Info>
     fails Self.Failure
+    claim if succeeds and @lasting() is some(node) and is_below(node.path, path) {
+      if from.includes(node.path[path.size]) {
+        node.is_offered(path, result.children, result.has_more)
+      }
+    }
 
   // Returns the summary of a node by itself. It's called when the node is entered.
   summarize(self, path: [Self.Key], info: Self.Info) -> Self.Summary fails Self.Failure
 
   // Adds a child's summary to its parent's. It's called when the child is left.
   merge(self, edit parent: Self.Summary, child: Self.Summary, ending: Ending)
+
+  // This is only for proofs, and you can leave it out. It names a node that's always listed.
+  spec lasting(self) -> Lasting<Self.Key, Self.Id>? { none }
 }
 
 // A node, as its parent lists it. The walk asks only a branch for its children.
@@ -148,6 +156,12 @@ pub fn walk<T: Tree>(tree: T, bookmark: BookmarkOf<T>, limit: Limit) -> Progress
       new_paths(result.events).count_of(path) + visits_left(result.bookmark, path)
         <= visits_left(bookmark, path)
     }
+  }
+
+  claim if succeeds and tree.lasting() is some(node) and node.is_known(bookmark) {
+    node.is_known(result.bookmark)
+      and entered_paths(result.events).count_of(node.path) + visits_left(result.bookmark, node.path)
+        == visits_left(bookmark, node.path)
   }
 
   if bookmark.is_finished { return Progress { events: [], bookmark } }

@@ -1,12 +1,15 @@
 // Runs one slice of a walk.
 
-import ./rules { Open, new_paths, open_after, open_in, visits_left }
+import ./rules {
+  Lasting, entered_paths, is_below, is_beyond, new_paths, open_after, open_in, visits_left,
+}
 import ./siblings { Siblings }
 import ./treewalk {
   BookmarkOf, ChildOf, Ending, Enter, EventOf, Leave, Level, Limit, Progress, Tree,
 }
 
 pub fn run<T: Tree>(tree: T, bookmark: BookmarkOf<T>, limit: Limit) -> Progress<T> {
+  proved require not bookmark.is_finished
   claim if succeeds {
     open_after(open_in(bookmark), result.events) == open_in(result.bookmark)
   }
@@ -21,6 +24,12 @@ pub fn run<T: Tree>(tree: T, bookmark: BookmarkOf<T>, limit: Limit) -> Progress<
       new_paths(result.events).count_of(path) + visits_left(result.bookmark, path)
         <= visits_left(bookmark, path)
     }
+  }
+
+  claim if succeeds and tree.lasting() is some(node) and node.is_known(bookmark) {
+    node.is_known(result.bookmark)
+      and entered_paths(result.events).count_of(node.path) + visits_left(result.bookmark, node.path)
+        == visits_left(bookmark, node.path)
   }
 
   var walker = Walker<T> {
@@ -38,6 +47,7 @@ pub fn run<T: Tree>(tree: T, bookmark: BookmarkOf<T>, limit: Limit) -> Progress<
     invariant walker.is_nested() and walker.has_frames() and identical(walker.origin, bookmark)
     invariant entered == new_paths(walker.events).size and entered <= limit
     invariant every path: List<T.Key> { walker.visits(path) <= visits_left(bookmark, path) }
+    invariant walker.follows(tree)
     decreases (limit - entered, walker.path.size, if walker.bookmark.is_finished { 0 } else { 1 })
 
     walker.switch_to_replacements(tree)
@@ -82,12 +92,45 @@ spec fn Walker.visits(self, path: [T.Key]) -> Int {
   new_paths(@events).count_of(path) + visits_left(@bookmark, path)
 }
 
+// The lasting node has been entered once if the walk has passed it in this slice, and otherwise
+// not at all.
+spec fn Walker.has_counted(self, node: Lasting<T.Key, T.Id>) -> Bool {
+  node.is_known(@bookmark)
+    and entered_paths(@events).count_of(node.path) + visits_left(@bookmark, node.path)
+      == visits_left(@origin, node.path)
+}
+
+// The frame at this depth doesn't take the lasting node to have been replaced, and its children
+// lead to that node if it's ahead of them.
+spec fn Walker.awaits(self, depth: Int, node: Lasting<T.Key, T.Id>) -> Bool {
+  frame = @frames.get(depth) else return true
+  if depth > @path.size { return true }
+  if node.path == @path[..depth] { return frame.replacement is none }
+  if not is_below(node.path, @path[..depth]) { return true }
+
+  key = node.path[depth]
+  is_wanted = if depth < @path.size { key > @path[depth] } else { is_beyond(key, @bookmark.after) }
+  not is_wanted or frame.children.leads_to(node, @path[..depth])
+}
+
+spec fn Walker.watched(self, tree: T) -> Lasting<T.Key, T.Id>? {
+  if tree.lasting() is some(node) and node.is_known(@origin) { node } else { none }
+}
+
+spec fn Walker.follows(self, tree: T) -> Bool {
+  node = @watched(tree) else return true
+  @has_counted(node) and every depth in 0..@frames.size { @awaits(depth, node) }
+}
+
 // What's now at the path of an open branch. `replacement` is set if it's another node.
 type Frame<T: Tree> { children: Siblings<T>, replacement: ChildOf<T>? = none }
 
 // Looks for the saved path in the present tree, and leaves the branches that are no longer there.
 fn Walker.check_path(edit self, tree: T) {
   proved require @is_nested() and @frames.size == 1 and @frames[0].replacement is none
+  proved require @events.is_empty() and identical(@origin, @bookmark) and not @bookmark.is_finished
+  proved require identical(@frames[0].children, Siblings<T>.unread())
+  claim if succeeds { @follows(tree) }
   claim if succeeds {
     @is_nested() and @has_frames() and new_paths(@events) == new_paths(old @events)
   }
@@ -99,6 +142,12 @@ fn Walker.check_path(edit self, tree: T) {
 
   for depth, level in @bookmark.levels {
     invariant @frames.size == depth + 1 and frames_fit(@frames, @path)
+    invariant if @watched(tree) is some(node) {
+      (every above in 0..depth { @awaits(above, node) })
+        and (node.path != @path[..depth] or @frames[depth].replacement is none)
+        and (not is_below(node.path, @path[..depth])
+          or @frames[depth].children.leads_to(node, @path[..depth]))
+    }
 
     node = @frames[depth].children.find(tree, @path[..depth], level.key) else break
     children = Siblings<T>.below(node)
@@ -108,6 +157,11 @@ fn Walker.check_path(edit self, tree: T) {
   while @path.size >= @frames.size {
     invariant @is_nested() and new_paths(@events) == new_paths(old @events)
     invariant frames_fit(@frames, @path)
+    invariant @follows(tree) and not @bookmark.is_finished
+    invariant if @watched(tree) is some(node) and @path.size >= @frames.size {
+      node.path.size < @frames.size or node.path[..@frames.size] != @path[..@frames.size]
+    }
+
     invariant every path: List<T.Key> { @visits(path) <= (old self).visits(path) }
     invariant identical(@origin, old @origin)
 
@@ -128,34 +182,41 @@ fn Walker.switch_to_replacements(edit self, tree: T) {
   }
 
   claim identical(@origin, old @origin)
+  proved require @follows(tree)
+  claim if succeeds { @follows(tree) }
 
   if @frames[@path.size].replacement is none { return }
 
   after = @bookmark.after
-  var replacements = List<ChildOf<T>>()
-  while @frames[@path.size].replacement.take() is some(node) {
-    invariant @is_nested()
-      and new_paths(@events) == new_paths(old @events)
-      and not @bookmark.is_finished
-    invariant @frames.size == old @frames.size and frames_fit(@frames, old @path)
-    invariant identical(@origin, old @origin)
-    invariant @path.size + replacements.size == old @path.size
-      and @path == (old @path)[..@path.size]
-    invariant every at, waiting in replacements {
-      waiting.key == (old @path)[old @path.size - 1 - at]
-    }
+  while @frames[@path.size].replacement is not none {
+    invariant @is_nested() and not @bookmark.is_finished
+    invariant @path.size <= old @path.size and @path == (old @path)[..@path.size]
+    invariant every depth in @path.size + 1..@frames.size { @frames[depth].replacement is not none }
+    invariant new_paths(@events) == new_paths(old @events)
+    invariant entered_paths(@events) == entered_paths(old @events)
+    invariant if @watched(tree) is some(lasting) { lasting.is_known(@bookmark) }
 
-    replacements.push(node)
     @leave(tree, :replaced)
   }
 
-  for at, node in reverse replacements {
-    invariant @is_nested()
-      and new_paths(@events) == new_paths(old @events)
-      and not @bookmark.is_finished
-    invariant identical(@origin, old @origin)
-    invariant @path == (old @path)[..old @path.size - at]
+  while @path.size + 1 < @frames.size {
+    invariant @is_nested() and not @bookmark.is_finished
+    invariant @path.size <= old @path.size and @path == (old @path)[..@path.size]
+    invariant @frames.size == old @frames.size and frames_fit(@frames, old @path)
+    invariant every depth in @path.size + 1..@frames.size { @frames[depth].replacement is not none }
+    invariant new_paths(@events) == new_paths(old @events)
+    invariant if @watched(tree) is some(lasting) {
+      lasting.is_known(@bookmark)
+        and entered_paths(@events).count_of(lasting.path)
+          == entered_paths(old @events).count_of(lasting.path)
+    }
 
+    invariant every depth, frame in @frames {
+      identical(frame.children, (old @frames)[depth].children)
+        and (frame.replacement is none or (old @frames)[depth].replacement is not none)
+    }
+
+    node = @frames[@path.size + 1].replacement.take() else panic("each level that was left has one")
     @enter(tree, node, is_replacement: true)
   }
 
@@ -179,6 +240,9 @@ fn Walker.step(edit self, tree: T) -> Bool {
   claim if succeeds {
     every path: List<T.Key> { @visits(path) <= (old self).visits(path) }
   }
+
+  proved require @follows(tree)
+  claim if succeeds { @follows(tree) }
 
   if @frames[@path.size].children.next_after(tree, @path, @bookmark.after) is some(child) {
     @enter(tree, child, is_replacement: false)
@@ -214,6 +278,13 @@ fn Walker.enter(edit self, tree: T, child: ChildOf<T>, is_replacement: Bool) {
   claim identical(@origin, old @origin)
     and identical(@frames, old @frames)
     and not @bookmark.is_finished
+  claim if succeeds {
+    entered_paths(@events) == entered_paths(old @events) + [@path]
+  }
+
+  claim if succeeds {
+    open_in(@bookmark).ids == open_in(old @bookmark).ids + [child.id]
+  }
 
   @path.push(child.key)
   summary = tree.summarize(@path, child.info)
@@ -232,6 +303,8 @@ fn Walker.leave(edit self, tree: T, ending: Ending) {
   proved require @is_nested() and @path.size > 0
   claim @is_nested() and @path == (old @path)[..old @path.size - 1]
   claim @bookmark.after == (old @path).last()
+  claim entered_paths(@events) == entered_paths(old @events)
+  claim open_in(@bookmark).ids == open_in(old @bookmark).ids[..@path.size]
   claim new_paths(@events) == new_paths(old @events)
   claim identical(@origin, old @origin)
     and identical(@frames, old @frames)
