@@ -75,10 +75,6 @@ fn Siblings.seek(edit self, tree: T, path: [T.Key], from: From<T.Key>) {
 
   Page { children, has_more } = take tree.children(path, from)
   for at in 1..children.size {
-    invariant every later in 0..min(at, children.size) {
-      every earlier in 0..later { children[earlier].key < children[later].key }
-    }
-
     key = children[at].key
     if key <= children[at - 1].key { fail OutOfOrder<T.Key> { path, key } }
   }

@@ -28,7 +28,8 @@ pub trait Tree {
   type Failure
 
   // Lists the present children of a branch, or of the top, in ascending order of key. Those before
-  // `from` aren't needed, and are passed over if you list them anyway.
+  // `from` aren't needed, and are passed over if you list them anyway. If the branch has just gone,
+  // list nothing. The claim asks nothing of a tree that doesn't define `lasting`.
   children(self, path: [Self.Key], from: From<Self.Key>) -> Page<Self.Key, Self.Id, Self.Info>
     fails Self.Failure
     claim if succeeds and @lasting() is some(node) and is_below(node.path, path) {
@@ -142,15 +143,18 @@ pub fn start<T: Tree>(_tree: T, take empty: T.Summary) -> BookmarkOf<T> {
 // fails, no event has happened, and the same bookmark can be tried again.
 pub fn walk<T: Tree>(tree: T, bookmark: BookmarkOf<T>, limit: Limit) -> Progress<T>
     fails T.Failure | OutOfOrder<T.Key> | EmptyPage<T.Key> {
+  // Enters and leaves pair up, and the bookmark has one level for each enter that has no leave yet.
   claim if succeeds {
     open_after(open_in(bookmark), result.events) == open_in(result.bookmark)
   }
 
+  // A slice moves on by its whole limit, unless it finishes the walk.
   claim if succeeds {
     entered = new_paths(result.events).size
     entered == limit or (entered < limit and result.bookmark.is_finished)
   }
 
+  // Only a path that's ahead is entered, and then it's behind for good.
   claim if succeeds {
     every path: List<T.Key> {
       new_paths(result.events).count_of(path) + visits_left(result.bookmark, path)
@@ -158,6 +162,7 @@ pub fn walk<T: Tree>(tree: T, bookmark: BookmarkOf<T>, limit: Limit) -> Progress
     }
   }
 
+  // A node that keeps its path is entered once as the walk passes it, and at no other time.
   claim if succeeds and tree.lasting() is some(node) and node.is_known(bookmark) {
     node.is_known(result.bookmark)
       and entered_paths(result.events).count_of(node.path) + visits_left(result.bookmark, node.path)

@@ -1,5 +1,7 @@
 // Runs one slice of a walk.
 
+part proofs/walker
+
 import ./rules {
   Lasting, entered_paths, is_below, is_beyond, new_paths, open_after, open_in, visits_left,
 }
@@ -44,9 +46,14 @@ pub fn run<T: Tree>(tree: T, bookmark: BookmarkOf<T>, limit: Limit) -> Progress<
 
   var entered = 0
   while entered < limit and not walker.bookmark.is_finished {
+    // Every enter is either still open or has had its leave.
     invariant walker.is_nested() and walker.has_frames() and identical(walker.origin, bookmark)
     invariant entered == new_paths(walker.events).size and entered <= limit
+
+    // No path that's been passed is ahead again.
     invariant every path: List<T.Key> { walker.visits(path) <= visits_left(bookmark, path) }
+
+    // A node that's always listed is never passed without being entered.
     invariant walker.follows(tree)
     decreases (limit - entered, walker.path.size, if walker.bookmark.is_finished { 0 } else { 1 })
 
@@ -67,59 +74,6 @@ type Walker<T: Tree> {
   events: List<EventOf<T>>,
   // The bookmark that the slice began with.
   origin: ProofOnly<BookmarkOf<T>>,
-}
-
-// The events so far lead from the first bookmark to the present one.
-spec fn Walker.is_nested(self) -> Bool {
-  @path == open_in(@bookmark).keys and open_after(open_in(@origin), @events) == open_in(@bookmark)
-}
-
-// Each level has a frame, and the top is never replaced.
-spec fn Walker.has_frames(self) -> Bool {
-  @frames.size == @path.size + 1 and frames_fit(@frames, @path)
-}
-
-spec fn frames_fit<T: Tree>(frames: [Frame<T>], path: [T.Key]) -> Bool {
-  1 <= frames.size <= path.size + 1
-    and frames[0].replacement is none
-    and every depth in 1..frames.size {
-      if frames[depth].replacement is some(node) { node.key == path[depth - 1] }
-    }
-}
-
-// How many times this slice has entered `path`, and how many more times the walk may.
-spec fn Walker.visits(self, path: [T.Key]) -> Int {
-  new_paths(@events).count_of(path) + visits_left(@bookmark, path)
-}
-
-// The lasting node has been entered once if the walk has passed it in this slice, and otherwise
-// not at all.
-spec fn Walker.has_counted(self, node: Lasting<T.Key, T.Id>) -> Bool {
-  node.is_known(@bookmark)
-    and entered_paths(@events).count_of(node.path) + visits_left(@bookmark, node.path)
-      == visits_left(@origin, node.path)
-}
-
-// The frame at this depth doesn't take the lasting node to have been replaced, and its children
-// lead to that node if it's ahead of them.
-spec fn Walker.awaits(self, depth: Int, node: Lasting<T.Key, T.Id>) -> Bool {
-  frame = @frames.get(depth) else return true
-  if depth > @path.size { return true }
-  if node.path == @path[..depth] { return frame.replacement is none }
-  if not is_below(node.path, @path[..depth]) { return true }
-
-  key = node.path[depth]
-  is_wanted = if depth < @path.size { key > @path[depth] } else { is_beyond(key, @bookmark.after) }
-  not is_wanted or frame.children.leads_to(node, @path[..depth])
-}
-
-spec fn Walker.watched(self, tree: T) -> Lasting<T.Key, T.Id>? {
-  if tree.lasting() is some(node) and node.is_known(@origin) { node } else { none }
-}
-
-spec fn Walker.follows(self, tree: T) -> Bool {
-  node = @watched(tree) else return true
-  @has_counted(node) and every depth in 0..@frames.size { @awaits(depth, node) }
 }
 
 // What's now at the path of an open branch. `replacement` is set if it's another node.

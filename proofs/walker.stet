@@ -1,0 +1,59 @@
+// What's true of a Walker between its steps.
+
+part of walker
+
+// The events so far lead from the first bookmark to the present one.
+spec fn Walker.is_nested(self) -> Bool {
+  @path == open_in(@bookmark).keys and open_after(open_in(@origin), @events) == open_in(@bookmark)
+}
+
+// Each level has a frame, and the top is never replaced.
+spec fn Walker.has_frames(self) -> Bool {
+  @frames.size == @path.size + 1 and frames_fit(@frames, @path)
+}
+
+// A replacement has the key of the level that it replaces.
+spec fn frames_fit<T: Tree>(frames: [Frame<T>], path: [T.Key]) -> Bool {
+  1 <= frames.size <= path.size + 1
+    and frames[0].replacement is none
+    and every depth in 1..frames.size {
+      if frames[depth].replacement is some(node) { node.key == path[depth - 1] }
+    }
+}
+
+// How many times this slice has entered `path`, and how many more times the walk may.
+spec fn Walker.visits(self, path: [T.Key]) -> Int {
+  new_paths(@events).count_of(path) + visits_left(@bookmark, path)
+}
+
+// The lasting node has been entered once if the walk has passed it in this slice, and otherwise
+// not at all.
+spec fn Walker.has_counted(self, node: Lasting<T.Key, T.Id>) -> Bool {
+  node.is_known(@bookmark)
+    and entered_paths(@events).count_of(node.path) + visits_left(@bookmark, node.path)
+      == visits_left(@origin, node.path)
+}
+
+// The frame at this depth doesn't take the lasting node to have been replaced, and its children
+// lead to that node if it's ahead of them.
+spec fn Walker.awaits(self, depth: Int, node: Lasting<T.Key, T.Id>) -> Bool {
+  frame = @frames.get(depth) else return true
+  if depth > @path.size { return true }
+  if node.path == @path[..depth] { return frame.replacement is none }
+  if not is_below(node.path, @path[..depth]) { return true }
+
+  key = node.path[depth]
+  is_wanted = if depth < @path.size { key > @path[depth] } else { is_beyond(key, @bookmark.after) }
+  not is_wanted or frame.children.leads_to(node, @path[..depth])
+}
+
+// The tree's lasting node, unless the slice began with another node open at its path.
+spec fn Walker.watched(self, tree: T) -> Lasting<T.Key, T.Id>? {
+  if tree.lasting() is some(node) and node.is_known(@origin) { node } else { none }
+}
+
+// The walker is on course to enter the lasting node exactly once.
+spec fn Walker.follows(self, tree: T) -> Bool {
+  node = @watched(tree) else return true
+  @has_counted(node) and every depth in 0..@frames.size { @awaits(depth, node) }
+}
