@@ -19,3 +19,14 @@
    events and summaries are those of one long walk.
 5. Every slice moves the walk forward, however often a branch is replaced.
 6. A slice that fails changes nothing, and children that are out of order are never walked.
+
+## Other rules
+- The top of the tree has no events and no id. To get them for a root, list it as the top's only
+  child.
+- A leaf is entered and left in the same slice, so it's never in a bookmark's levels.
+- A node that has been left isn't entered again, even if it's replaced or gains children.
+- An open branch that becomes a leaf with the same id is the same node, and is left as `finished`.
+- A change made during a slice may go unseen until the next one. A branch that's removed then, and
+  listed as empty, is left as `finished`.
+- A slice stops as soon as it reaches its limit, so the last slice of a walk may enter nothing.
+- Walking from a finished bookmark gives no events, and doesn't ask the tree anything.

@@ -1,4 +1,128 @@
 # treewalk
 
 Walks a large hierarchy in slices from a small saved bookmark, and carries on when branches were
-added, removed or renamed in between.
+added, removed or renamed in between. It suits a background job that scans a huge folder tree a
+little at a time, and may be restarted between slices. The package does no input or output itself.
+
+Add it to a program with `stet add PATH/TO/treewalk local/treewalk`.
+
+## An example
+
+You describe the hierarchy as a `Tree`. Each call of `walk` enters a limited number of nodes, and
+returns their events and the next bookmark.
+
+```stet
+import json
+import local/treewalk { BookmarkOf, Child, Ending, From, Page, Tree }
+
+// Maps each folder's path to the names in it. The top is "".
+data Folders { names: Map<Text, List<Text>> }
+
+Folders is Tree {
+  // Children go in key order. A real id, such as an inode number, lets the walk see replacements.
+  fn children(self, path: [Text], _from: From<Text>) -> Page<Text, Int, Int> {
+    names = @names.get(path.join("/")) else []
+    children = names.sorted().map(name => {
+      is_branch = @names.has((copy path + [name]).join("/"))
+      Child { key: name, id: 0, info: if is_branch { 0 } else { 1 }, is_branch }
+    })
+
+    Page { children }
+  }
+
+  // A summary is a count of files.
+  fn summarize(self, _path: [Text], files: Int) -> Int { files }
+  fn merge(self, edit parent: Int, child: Int, _ending: Ending) { parent += child }
+}
+
+// Runs one slice, and returns the bookmark to save.
+fn run_slice(tree: Folders, saved: Str) -> Text {
+  progress = treewalk.walk(tree, json.decode<BookmarkOf<Folders>>(saved), 2)
+  for event in progress.events {
+    Console.print(match event {
+      :enter(node) => "enter {node.path.join("/")}"
+      :leave(node) => "leave {node.path.join("/")}: {node.ending.name}, files={node.summary}"
+    })
+  }
+
+  if progress.bookmark.is_finished { Console.print("files in all: {progress.bookmark.total}") }
+  json.encode(progress.bookmark)
+}
+
+fn main() {
+  var tree = Folders { names: Map() }
+  tree.names[""] = ["docs", "todo"]
+  tree.names["docs"] = ["a", "b"]
+  saved = run_slice(tree, json.encode(treewalk.start(tree, 0)))
+
+  tree.names[""] = ["todo"]  // docs is removed while the walk is inside it.
+  _ = run_slice(tree, saved)
+}
+```
+
+It prints:
+
+    enter docs
+    enter docs/a
+    leave docs/a: finished, files=1
+    leave docs: vanished, files=1
+    enter todo
+    leave todo: finished, files=1
+    files in all: 2
+
+demo/main.stet does the same for a real folder. Run it until it prints "done":
+
+    stet build demo/main.stet -o tmp/scan
+    tmp/scan tests tmp/bookmark.json -n 5
+
+## When the tree changes
+
+The walk is depth first, in key order, and never goes back.
+
+| Between slices | What the walk does |
+|-|-|
+| A node is added | Enters it if it's ahead of the bookmark. Otherwise it waits for the next walk. |
+| An open branch is removed | Leaves it as `vanished`, with its partial summary. |
+| A node is renamed or moved | Treats that as a removal and an addition, so it may be seen under both paths, or neither. |
+| An open branch's path has another id | Leaves it as `replaced`, enters the new node with `is_replacement`, and carries on from the same place in it. That one ends as `remainder`. |
+
+Every summary goes to `merge` with its ending, so you decide whether a partial one counts.
+
+## Using it well
+
+- **Save the events' effects and the bookmark together,** or else make the effects safe to repeat.
+  A job that stops between the two runs that slice again. Bookmarks and events can be written as
+  JSON or bytes. Run one slice of a walk at a time.
+- **A slice that fails changes nothing.** `walk` passes on your tree's failure, and refuses children
+  that are unsorted or repeated (`OutOfOrder`) and a page that gets no further (`EmptyPage`). To get
+  past a folder that can't be read, have `children` list it as empty.
+- **Page a very wide branch.** Each slice lists every branch on its path again. To keep that cheap,
+  return a few children starting at `from`, and set `has_more`. `from.includes(key)` tests a key.
+- **An id has to stay the same when a branch's contents change.** If you have none, use a constant.
+- **Each event has its own copy of its path,** so a slice's memory grows with its limit times the
+  depth. bench/main.stet walks 11 million nodes, seven levels deep, in about half a second.
+
+## What's proved
+
+These hold for a tree whose listings may change at any time, even during a slice, and for slices of
+any size. They're proved with text keys and integer ids (proved.stet, in the terms of rules.stet).
+
+- In a walk that finishes, a node that keeps its path and its id throughout is entered exactly once,
+  even if branches above it are replaced.
+- No path is entered twice, except by a replacement.
+- Every enter gets one leave, with the same path and id, innermost first.
+- The bookmark has exactly one level for each node that has been entered and not left.
+- A slice that succeeds enters exactly its limit of nodes, not counting replacements, or enters
+  fewer and finishes the walk. A slice always ends, and doesn't panic, if your tree's methods do
+  likewise.
+
+## What's only tested
+
+- That good listings are never refused, and that bad ones are.
+- The summaries, and which ending a leave has.
+- That a node added ahead of the bookmark is entered, and that only listed nodes are.
+- That bookmarks and events read back as they were saved.
+- How often the tree is asked for children, and the demo.
+
+Most of that is checked on random histories of changes, against a plain model. That a finished
+bookmark has no open branches is also checked whenever one is read.
