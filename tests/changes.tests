@@ -1,7 +1,7 @@
 // Walks of a tree that changes between two slices.
 
-import treewalk { walk }
-import ./outline { outline, rest, shown, stopped }
+import treewalk { Ending, From, Page, Tree, walk }
+import ./outline { Outline, outline, rest, shown, stopped }
 
 // Stops just after a/b/m, and shows the rest of the walk once the tree has become `changed`.
 fn resumed_in(changed: Str) -> Text {
@@ -75,4 +75,39 @@ test "a branch that's replaced before every slice doesn't hold the walk up" {
 
 test "a leaf that was left isn't entered again when it becomes a branch" {
   expect resumed_in("a/ a/b/ a/b/m/ a/b/m/x") == "-a/b=2 -a=3"
+}
+
+// A tree that counts a summary only if its ending is one of `counted`.
+data Selective { tree: Outline, counted: List<Ending> }
+
+Selective is Tree {
+  fn children(self, path: [Text], from: From<Text>) -> Page<Text, Int, Int> {
+    @tree.children(path, from)
+  }
+
+  fn summarize(self, _path: [Text], weight: Int) -> Int { weight }
+  fn merge(self, edit parent: Int, child: Int, ending: Ending) {
+    if @counted.has(ending) { parent += child }
+  }
+}
+
+// Stops just after a/b/m, and finishes the walk once the tree has become `changed`.
+fn total_in(changed: Str, counted: List<Ending>) -> Int {
+  bookmark = stopped(outline("a/ a/b/ a/b/m"), 3)
+  walk(Selective { tree: outline(changed), counted }, bookmark, 99).bookmark.total
+}
+
+test "a tree can decide by the ending whether a partial summary counts in its parent" {
+  expect total_in("a/", [:finished]) == 1
+  expect total_in("a/", [:finished, :vanished]) == 3
+  expect total_in("a/ a/b/#2 a/b/x a/b/y", [:finished]) == 1
+  expect total_in("a/ a/b/#2 a/b/x a/b/y", [:finished, :replaced]) == 3
+  expect total_in("a/ a/b/#2 a/b/x a/b/y", [:finished, :remainder]) == 4
+}
+
+test "a tree can decide by the ending whether a partial summary counts in the total" {
+  expect total_in("", [:finished]) == 0
+  expect total_in("", [:vanished]) == 3
+  expect total_in("a/#2 a/c", [:finished, :replaced]) == 1
+  expect total_in("a/#2 a/c", [:finished, :remainder]) == 2
 }

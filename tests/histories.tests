@@ -10,23 +10,33 @@ data Node { path: Route, id: Int, is_branch: Bool }
 // The nodes are sorted by path, which is the order of a depth-first walk.
 data Snapshot { nodes: List<Node>, page_size: Int }
 
-// A summary lists the paths that it covers, so that one which is lost or added twice is noticed.
+// A summary lists the nodes that it covers, so that one which is lost or added twice is noticed.
+// Each has what `summarize` was given for it, and the ending that `merge` was given.
+data Covered { path: Route, info: Node, ending: Ending? = none }
+
+// A child's info is the whole node, so that no other child's can pass for it.
 Snapshot is Tree {
-  fn children(self, path: [Int], from: From<Int>) -> Page<Int, Int, Bool> {
+  fn children(self, path: [Int], from: From<Int>) -> Page<Int, Int, Node> {
     wanted = @nodes
       .filter(node => node.path.size == path.size + 1 and is_within(node.path, path))
       .map(node => Child {
         key: node.path[path.size],
         id: node.id,
-        info: true,
+        info: node,
         is_branch: node.is_branch,
       })
       .filter(child => from.includes(child.key))
     Page { children: copy wanted.first_items(@page_size), has_more: wanted.size > @page_size }
   }
 
-  fn summarize(self, path: [Int], _info: Bool) -> List<Route> { [copy path] }
-  fn merge(self, edit parent: List<Route>, child: List<Route>, _ending: Ending) { parent += child }
+  fn summarize(self, path: [Int], info: Node) -> List<Covered> { [Covered { path, info }] }
+  fn merge(self, edit parent: List<Covered>, child: List<Covered>, ending: Ending) {
+    parent += with_ending(child, ending)
+  }
+}
+
+fn with_ending(summary: [Covered], ending: Ending) -> List<Covered> {
+  [Covered { ..summary[0], ending }].list() + summary[1..]
 }
 
 fn is_within(path: [Int], branch: [Int]) -> Bool { path.first_items(branch.size) == branch }
@@ -89,9 +99,10 @@ fn random_tree(edit rng: random.Rng) -> Snapshot {
   tree
 }
 
-// What a user who saw only the events would know. `since` is a position in `entered`.
+// What a user who saw only the events would know. `since` is a position in `entered`, and in
+// `covered`.
 data Visit { path: Route, id: Int, since: Int, is_replacement: Bool }
-data Observer { entered: List<Visit> = [], open: List<Visit> = [] }
+data Observer { entered: List<Visit> = [], covered: List<Covered> = [], open: List<Visit> = [] }
 
 // Checks that enters and leaves pair up, and that each summary covers just what lay between them.
 fn Observer.see(edit self, events: [EventOf<Snapshot>], bookmark: BookmarkOf<Snapshot>) {
@@ -99,6 +110,7 @@ fn Observer.see(edit self, events: [EventOf<Snapshot>], bookmark: BookmarkOf<Sna
     match event {
       :enter(node) => {
         expect node.path[..node.path.size - 1] == @open_path()
+        expect node.info == Node { path: node.path, id: node.id, is_branch: node.is_branch }
         visit = Visit {
           path: node.path,
           id: node.id,
@@ -107,12 +119,14 @@ fn Observer.see(edit self, events: [EventOf<Snapshot>], bookmark: BookmarkOf<Sna
         }
 
         @entered.push(visit)
+        @covered.push(Covered { path: node.path, info: node.info })
         @open.push(visit)
       }
       :leave(node) => {
         visit = @open.pop() else panic("a leave had no enter")
         expect node.path == visit.path and node.id == visit.id
-        expect node.summary == @entered[visit.since..].map(below => below.path)
+        expect node.summary == @covered[visit.since..]
+        @covered[visit.since].ending = node.ending
         expect node.ending != if visit.is_replacement { Ending.finished } else { Ending.remainder }
       }
     }
@@ -120,6 +134,10 @@ fn Observer.see(edit self, events: [EventOf<Snapshot>], bookmark: BookmarkOf<Sna
 
   expect bookmark.levels.map(level => level.key) == @open_path()
   expect bookmark.levels.map(level => level.id) == @open.map(visit => visit.id)
+  expect bookmark.total + bookmark.levels.flat_map(level => level.summary) == @covered
+
+  // A leaf is left in the slice that entered it.
+  expect @open.all(visit => @covered[visit.since].info.is_branch)
 }
 
 fn Observer.open_path(self) -> Route { @open.last()?.path else [] }
@@ -131,7 +149,7 @@ fn Observer.new_paths(self) -> List<Route> {
 // `lasting` has the nodes that kept their path throughout.
 fn Observer.see_end(self, bookmark: BookmarkOf<Snapshot>, lasting: [Node]) {
   expect @open.is_empty()
-  expect bookmark.total == @entered.map(visit => visit.path)
+  expect bookmark.total == @covered
   for node in lasting {
     expect @entered.count(visit => visit.path == node.path) == 1
     expect @entered.any(visit => visit.path == node.path and visit.id == node.id)
@@ -141,7 +159,7 @@ fn Observer.see_end(self, bookmark: BookmarkOf<Snapshot>, lasting: [Node]) {
 fn check_endings(events: [EventOf<Snapshot>], tree: Snapshot) {
   for event in events {
     match event {
-      :enter(node) => expect tree.id_at(node.path) == node.id
+      :enter(node) => expect tree.nodes.has(node.info)
       :leave(node) => match tree.id_at(node.path) {
         none => expect node.ending is :vanished
         some(id) if id != node.id => expect node.ending is :replaced
@@ -188,25 +206,27 @@ test "the rules hold whatever changes between slices" (seed: u32) {
 }
 
 port Storage {
-  list(path: [Int], from: From<Int>) -> Page<Int, Int, Bool>
+  list(path: [Int], from: From<Int>) -> Page<Int, Int, Node>
 }
 
 data Live {}
 
 Live is Tree {
-  fn children(self, path: [Int], from: From<Int>) -> Page<Int, Int, Bool> {
+  fn children(self, path: [Int], from: From<Int>) -> Page<Int, Int, Node> {
     Storage.list(path, from)
   }
 
-  fn summarize(self, path: [Int], _info: Bool) -> List<Route> { [copy path] }
-  fn merge(self, edit parent: List<Route>, child: List<Route>, _ending: Ending) { parent += child }
+  fn summarize(self, path: [Int], info: Node) -> List<Covered> { [Covered { path, info }] }
+  fn merge(self, edit parent: List<Covered>, child: List<Covered>, ending: Ending) {
+    parent += with_ending(child, ending)
+  }
 }
 
 // Storage that may change each time that it's listed, as a real disk does.
 data Restless { tree: Snapshot, lasting: List<Node>, rng: random.Rng }
 
 Restless is Storage {
-  fn list(edit self, path: [Int], from: From<Int>) -> Page<Int, Int, Bool> {
+  fn list(edit self, path: [Int], from: From<Int>) -> Page<Int, Int, Node> {
     if @rng.below(4) == 0 {
       @tree.change(path, edit @rng)
       @lasting.retain(node => @tree.id_at(node.path) == node.id)

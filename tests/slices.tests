@@ -48,3 +48,12 @@ test "a leaf isn't asked for children" {
   tree = outline("a a/x")
   expect rest(tree, start(tree, 0)) == "+a -a=1"
 }
+
+test "an enter says whether its node is a branch, even an empty one" {
+  tree = outline("a/ a/x b/ c")
+  kinds = walk(tree, start(tree, 0), 9).events.filter_map(event => {
+    if event is :enter(node) { node.is_branch } else { none }
+  })
+
+  expect kinds == [true, false, true, false]
+}
