@@ -1,8 +1,11 @@
 // This file is only here for its proofs. A generic function is proved for the types that it's
 // given, so this gives `walk` a tree that may answer anything, and differently each time.
 
-import ./rules { Lasting, Open, entered_paths, new_paths, open_after, open_in, visits_left }
-import ./treewalk { BookmarkOf, Ending, EventOf, From, Limit, Page, Progress, Tree }
+import ./rules {
+  Lasting, Open, entered_paths, is_below, is_good_page, is_in_order, is_wanted, new_paths,
+  open_after, open_in, visits_left,
+}
+import ./treewalk { BookmarkOf, ChildOf, Ending, EventOf, From, Limit, Page, Progress, Tree }
 
 pub data Failed {}
 
@@ -13,15 +16,18 @@ pub port Answers {
   limit() -> Limit
 }
 
-// Its only rule is that it keeps listing one node, if it has one, and that may be any node.
-pub data AnyTree { node: Lasting<Text, Int>? }
+// Its fields say which promises it makes, and it may make none. It fails in place of giving an
+// answer that would break one.
+pub data AnyTree { node: Lasting<Text, Int>?, is_orderly: Bool }
 
 pub AnyTree is Tree {
   spec fn lasting(self) -> Lasting<Text, Int>? { @node }
+  spec fn is_orderly(self) -> Bool { @is_orderly }
 
   fn children(self, path: [Text], from: From<Text>) -> Page<Text, Int, Int> fails Failed {
     page = Answers.children(path, from)
     if @node is some(node) and drops(page, path, from, node) { fail Failed {} }
+    if @is_orderly and not is_good(page, from) { fail Failed {} }
     page
   }
 
@@ -39,6 +45,11 @@ fn drops(
   from: From<Text>,
   node: Lasting<Text, Int>,
 ) -> Bool {
+  claim result
+    == (is_below(node.path, path)
+      and is_wanted(node.path[path.size], from)
+      and not node.is_offered(path, page.children, page.has_more))
+
   key = node.path.get(path.size) else return false
   if node.path[..path.size] != path or not from.includes(key) { return false }
 
@@ -52,9 +63,29 @@ fn drops(
   )
 }
 
+fn is_sorted(children: [ChildOf<AnyTree>]) -> Bool {
+  claim result == is_in_order(children)
+
+  for at in 1..children.size {
+    if children[at - 1].key >= children[at].key { return false }
+  }
+
+  true
+}
+
+fn is_good(page: Page<Text, Int, Int>, from: From<Text>) -> Bool {
+  claim result == is_good_page(page, from)
+
+  is_sorted(page.children)
+    and (not page.has_more or page.children.any(child => from.includes(child.key)))
+}
+
 pub fn one_slice(tree: AnyTree, bookmark: BookmarkOf<AnyTree>, limit: Limit) -> Progress<AnyTree> {
   claim never panics
   claim terminates
+
+  // With good listings, a slice fails only if the tree does.
+  claim if tree.is_orderly and fails { fails Failed {} }
 
   treewalk.walk(tree, bookmark, limit)
 }

@@ -2,7 +2,7 @@
 
 pub module
 
-import ./treewalk { Bookmark, Child, Event }
+import ./treewalk { Bookmark, Child, Event, From, Page }
 
 // The nodes that have been entered and not left, outermost first.
 pub spec data Open<K, I> { keys: List<K>, ids: List<I> }
@@ -106,5 +106,23 @@ pub spec fn Lasting.is_known<K: Equal, I: Equal, S>(self, bookmark: Bookmark<K, 
     open.ids[depth - 1] == @id
   } else {
     true
+  }
+}
+
+pub spec fn is_in_order<K: Ordered, I, N>(children: [Child<K, I, N>]) -> Bool {
+  every at in 1..children.size { children[at - 1].key < children[at].key }
+}
+
+// Whether a page is in order, and either has a child that was asked for or is the last.
+pub spec fn is_good_page<K: Ordered, I, N>(page: Page<K, I, N>, from: From<K>) -> Bool {
+  is_in_order(page.children)
+    and (not page.has_more or any child in page.children { is_wanted(child.key, from) })
+}
+
+pub spec fn is_wanted<K: Ordered>(key: K, from: From<K>) -> Bool {
+  match from {
+    :first => true
+    :at(lowest) => lowest <= key
+    :after(passed) => passed < key
   }
 }

@@ -38,6 +38,8 @@ pub fn Siblings.find(edit self, tree: T, path: [T.Key], key: T.Key) -> ChildOf<T
     }
   }
 
+  claim if tree.is_orderly() { never fails OutOfOrder { .. } | EmptyPage { .. } }
+
   @seek(tree, path, :at(key))
   if @waiting.last() is some(child) and child.key == key { @waiting.pop() } else { none }
 }
@@ -58,6 +60,8 @@ pub fn Siblings.next_after(edit self, tree: T, path: [T.Key], after: T.Key?) -> 
       }
   }
 
+  claim if tree.is_orderly() { never fails OutOfOrder { .. } | EmptyPage { .. } }
+
   @seek(tree, path, if after is some(key) { :after(key) } else { :first })
   @waiting.pop()
 }
@@ -69,6 +73,8 @@ fn Siblings.seek(edit self, tree: T, path: [T.Key], from: From<T.Key>) {
   claim if succeeds and tree.lasting() is some(node) and (old self).leads_to(node, path) {
     if from.includes(node.path[path.size]) { @leads_to(node, path) }
   }
+
+  claim if tree.is_orderly() { never fails OutOfOrder { .. } | EmptyPage { .. } }
 
   @skip_to(from)
   if not @waiting.is_empty() or not @has_more { return }

@@ -7,7 +7,10 @@ pub module
 
 import bytes { Bytes }
 import json { Json }
-import ./rules { Lasting, entered_paths, is_below, new_paths, open_after, open_in, visits_left }
+import ./rules {
+  Lasting, entered_paths, is_below, is_good_page, is_wanted, new_paths, open_after, open_in,
+  visits_left,
+}
 import ./walker
 
 // A hierarchy to walk. A path is the list of keys that leads from the top to a node. The top
@@ -29,7 +32,7 @@ pub trait Tree {
 
   // Lists the present children of a branch, or of the top, in ascending order of key. Those before
   // `from` aren't needed, and are passed over if you list them anyway. If the branch has just gone,
-  // list nothing. The claim asks nothing of a tree that doesn't define `lasting`.
+  // list nothing. The claims ask nothing of a tree that leaves out the spec members below.
   children(self, path: [Self.Key], from: From<Self.Key>) -> Page<Self.Key, Self.Id, Self.Info>
     fails Self.Failure
     claim if succeeds and @lasting() is some(node) and is_below(node.path, path) {
@@ -37,6 +40,7 @@ pub trait Tree {
         node.is_offered(path, result.children, result.has_more)
       }
     }
+    claim if succeeds and @is_orderly() { is_good_page(result, from) }
 
   // Returns the summary of a node by itself. It's called when the node is entered.
   summarize(self, path: [Self.Key], info: Self.Info) -> Self.Summary fails Self.Failure
@@ -44,8 +48,13 @@ pub trait Tree {
   // Adds a child's summary to its parent's. It's called when the child is left.
   merge(self, edit parent: Self.Summary, child: Self.Summary, ending: Ending)
 
-  // This is only for proofs, and you can leave it out. It names a node that's always listed.
+  // The rest is only for proofs, and you can leave it out. Each is a promise that a tree may make.
+
+  // Names a node that's always listed.
   spec lasting(self) -> Lasting<Self.Key, Self.Id>? { none }
+
+  // Whether every page is in order, and gets further unless it's the last.
+  spec is_orderly(self) -> Bool { false }
 }
 
 // A node, as its parent lists it. The walk asks only a branch for its children.
@@ -59,6 +68,8 @@ pub type From<K> = first | at(K) | after(K)
 
 // Whether a child with this key is wanted.
 pub fn From.includes<K: Ordered>(self, key: K) -> Bool {
+  claim result == is_wanted(key, self)
+
   match self {
     :first => true
     :at(lowest) => key >= lowest
@@ -168,6 +179,9 @@ pub fn walk<T: Tree>(tree: T, bookmark: BookmarkOf<T>, limit: Limit) -> Progress
       and entered_paths(result.events).count_of(node.path) + visits_left(result.bookmark, node.path)
         == visits_left(bookmark, node.path)
   }
+
+  // Good listings are never refused.
+  claim if tree.is_orderly() { never fails OutOfOrder { .. } | EmptyPage { .. } }
 
   if bookmark.is_finished { return Progress { events: [], bookmark } }
   walker.run(tree, bookmark, limit)

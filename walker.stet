@@ -7,7 +7,8 @@ import ./rules {
 }
 import ./siblings { Siblings }
 import ./treewalk {
-  BookmarkOf, ChildOf, Ending, Enter, EventOf, Leave, Level, Limit, Progress, Tree,
+  BookmarkOf, ChildOf, EmptyPage, Ending, Enter, EventOf, Leave, Level, Limit, OutOfOrder, Progress,
+  Tree,
 }
 
 pub fn run<T: Tree>(tree: T, bookmark: BookmarkOf<T>, limit: Limit) -> Progress<T> {
@@ -33,6 +34,8 @@ pub fn run<T: Tree>(tree: T, bookmark: BookmarkOf<T>, limit: Limit) -> Progress<
       and entered_paths(result.events).count_of(node.path) + visits_left(result.bookmark, node.path)
         == visits_left(bookmark, node.path)
   }
+
+  claim if tree.is_orderly() { never fails OutOfOrder { .. } | EmptyPage { .. } }
 
   var walker = Walker<T> {
     bookmark,
@@ -93,6 +96,8 @@ fn Walker.check_path(edit self, tree: T) {
   claim if succeeds {
     every path: List<T.Key> { @visits(path) <= (old self).visits(path) }
   }
+
+  claim if tree.is_orderly() { never fails OutOfOrder { .. } | EmptyPage { .. } }
 
   for depth, level in @bookmark.levels {
     invariant @frames.size == depth + 1 and frames_fit(@frames, @path)
@@ -197,6 +202,7 @@ fn Walker.step(edit self, tree: T) -> Bool {
 
   proved require @follows(tree)
   claim if succeeds { @follows(tree) }
+  claim if tree.is_orderly() { never fails OutOfOrder { .. } | EmptyPage { .. } }
 
   if @frames[@path.size].children.next_after(tree, @path, @bookmark.after) is some(child) {
     @enter(tree, child, is_replacement: false)

@@ -1,6 +1,6 @@
 // Listings that are refused, and trees that fail.
 
-import treewalk { Ending, From, OutOfOrder, Page, Tree, start, walk }
+import treewalk { Bookmark, Child, EmptyPage, Ending, From, OutOfOrder, Page, Tree, start, walk }
 import ./outline { Outline, outline, stopped }
 
 test "children that are out of order are refused" {
@@ -20,6 +20,42 @@ test "a branch isn't taken to have vanished because its siblings are out of orde
 test "a refusal says where the trouble is" {
   failure = OutOfOrder<Int> { path: [1, 2], key: 7 }
   expect "{failure}" == "the children of [1, 2] are out of order or repeated at 7"
+}
+
+// Gives the same page of leaves whatever it's asked.
+data OnePage { keys: List<Int>, has_more: Bool }
+
+OnePage is Tree {
+  fn children(self, _path: [Int], _from: From<Int>) -> Page<Int, Int, Int> {
+    children = @keys.map(key => Child { key, id: 0, info: 0, is_branch: false })
+    Page { children, has_more: @has_more }
+  }
+
+  fn summarize(self, _path: [Int], _info: Int) -> Int { 1 }
+  fn merge(self, edit parent: Int, child: Int, _ending: Ending) { parent += child }
+}
+
+test "every small page is refused if it's bad, and only then" {
+  keys = List.filled_by(each(0..=3), _ => each(0..3))
+  tree = OnePage { keys, has_more: each(false, true) }
+  passed = each(-1..3)
+  bookmark = Bookmark<Int, Int, Int> {
+    levels: [],
+    after: if passed < 0 { none } else { passed },
+    total: 0,
+    is_finished: false,
+  }
+
+  next = keys.first_where(key => key > passed)
+  if keys != Set.of(keys).keys().sorted() {
+    expect walk(tree, bookmark, 1) fails OutOfOrder { path: [], .. }
+  } else if next is some(key) {
+    expect walk(tree, bookmark, 1).bookmark.after == key
+  } else if tree.has_more {
+    expect walk(tree, bookmark, 1) fails EmptyPage { path: [] }
+  } else {
+    expect walk(tree, bookmark, 1).bookmark.is_finished
+  }
 }
 
 // A tree that can't list or summarize one path.
