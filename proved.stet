@@ -2,10 +2,10 @@
 // given, so this gives `walk` a tree that may answer anything, and differently each time.
 
 import ./rules {
-  Lasting, Open, entered_paths, is_below, is_good_page, is_in_order, is_wanted, new_paths,
-  open_after, open_in, visits_left,
+  Lasting, Open, entered_paths, is_below, is_founded, is_good_page, is_in_order, is_wanted,
+  new_paths, open_after, open_in, visits_left,
 }
-import ./treewalk { BookmarkOf, ChildOf, Ending, EventOf, From, Limit, Page, Progress, Tree }
+import ./treewalk { BookmarkOf, Child, ChildOf, Ending, EventOf, From, Limit, Page, Progress, Tree }
 
 pub data Failed {}
 
@@ -18,16 +18,27 @@ pub port Answers {
 
 // Its fields say which promises it makes, and it may make none. It fails in place of giving an
 // answer that would break one.
-pub data AnyTree { node: Lasting<Text, Int>?, is_orderly: Bool }
+pub data AnyTree {
+  node: Lasting<Text, Int>?,
+  is_orderly: Bool,
+  // Each path and child that its pages may have, not counting pages that are out of order.
+  listed: Set<(List<Text>, Child<Text, Int, Int>)>?,
+}
 
 pub AnyTree is Tree {
   spec fn lasting(self) -> Lasting<Text, Int>? { @node }
   spec fn is_orderly(self) -> Bool { @is_orderly }
 
+  spec fn may_list(self, path: [Text], child: ChildOf<AnyTree>) -> Bool { @allows(path, child) }
+
   fn children(self, path: [Text], from: From<Text>) -> Page<Text, Int, Int> fails Failed {
     page = Answers.children(path, from)
     if @node is some(node) and drops(page, path, from, node) { fail Failed {} }
     if @is_orderly and not is_good(page, from) { fail Failed {} }
+    if is_sorted(page.children) and not page.children.all(child => @allows(path, child)) {
+      fail Failed {}
+    }
+
     page
   }
 
@@ -36,6 +47,10 @@ pub AnyTree is Tree {
   fn merge(self, edit parent: Int, child: Int, ending: Ending) {
     parent = Answers.merge(parent, child, ending)
   }
+}
+
+fn AnyTree.allows(self, path: [Text], child: ChildOf<AnyTree>) -> Bool {
+  if @listed is some(listed) { listed.has((copy path, child)) } else { true }
 }
 
 // Whether this page shows that the node is no longer at its path.
@@ -86,6 +101,9 @@ pub fn one_slice(tree: AnyTree, bookmark: BookmarkOf<AnyTree>, limit: Limit) -> 
 
   // With good listings, a slice fails only if the tree does.
   claim if tree.is_orderly and fails { fails Failed {} }
+  claim if succeeds {
+    every event in result.events { is_founded(tree, bookmark, event) }
+  }
 
   treewalk.walk(tree, bookmark, limit)
 }

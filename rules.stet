@@ -2,7 +2,7 @@
 
 pub module
 
-import ./treewalk { Bookmark, Child, Event, From, Page }
+import ./treewalk { Bookmark, BookmarkOf, Child, Enter, Event, EventOf, From, Page, Tree }
 
 // The nodes that have been entered and not left, outermost first.
 pub spec data Open<K, I> { keys: List<K>, ids: List<I> }
@@ -125,4 +125,27 @@ pub spec fn is_wanted<K: Ordered>(key: K, from: From<K>) -> Bool {
     :at(lowest) => lowest <= key
     :after(passed) => passed < key
   }
+}
+
+// The id of the node that's open at this path, if there is one.
+pub spec fn open_id<K: Equal, I, S>(bookmark: Bookmark<K, I, S>, path: [K]) -> I? {
+  open = open_in(bookmark)
+  if 0 < path.size <= open.keys.size and open.keys[..path.size] == path {
+    open.ids[path.size - 1]
+  } else {
+    none
+  }
+}
+
+// The child that an enter describes.
+pub spec fn child_in<K, I, N>(node: Enter<K, I, N>) -> Child<K, I, N>? {
+  Child { key: try node.path.last(), id: node.id, info: node.info, is_branch: node.is_branch }
+}
+
+// Whether the tree gave grounds for an event, in a slice that began at `bookmark`.
+pub spec fn is_founded<T: Tree>(tree: T, bookmark: BookmarkOf<T>, event: EventOf<T>) -> Bool {
+  :enter(node) = event else return true
+  child = child_in(node) else return false
+  tree.may_list(node.path[..node.path.size - 1], child)
+    and (not node.is_replacement or (open_id(bookmark, node.path) is some(id) and id != node.id))
 }

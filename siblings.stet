@@ -20,6 +20,11 @@ pub spec fn Siblings.leads_to(self, node: Lasting<T.Key, T.Id>, path: [T.Key]) -
   is_below(node.path, path) and @is_sorted() and node.is_offered(path, @waiting, @has_more)
 }
 
+// Whether every waiting child came from a page of `path` that was in order.
+pub spec fn Siblings.are_listed(self, tree: T, path: [T.Key]) -> Bool {
+  every child in @waiting { tree.may_list(path, child) }
+}
+
 pub fn Siblings.unread() -> Siblings<T> { Siblings { waiting: [], has_more: true } }
 
 pub fn Siblings.below(node: ChildOf<T>) -> Siblings<T> {
@@ -36,6 +41,10 @@ pub fn Siblings.find(edit self, tree: T, path: [T.Key], key: T.Key) -> ChildOf<T
     } else {
       key > wanted or @leads_to(node, path)
     }
+  }
+
+  claim if succeeds and (old self).are_listed(tree, path) {
+    @are_listed(tree, path) and if result is some(child) { tree.may_list(path, child) }
   }
 
   claim if tree.is_orderly() { never fails OutOfOrder { .. } | EmptyPage { .. } }
@@ -60,6 +69,10 @@ pub fn Siblings.next_after(edit self, tree: T, path: [T.Key], after: T.Key?) -> 
       }
   }
 
+  claim if succeeds and (old self).are_listed(tree, path) {
+    @are_listed(tree, path) and if result is some(child) { tree.may_list(path, child) }
+  }
+
   claim if tree.is_orderly() { never fails OutOfOrder { .. } | EmptyPage { .. } }
 
   @seek(tree, path, if after is some(key) { :after(key) } else { :first })
@@ -74,6 +87,7 @@ fn Siblings.seek(edit self, tree: T, path: [T.Key], from: From<T.Key>) {
     if from.includes(node.path[path.size]) { @leads_to(node, path) }
   }
 
+  claim if succeeds and (old self).are_listed(tree, path) { @are_listed(tree, path) }
   claim if tree.is_orderly() { never fails OutOfOrder { .. } | EmptyPage { .. } }
 
   @skip_to(from)

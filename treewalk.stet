@@ -8,8 +8,8 @@ pub module
 import bytes { Bytes }
 import json { Json }
 import ./rules {
-  Lasting, entered_paths, is_below, is_good_page, is_wanted, new_paths, open_after, open_in,
-  visits_left,
+  Lasting, entered_paths, is_below, is_founded, is_good_page, is_in_order, is_wanted, new_paths,
+  open_after, open_in, visits_left,
 }
 import ./walker
 
@@ -41,6 +41,9 @@ pub trait Tree {
       }
     }
     claim if succeeds and @is_orderly() { is_good_page(result, from) }
+    claim if succeeds and is_in_order(result.children) {
+      every child in result.children { @may_list(path, child) }
+    }
 
   // Returns the summary of a node by itself. It's called when the node is entered.
   summarize(self, path: [Self.Key], info: Self.Info) -> Self.Summary fails Self.Failure
@@ -55,6 +58,11 @@ pub trait Tree {
 
   // Whether every page is in order, and gets further unless it's the last.
   spec is_orderly(self) -> Bool { false }
+
+  // Whether a page of this branch that's in order may have this child.
+  spec may_list(self, _path: [Self.Key], _child: Child<Self.Key, Self.Id, Self.Info>) -> Bool {
+    true
+  }
 }
 
 // A node, as its parent lists it. The walk asks only a branch for its children.
@@ -178,6 +186,11 @@ pub fn walk<T: Tree>(tree: T, bookmark: BookmarkOf<T>, limit: Limit) -> Progress
     node.is_known(result.bookmark)
       and entered_paths(result.events).count_of(node.path) + visits_left(result.bookmark, node.path)
         == visits_left(bookmark, node.path)
+  }
+
+  // A node is entered only as it was listed, and as a replacement only if its path's id changed.
+  claim if succeeds {
+    every event in result.events { is_founded(tree, bookmark, event) }
   }
 
   // Good listings are never refused.

@@ -3,7 +3,8 @@
 part proofs/walker
 
 import ./rules {
-  Lasting, entered_paths, is_below, is_beyond, new_paths, open_after, open_in, visits_left,
+  Lasting, entered_paths, is_below, is_beyond, is_founded, new_paths, open_after, open_id, open_in,
+  visits_left,
 }
 import ./siblings { Siblings }
 import ./treewalk {
@@ -35,6 +36,10 @@ pub fn run<T: Tree>(tree: T, bookmark: BookmarkOf<T>, limit: Limit) -> Progress<
         == visits_left(bookmark, node.path)
   }
 
+  claim if succeeds {
+    every event in result.events { is_founded(tree, bookmark, event) }
+  }
+
   claim if tree.is_orderly() { never fails OutOfOrder { .. } | EmptyPage { .. } }
 
   var walker = Walker<T> {
@@ -58,6 +63,9 @@ pub fn run<T: Tree>(tree: T, bookmark: BookmarkOf<T>, limit: Limit) -> Progress<
 
     // A node that's always listed is never passed without being entered.
     invariant walker.follows(tree)
+
+    // Only what was listed is entered.
+    invariant walker.has_grounds(tree) and walker.has_listed_frames(tree, walker.path)
     decreases (limit - entered, walker.path.size, if walker.bookmark.is_finished { 0 } else { 1 })
 
     walker.switch_to_replacements(tree)
@@ -97,10 +105,12 @@ fn Walker.check_path(edit self, tree: T) {
     every path: List<T.Key> { @visits(path) <= (old self).visits(path) }
   }
 
+  claim if succeeds { @has_grounds(tree) and @has_listed_frames(tree, @path) }
   claim if tree.is_orderly() { never fails OutOfOrder { .. } | EmptyPage { .. } }
 
   for depth, level in @bookmark.levels {
     invariant @frames.size == depth + 1 and frames_fit(@frames, @path)
+    invariant @has_listed_frames(tree, @path)
     invariant if @watched(tree) is some(node) {
       (every above in 0..depth { @awaits(above, node) })
         and (node.path != @path[..depth] or @frames[depth].replacement is none)
@@ -116,6 +126,7 @@ fn Walker.check_path(edit self, tree: T) {
   while @path.size >= @frames.size {
     invariant @is_nested() and new_paths(@events) == new_paths(old @events)
     invariant frames_fit(@frames, @path)
+    invariant @has_grounds(tree) and @has_listed_frames(tree, @path)
     invariant @follows(tree) and not @bookmark.is_finished
     invariant if @watched(tree) is some(node) and @path.size >= @frames.size {
       node.path.size < @frames.size or node.path[..@frames.size] != @path[..@frames.size]
@@ -143,6 +154,8 @@ fn Walker.switch_to_replacements(edit self, tree: T) {
   claim identical(@origin, old @origin)
   proved require @follows(tree)
   claim if succeeds { @follows(tree) }
+  proved require @has_grounds(tree) and @has_listed_frames(tree, @path)
+  claim if succeeds { @has_grounds(tree) and @has_listed_frames(tree, @path) }
 
   if @frames[@path.size].replacement is none { return }
 
@@ -150,6 +163,7 @@ fn Walker.switch_to_replacements(edit self, tree: T) {
   while @frames[@path.size].replacement is not none {
     invariant @is_nested() and not @bookmark.is_finished
     invariant @path.size <= old @path.size and @path == (old @path)[..@path.size]
+    invariant @has_grounds(tree) and @has_listed_frames(tree, old @path)
     invariant every depth in @path.size + 1..@frames.size { @frames[depth].replacement is not none }
     invariant new_paths(@events) == new_paths(old @events)
     invariant entered_paths(@events) == entered_paths(old @events)
@@ -161,6 +175,7 @@ fn Walker.switch_to_replacements(edit self, tree: T) {
   while @path.size + 1 < @frames.size {
     invariant @is_nested() and not @bookmark.is_finished
     invariant @path.size <= old @path.size and @path == (old @path)[..@path.size]
+    invariant @has_grounds(tree) and @has_listed_frames(tree, old @path)
     invariant @frames.size == old @frames.size and frames_fit(@frames, old @path)
     invariant every depth in @path.size + 1..@frames.size { @frames[depth].replacement is not none }
     invariant new_paths(@events) == new_paths(old @events)
@@ -202,6 +217,8 @@ fn Walker.step(edit self, tree: T) -> Bool {
 
   proved require @follows(tree)
   claim if succeeds { @follows(tree) }
+  proved require @has_grounds(tree) and @has_listed_frames(tree, @path)
+  claim if succeeds { @has_grounds(tree) and @has_listed_frames(tree, @path) }
   claim if tree.is_orderly() { never fails OutOfOrder { .. } | EmptyPage { .. } }
 
   if @frames[@path.size].children.next_after(tree, @path, @bookmark.after) is some(child) {
@@ -246,6 +263,13 @@ fn Walker.enter(edit self, tree: T, child: ChildOf<T>, is_replacement: Bool) {
     open_in(@bookmark).ids == open_in(old @bookmark).ids + [child.id]
   }
 
+  proved require @has_grounds(tree) and tree.may_list(@path, child)
+  proved require if is_replacement {
+    open_id(@origin, @path + [child.key]) is some(id) and id != child.id
+  }
+
+  claim if succeeds { @has_grounds(tree) }
+
   @path.push(child.key)
   summary = tree.summarize(@path, child.info)
   @bookmark.levels.push(Level { key: child.key, id: child.id, summary, is_replacement })
@@ -269,6 +293,7 @@ fn Walker.leave(edit self, tree: T, ending: Ending) {
   claim identical(@origin, old @origin)
     and identical(@frames, old @frames)
     and not @bookmark.is_finished
+  claim if (old self).has_grounds(tree) { @has_grounds(tree) }
 
   level = @bookmark.levels.pop() else panic("only an open node is left")
   if edit @bookmark.levels.last() is some(parent) {

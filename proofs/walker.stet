@@ -57,3 +57,21 @@ spec fn Walker.follows(self, tree: T) -> Bool {
   node = @watched(tree) else return true
   @has_counted(node) and every depth in 0..@frames.size { @awaits(depth, node) }
 }
+
+// The tree gave grounds for every event so far.
+spec fn Walker.has_grounds(self, tree: T) -> Bool {
+  every event in @events { is_founded(tree, @origin, event) }
+}
+
+// The frames hold only what the tree listed along `path`.
+spec fn Walker.has_listed_frames(self, tree: T, path: [T.Key]) -> Bool {
+  @frames.size <= path.size + 1 and every depth, frame in @frames {
+    frame.children.are_listed(tree, path[..depth])
+      and if frame.replacement is some(node) {
+        depth > 0
+          and tree.may_list(path[..depth - 1], node)
+          and open_id(@origin, path[..depth]) is some(id)
+          and id != node.id
+      }
+  }
+}
