@@ -3,7 +3,7 @@
 
 import ./rules {
   Lasting, Open, entered_paths, is_below, is_founded, is_good_page, is_in_order, is_wanted,
-  new_paths, open_after, open_in, visits_left,
+  new_paths, open_after, open_in, summaries_after, summaries_in, visits_left,
 }
 import ./treewalk { BookmarkOf, Child, ChildOf, Ending, EventOf, From, Limit, Page, Progress, Tree }
 
@@ -23,13 +23,25 @@ pub data AnyTree {
   is_orderly: Bool,
   // Each path and child that its pages may have, not counting pages that are out of order.
   listed: Set<(List<Text>, Child<Text, Int, Int>)>?,
+  sums: Sums?,
 }
+
+// Any functions for `summarize` and `merge`. A walk makes only so many calls, so tables can stand
+// for them.
+pub data Sums { own: Map<(List<Text>, Int), Int>, merged: Map<(Int, Int, Ending), Int> }
 
 pub AnyTree is Tree {
   spec fn lasting(self) -> Lasting<Text, Int>? { @node }
   spec fn is_orderly(self) -> Bool { @is_orderly }
 
   spec fn may_list(self, path: [Text], child: ChildOf<AnyTree>) -> Bool { @allows(path, child) }
+
+  spec fn has_pure_summaries(self) -> Bool { @sums is not none }
+  spec fn summary_of(self, path: [Text], info: Int) -> Int? { (try @sums).own.get((path, info)) }
+
+  spec fn merged(self, parent: Int, child: Int, ending: Ending) -> Int? {
+    (try @sums).merged.get((parent, child, ending)) else 0
+  }
 
   fn children(self, path: [Text], from: From<Text>) -> Page<Text, Int, Int> fails Failed {
     page = Answers.children(path, from)
@@ -42,10 +54,20 @@ pub AnyTree is Tree {
     page
   }
 
-  fn summarize(self, path: [Text], info: Int) -> Int fails Failed { Answers.summarize(path, info) }
+  fn summarize(self, path: [Text], info: Int) -> Int fails Failed {
+    if @sums is some(sums) {
+      sums.own.get((copy path, info)) else fail Failed {}
+    } else {
+      Answers.summarize(path, info)
+    }
+  }
 
   fn merge(self, edit parent: Int, child: Int, ending: Ending) {
-    parent = Answers.merge(parent, child, ending)
+    parent = if @sums is some(sums) {
+      sums.merged.get((parent, child, ending)) else 0
+    } else {
+      Answers.merge(parent, child, ending)
+    }
   }
 }
 
@@ -108,19 +130,25 @@ pub fn one_slice(tree: AnyTree, bookmark: BookmarkOf<AnyTree>, limit: Limit) -> 
   treewalk.walk(tree, bookmark, limit)
 }
 
-// Returns the events of a whole walk, in slices of any sizes. A slice that fails is tried again.
-pub fn whole_walk(tree: AnyTree) -> List<EventOf<AnyTree>> {
+// Returns the events and the last bookmark of a whole walk, in slices of any sizes. A slice that
+// fails is tried again.
+pub fn whole_walk(tree: AnyTree) -> Progress<AnyTree> {
   spec nothing = Open<Text, Int> { keys: [], ids: [] }
 
   // Every enter gets one leave.
-  claim open_after(nothing, result) == nothing
+  claim open_after(nothing, result.events) == nothing
 
   // No path is entered twice, unless by a replacement.
-  claim every path: List<Text> { new_paths(result).count_of(path) <= 1 }
+  claim every path: List<Text> { new_paths(result.events).count_of(path) <= 1 }
 
   // A node that keeps its path throughout is entered exactly once.
   claim if tree.node is some(node) and not node.path.is_empty() {
-    entered_paths(result).count_of(node.path) == 1
+    entered_paths(result.events).count_of(node.path) == 1
+  }
+
+  // Every summary is right, wherever the slices ended.
+  claim if tree.sums is not none {
+    summaries_after(tree, [0], result.events) == [result.bookmark.total]
   }
 
   var bookmark = treewalk.start(tree, 0), events = List<EventOf<AnyTree>>()
@@ -136,13 +164,18 @@ pub fn whole_walk(tree: AnyTree) -> List<EventOf<AnyTree>> {
         and entered_paths(events).count_of(node.path) + visits_left(bookmark, node.path) == 1
     }
 
+    invariant if tree.sums is not none {
+      summaries_after(tree, [0], events) == summaries_in(bookmark)
+    }
+
     progress = treewalk.walk(tree, bookmark, Answers.limit()) catch _ { continue }
     proof slices_join(nothing, events, progress.events)
+    proof summaries_join(tree, [0], events, progress.events)
     events += progress.events
     bookmark = progress.bookmark
   }
 
-  events
+  Progress { events, bookmark }
 }
 
 proof fn slices_join(
@@ -157,4 +190,19 @@ proof fn slices_join(
   }
 
   if later.size > 0 { slices_join(first, earlier, later[..later.size - 1]) }
+}
+
+proof fn summaries_join(
+  tree: AnyTree,
+  first: [Int],
+  earlier: [EventOf<AnyTree>],
+  later: [EventOf<AnyTree>],
+) {
+  claim if summaries_after(tree, first, earlier) is some(summaries) {
+    summaries_after(tree, first, earlier + later) == summaries_after(tree, summaries, later)
+  }
+
+  if later.size > 0 {
+    summaries_join(tree, first, earlier, later[..later.size - 1])
+  }
 }

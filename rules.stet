@@ -149,3 +149,27 @@ pub spec fn is_founded<T: Tree>(tree: T, bookmark: BookmarkOf<T>, event: EventOf
   tree.may_list(node.path[..node.path.size - 1], child)
     and (not node.is_replacement or (open_id(bookmark, node.path) is some(id) and id != node.id))
 }
+
+// The total, and then the partial summary of each open node.
+pub spec fn summaries_in<K, I, S>(bookmark: Bookmark<K, I, S>) -> [S] {
+  [bookmark.total] + bookmark.levels.map(level => level.summary)
+}
+
+// What those are after these events. An enter starts a summary, and a leave merges that into the
+// one before it, with the leave's ending. It's none if a leave has any other summary.
+pub spec fn summaries_after<T: Tree>(
+  tree: T,
+  first: [T.Summary],
+  events: [EventOf<T>],
+) -> [T.Summary]? {
+  event = events.last() else return first
+  summaries = try summaries_after(tree, first, events[..events.size - 1])
+  match event {
+    :enter(node) => summaries + [try tree.summary_of(node.path, node.info)]
+    :leave(node) => {
+      parent = summaries.size - 2
+      if parent < 0 or not identical(summaries[parent + 1], node.summary) { return none }
+      summaries[..parent] + [try tree.merged(summaries[parent], node.summary, node.ending)]
+    }
+  }
+}

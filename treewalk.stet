@@ -9,7 +9,7 @@ import bytes { Bytes }
 import json { Json }
 import ./rules {
   Lasting, entered_paths, is_below, is_founded, is_good_page, is_in_order, is_wanted, new_paths,
-  open_after, open_in, visits_left,
+  open_after, open_in, summaries_after, summaries_in, visits_left,
 }
 import ./walker
 
@@ -47,9 +47,11 @@ pub trait Tree {
 
   // Returns the summary of a node by itself. It's called when the node is entered.
   summarize(self, path: [Self.Key], info: Self.Info) -> Self.Summary fails Self.Failure
+    claim if succeeds and @has_pure_summaries() { identical(@summary_of(path, info), result) }
 
   // Adds a child's summary to its parent's. It's called when the child is left.
   merge(self, edit parent: Self.Summary, child: Self.Summary, ending: Ending)
+    claim if @has_pure_summaries() { identical(@merged(old parent, child, ending), parent) }
 
   // The rest is only for proofs, and you can leave it out. Each is a promise that a tree may make.
 
@@ -62,6 +64,13 @@ pub trait Tree {
   // Whether a page of this branch that's in order may have this child.
   spec may_list(self, _path: [Self.Key], _child: Child<Self.Key, Self.Id, Self.Info>) -> Bool {
     true
+  }
+
+  // Whether `summarize` and `merge` always give what the next two members do.
+  spec has_pure_summaries(self) -> Bool { false }
+  spec summary_of(self, _path: [Self.Key], _info: Self.Info) -> Self.Summary? { none }
+  spec merged(self, _parent: Self.Summary, _child: Self.Summary, _ending: Ending) -> Self.Summary? {
+    none
   }
 }
 
@@ -191,6 +200,15 @@ pub fn walk<T: Tree>(tree: T, bookmark: BookmarkOf<T>, limit: Limit) -> Progress
   // A node is entered only as it was listed, and as a replacement only if its path's id changed.
   claim if succeeds {
     every event in result.events { is_founded(tree, bookmark, event) }
+  }
+
+  // Each leave has its node's own summary merged with its children's, and the bookmark has all that
+  // has been merged so far.
+  claim if succeeds and tree.has_pure_summaries() {
+    identical(
+      summaries_after(tree, summaries_in(bookmark), result.events),
+      summaries_in(result.bookmark),
+    )
   }
 
   // Good listings are never refused.

@@ -4,7 +4,7 @@ part proofs/walker
 
 import ./rules {
   Lasting, entered_paths, is_below, is_beyond, is_founded, new_paths, open_after, open_id, open_in,
-  visits_left,
+  summaries_after, summaries_in, visits_left,
 }
 import ./siblings { Siblings }
 import ./treewalk {
@@ -40,6 +40,13 @@ pub fn run<T: Tree>(tree: T, bookmark: BookmarkOf<T>, limit: Limit) -> Progress<
     every event in result.events { is_founded(tree, bookmark, event) }
   }
 
+  claim if succeeds and tree.has_pure_summaries() {
+    identical(
+      summaries_after(tree, summaries_in(bookmark), result.events),
+      summaries_in(result.bookmark),
+    )
+  }
+
   claim if tree.is_orderly() { never fails OutOfOrder { .. } | EmptyPage { .. } }
 
   var walker = Walker<T> {
@@ -66,6 +73,7 @@ pub fn run<T: Tree>(tree: T, bookmark: BookmarkOf<T>, limit: Limit) -> Progress<
 
     // Only what was listed is entered.
     invariant walker.has_grounds(tree) and walker.has_listed_frames(tree, walker.path)
+    invariant walker.adds_up(tree)
     decreases (limit - entered, walker.path.size, if walker.bookmark.is_finished { 0 } else { 1 })
 
     walker.switch_to_replacements(tree)
@@ -106,6 +114,7 @@ fn Walker.check_path(edit self, tree: T) {
   }
 
   claim if succeeds { @has_grounds(tree) and @has_listed_frames(tree, @path) }
+  claim if succeeds { @adds_up(tree) }
   claim if tree.is_orderly() { never fails OutOfOrder { .. } | EmptyPage { .. } }
 
   for depth, level in @bookmark.levels {
@@ -127,6 +136,7 @@ fn Walker.check_path(edit self, tree: T) {
     invariant @is_nested() and new_paths(@events) == new_paths(old @events)
     invariant frames_fit(@frames, @path)
     invariant @has_grounds(tree) and @has_listed_frames(tree, @path)
+    invariant @adds_up(tree)
     invariant @follows(tree) and not @bookmark.is_finished
     invariant if @watched(tree) is some(node) and @path.size >= @frames.size {
       node.path.size < @frames.size or node.path[..@frames.size] != @path[..@frames.size]
@@ -156,6 +166,8 @@ fn Walker.switch_to_replacements(edit self, tree: T) {
   claim if succeeds { @follows(tree) }
   proved require @has_grounds(tree) and @has_listed_frames(tree, @path)
   claim if succeeds { @has_grounds(tree) and @has_listed_frames(tree, @path) }
+  proved require @adds_up(tree)
+  claim if succeeds { @adds_up(tree) }
 
   if @frames[@path.size].replacement is none { return }
 
@@ -164,6 +176,7 @@ fn Walker.switch_to_replacements(edit self, tree: T) {
     invariant @is_nested() and not @bookmark.is_finished
     invariant @path.size <= old @path.size and @path == (old @path)[..@path.size]
     invariant @has_grounds(tree) and @has_listed_frames(tree, old @path)
+    invariant @adds_up(tree)
     invariant every depth in @path.size + 1..@frames.size { @frames[depth].replacement is not none }
     invariant new_paths(@events) == new_paths(old @events)
     invariant entered_paths(@events) == entered_paths(old @events)
@@ -176,6 +189,7 @@ fn Walker.switch_to_replacements(edit self, tree: T) {
     invariant @is_nested() and not @bookmark.is_finished
     invariant @path.size <= old @path.size and @path == (old @path)[..@path.size]
     invariant @has_grounds(tree) and @has_listed_frames(tree, old @path)
+    invariant @adds_up(tree)
     invariant @frames.size == old @frames.size and frames_fit(@frames, old @path)
     invariant every depth in @path.size + 1..@frames.size { @frames[depth].replacement is not none }
     invariant new_paths(@events) == new_paths(old @events)
@@ -219,6 +233,8 @@ fn Walker.step(edit self, tree: T) -> Bool {
   claim if succeeds { @follows(tree) }
   proved require @has_grounds(tree) and @has_listed_frames(tree, @path)
   claim if succeeds { @has_grounds(tree) and @has_listed_frames(tree, @path) }
+  proved require @adds_up(tree)
+  claim if succeeds { @adds_up(tree) }
   claim if tree.is_orderly() { never fails OutOfOrder { .. } | EmptyPage { .. } }
 
   if @frames[@path.size].children.next_after(tree, @path, @bookmark.after) is some(child) {
@@ -269,6 +285,7 @@ fn Walker.enter(edit self, tree: T, child: ChildOf<T>, is_replacement: Bool) {
   }
 
   claim if succeeds { @has_grounds(tree) }
+  claim if succeeds and (old self).adds_up(tree) { @adds_up(tree) }
 
   @path.push(child.key)
   summary = tree.summarize(@path, child.info)
@@ -294,6 +311,7 @@ fn Walker.leave(edit self, tree: T, ending: Ending) {
     and identical(@frames, old @frames)
     and not @bookmark.is_finished
   claim if (old self).has_grounds(tree) { @has_grounds(tree) }
+  claim if (old self).adds_up(tree) { @adds_up(tree) }
 
   level = @bookmark.levels.pop() else panic("only an open node is left")
   if edit @bookmark.levels.last() is some(parent) {

@@ -75,3 +75,9 @@ spec fn Walker.has_listed_frames(self, tree: T, path: [T.Key]) -> Bool {
       }
   }
 }
+
+// The bookmark's summaries are those that the events so far add up to.
+spec fn Walker.adds_up(self, tree: T) -> Bool {
+  not tree.has_pure_summaries()
+    or identical(summaries_after(tree, summaries_in(@origin), @events), summaries_in(@bookmark))
+}
