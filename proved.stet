@@ -2,8 +2,9 @@
 // given, so this gives `walk` a tree that may answer anything, and differently each time.
 
 import ./rules {
-  Lasting, Open, entered_paths, is_below, is_founded, is_good_page, is_in_order, is_wanted,
-  new_paths, open_after, open_in, summaries_after, summaries_in, visits_left,
+  Lasting, Open, entered_paths, is_below, is_founded, is_good_page, is_in_order, is_true_of,
+  is_true_page, is_wanted, new_paths, open_after, open_in, summaries_after, summaries_in,
+  visits_left,
 }
 import ./treewalk { BookmarkOf, Child, ChildOf, Ending, EventOf, From, Limit, Page, Progress, Tree }
 
@@ -24,6 +25,8 @@ pub data AnyTree {
   // Each path and child that its pages may have, not counting pages that are out of order.
   listed: Set<(List<Text>, Child<Text, Int, Int>)>?,
   sums: Sums?,
+  // Its children by path and key, if it's steady.
+  steady: Map<(List<Text>, Text), Child<Text, Int, Int>>?,
 }
 
 // Any functions for `summarize` and `merge`. A walk makes only so many calls, so tables can stand
@@ -36,6 +39,12 @@ pub AnyTree is Tree {
 
   spec fn may_list(self, path: [Text], child: ChildOf<AnyTree>) -> Bool { @allows(path, child) }
 
+  spec fn is_steady(self) -> Bool { @steady is not none }
+
+  spec fn child_at(self, path: [Text], key: Text) -> ChildOf<AnyTree>? {
+    (try @steady).get((path, key))
+  }
+
   spec fn has_pure_summaries(self) -> Bool { @sums is not none }
   spec fn summary_of(self, path: [Text], info: Int) -> Int? { (try @sums).own.get((path, info)) }
 
@@ -47,6 +56,7 @@ pub AnyTree is Tree {
     page = Answers.children(path, from)
     if @node is some(node) and drops(page, path, from, node) { fail Failed {} }
     if @is_orderly and not is_good(page, from) { fail Failed {} }
+    if @steady is not none and not @has_page(path, from, page) { fail Failed {} }
     if is_sorted(page.children) and not page.children.all(child => @allows(path, child)) {
       fail Failed {}
     }
@@ -73,6 +83,19 @@ pub AnyTree is Tree {
 
 fn AnyTree.allows(self, path: [Text], child: ChildOf<AnyTree>) -> Bool {
   if @listed is some(listed) { listed.has((copy path, child)) } else { true }
+}
+
+fn AnyTree.has_page(self, path: [Text], from: From<Text>, page: Page<Text, Int, Int>) -> Bool {
+  claim if @steady is not none { result == is_true_page(self, path, from, page) }
+
+  nodes = @steady else return false
+  page.children.all(child => nodes.get((copy path, child.key)) == child)
+    and nodes.all(((parent, key), _) => {
+      parent != path
+        or not from.includes(key)
+        or page.children.any(child => child.key == key)
+        or (page.has_more and page.children.all(child => child.key < key))
+    })
 }
 
 // Whether this page shows that the node is no longer at its path.
@@ -127,13 +150,17 @@ pub fn one_slice(tree: AnyTree, bookmark: BookmarkOf<AnyTree>, limit: Limit) -> 
     every event in result.events { is_founded(tree, bookmark, event) }
   }
 
+  claim if succeeds and tree.steady is not none {
+    every event in result.events { is_true_of(tree, event) }
+  }
+
   treewalk.walk(tree, bookmark, limit)
 }
 
 // Returns the events and the last bookmark of a whole walk, in slices of any sizes. A slice that
 // fails is tried again.
 pub fn whole_walk(tree: AnyTree) -> Progress<AnyTree> {
-  spec nothing = Open<Text, Int> { keys: [], ids: [] }
+  spec nothing = Open<Text, Int> { keys: [], ids: [], are_replacements: [] }
 
   // Every enter gets one leave.
   claim open_after(nothing, result.events) == nothing

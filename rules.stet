@@ -2,20 +2,24 @@
 
 pub module
 
-import ./treewalk { Bookmark, BookmarkOf, Child, Enter, Event, EventOf, From, Page, Tree }
+import ./treewalk {
+  Bookmark, BookmarkOf, Child, ChildOf, Ending, Enter, Event, EventOf, From, Page, Tree,
+}
 
 // The nodes that have been entered and not left, outermost first.
-pub spec data Open<K, I> { keys: List<K>, ids: List<I> }
+pub spec data Open<K, I> { keys: List<K>, ids: List<I>, are_replacements: List<Bool> }
 
 pub spec fn open_in<K, I, S>(bookmark: Bookmark<K, I, S>) -> Open<K, I> {
   Open {
     keys: bookmark.levels.map(level => level.key),
     ids: bookmark.levels.map(level => level.id),
+    are_replacements: bookmark.levels.map(level => level.is_replacement),
   }
 }
 
 // What's open after these events. It's none if one of them enters anything but a child of the
-// innermost open node, or leaves anything but that node.
+// innermost open node, or leaves anything but that node. It's also none if a replacement is left as
+// `finished`, or any other node as a `remainder`.
 pub spec fn open_after<K: Equal, I: Equal, N, S>(
   first: Open<K, I>,
   events: [Event<K, I, N, S>],
@@ -26,11 +30,24 @@ pub spec fn open_after<K: Equal, I: Equal, N, S>(
   match event {
     :enter(node) => {
       if node.path.size != depth + 1 or node.path[..depth] != open.keys { return none }
-      Open { keys: node.path, ids: open.ids + [node.id] }
+      Open {
+        keys: node.path,
+        ids: open.ids + [node.id],
+        are_replacements: open.are_replacements + [node.is_replacement],
+      }
     }
     :leave(node) => {
       if depth == 0 or node.path != open.keys or open.ids.last() != node.id { return none }
-      Open { keys: open.keys[..depth - 1], ids: open.ids[..open.ids.size - 1] }
+
+      is_replacement = try open.are_replacements.last()
+      if node.ending is :finished and is_replacement { return none }
+      if node.ending is :remainder and not is_replacement { return none }
+
+      Open {
+        keys: open.keys[..depth - 1],
+        ids: open.ids[..open.ids.size - 1],
+        are_replacements: open.are_replacements[..open.are_replacements.size - 1],
+      }
     }
   }
 }
@@ -171,5 +188,60 @@ pub spec fn summaries_after<T: Tree>(
       if parent < 0 or not identical(summaries[parent + 1], node.summary) { return none }
       summaries[..parent] + [try tree.merged(summaries[parent], node.summary, node.ending)]
     }
+  }
+}
+
+// Whether this path is the top of a steady tree, or leads down from there through branches alone.
+pub spec fn is_branch_at<T: Tree>(tree: T, path: [T.Key]) -> Bool {
+  key = path.last() else return true
+  parent = path[..path.size - 1]
+  is_branch_at(tree, parent) and tree.child_at(parent, key) is some(child) and child.is_branch
+}
+
+// A steady tree has nothing below a leaf, or below a path that's missing.
+pub spec fn child_of<T: Tree>(tree: T, path: [T.Key], key: T.Key) -> ChildOf<T>? {
+  if is_branch_at(tree, path) { tree.child_at(path, key) } else { none }
+}
+
+pub spec fn node_at<T: Tree>(tree: T, path: [T.Key]) -> ChildOf<T>? {
+  key = try path.last()
+  child_of(tree, path[..path.size - 1], key)
+}
+
+// Whether these children include this key, or stop short of it with more to come.
+pub spec fn reaches<K: Ordered, I, N>(children: [Child<K, I, N>], has_more: Bool, key: K) -> Bool {
+  (any child in children { child.key == key })
+    or (has_more and every child in children { child.key < key })
+}
+
+// Whether a page has only a steady tree's children, and skips none that was asked for.
+pub spec fn is_true_page<T: Tree>(
+  tree: T,
+  path: [T.Key],
+  from: From<T.Key>,
+  page: Page<T.Key, T.Id, T.Info>,
+) -> Bool {
+  (every child in page.children { identical(tree.child_at(path, child.key), child) })
+    and every key: T.Key {
+      if tree.child_at(path, key) is not none and is_wanted(key, from) {
+        reaches(page.children, page.has_more, key)
+      }
+    }
+}
+
+// Whether a node with this id may be left with this ending, given what's now at its path.
+pub spec fn is_ending_for<K, I: Equal, N>(now: Child<K, I, N>?, id: I, ending: Ending) -> Bool {
+  match now {
+    none => ending is :vanished
+    some(other) if other.id != id => ending is :replaced
+    else => ending is :finished | :remainder
+  }
+}
+
+// Whether an event agrees with what a steady tree has at its path.
+pub spec fn is_true_of<T: Tree>(tree: T, event: EventOf<T>) -> Bool {
+  match event {
+    :enter(node) => child_in(node) is some(child) and identical(node_at(tree, node.path), child)
+    :leave(node) => is_ending_for(node_at(tree, node.path), node.id, node.ending)
   }
 }

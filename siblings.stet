@@ -1,6 +1,6 @@
 // Reads the children of one branch during a slice, asking the tree for a page only when needed.
 
-import ./rules { Lasting, is_below, is_beyond }
+import ./rules { Lasting, child_of, is_below, is_beyond, is_branch_at, reaches }
 import ./treewalk { ChildOf, EmptyPage, From, OutOfOrder, Page, Tree }
 
 pub type Siblings<T: Tree> {
@@ -25,6 +25,25 @@ pub spec fn Siblings.are_listed(self, tree: T, path: [T.Key]) -> Bool {
   every child in @waiting { tree.may_list(path, child) }
 }
 
+// Whether these are a steady tree's children, and the tree will only be asked about a branch.
+pub spec fn Siblings.are_true(self, tree: T, path: [T.Key]) -> Bool {
+  @is_sorted()
+    and (not @has_more or is_branch_at(tree, path))
+    and every child in @waiting { identical(child_of(tree, path, child.key), child) }
+}
+
+// Whether reading on will lead to this key, if a steady tree has it.
+pub spec fn Siblings.will_reach(self, tree: T, path: [T.Key], key: T.Key) -> Bool {
+  child_of(tree, path, key) is none or reaches(@waiting, @has_more, key)
+}
+
+// Whether reading on gives just what a steady tree has beyond `after`.
+pub spec fn Siblings.hold_rest(self, tree: T, path: [T.Key], after: T.Key?) -> Bool {
+  @are_true(tree, path) and every key: T.Key {
+    if is_beyond(key, after) { @will_reach(tree, path, key) }
+  }
+}
+
 pub fn Siblings.unread() -> Siblings<T> { Siblings { waiting: [], has_more: true } }
 
 pub fn Siblings.below(node: ChildOf<T>) -> Siblings<T> {
@@ -45,6 +64,10 @@ pub fn Siblings.find(edit self, tree: T, path: [T.Key], key: T.Key) -> ChildOf<T
 
   claim if succeeds and (old self).are_listed(tree, path) {
     @are_listed(tree, path) and if result is some(child) { tree.may_list(path, child) }
+  }
+
+  claim if succeeds and tree.is_steady() and (old self).hold_rest(tree, path, none) {
+    identical(result, child_of(tree, path, key)) and @hold_rest(tree, path, key)
   }
 
   claim if tree.is_orderly() { never fails OutOfOrder { .. } | EmptyPage { .. } }
@@ -73,6 +96,14 @@ pub fn Siblings.next_after(edit self, tree: T, path: [T.Key], after: T.Key?) -> 
     @are_listed(tree, path) and if result is some(child) { tree.may_list(path, child) }
   }
 
+  claim if succeeds and tree.is_steady() and (old self).hold_rest(tree, path, after) {
+    if result is some(child) {
+      identical(child_of(tree, path, child.key), child) and @hold_rest(tree, path, child.key)
+    } else {
+      @hold_rest(tree, path, after)
+    }
+  }
+
   claim if tree.is_orderly() { never fails OutOfOrder { .. } | EmptyPage { .. } }
 
   @seek(tree, path, if after is some(key) { :after(key) } else { :first })
@@ -88,6 +119,14 @@ fn Siblings.seek(edit self, tree: T, path: [T.Key], from: From<T.Key>) {
   }
 
   claim if succeeds and (old self).are_listed(tree, path) { @are_listed(tree, path) }
+  claim if succeeds and tree.is_steady() and (old self).are_true(tree, path) {
+    @are_true(tree, path) and every key: T.Key {
+      if from.includes(key) and (old self).will_reach(tree, path, key) {
+        @will_reach(tree, path, key)
+      }
+    }
+  }
+
   claim if tree.is_orderly() { never fails OutOfOrder { .. } | EmptyPage { .. } }
 
   @skip_to(from)

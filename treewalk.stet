@@ -8,8 +8,8 @@ pub module
 import bytes { Bytes }
 import json { Json }
 import ./rules {
-  Lasting, entered_paths, is_below, is_founded, is_good_page, is_in_order, is_wanted, new_paths,
-  open_after, open_in, summaries_after, summaries_in, visits_left,
+  Lasting, entered_paths, is_below, is_founded, is_good_page, is_in_order, is_true_of, is_true_page,
+  is_wanted, new_paths, open_after, open_in, summaries_after, summaries_in, visits_left,
 }
 import ./walker
 
@@ -44,6 +44,7 @@ pub trait Tree {
     claim if succeeds and is_in_order(result.children) {
       every child in result.children { @may_list(path, child) }
     }
+    claim if succeeds and @is_steady() { is_true_page(self, path, from, result) }
 
   // Returns the summary of a node by itself. It's called when the node is entered.
   summarize(self, path: [Self.Key], info: Self.Info) -> Self.Summary fails Self.Failure
@@ -64,6 +65,14 @@ pub trait Tree {
   // Whether a page of this branch that's in order may have this child.
   spec may_list(self, _path: [Self.Key], _child: Child<Self.Key, Self.Id, Self.Info>) -> Bool {
     true
+  }
+
+  // Whether the tree stays as it is while it's being walked, with the children that `child_at`
+  // gives. It may still be another tree in the next slice.
+  spec is_steady(self) -> Bool { false }
+
+  spec child_at(self, _path: [Self.Key], _key: Self.Key) -> Child<Self.Key, Self.Id, Self.Info>? {
+    none
   }
 
   // Whether `summarize` and `merge` always give what the next two members do.
@@ -200,6 +209,11 @@ pub fn walk<T: Tree>(tree: T, bookmark: BookmarkOf<T>, limit: Limit) -> Progress
   // A node is entered only as it was listed, and as a replacement only if its path's id changed.
   claim if succeeds {
     every event in result.events { is_founded(tree, bookmark, event) }
+  }
+
+  // Each leave's ending says what's now at its path.
+  claim if succeeds and tree.is_steady() {
+    every event in result.events { is_true_of(tree, event) }
   }
 
   // Each leave has its node's own summary merged with its children's, and the bookmark has all that

@@ -3,8 +3,8 @@
 part proofs/walker
 
 import ./rules {
-  Lasting, entered_paths, is_below, is_beyond, is_founded, new_paths, open_after, open_id, open_in,
-  summaries_after, summaries_in, visits_left,
+  Lasting, entered_paths, is_below, is_beyond, is_branch_at, is_ending_for, is_founded, is_true_of,
+  new_paths, node_at, open_after, open_id, open_in, summaries_after, summaries_in, visits_left,
 }
 import ./siblings { Siblings }
 import ./treewalk {
@@ -47,6 +47,10 @@ pub fn run<T: Tree>(tree: T, bookmark: BookmarkOf<T>, limit: Limit) -> Progress<
     )
   }
 
+  claim if succeeds and tree.is_steady() {
+    every event in result.events { is_true_of(tree, event) }
+  }
+
   claim if tree.is_orderly() { never fails OutOfOrder { .. } | EmptyPage { .. } }
 
   var walker = Walker<T> {
@@ -74,6 +78,7 @@ pub fn run<T: Tree>(tree: T, bookmark: BookmarkOf<T>, limit: Limit) -> Progress<
     // Only what was listed is entered.
     invariant walker.has_grounds(tree) and walker.has_listed_frames(tree, walker.path)
     invariant walker.adds_up(tree)
+    invariant walker.is_true(tree)
     decreases (limit - entered, walker.path.size, if walker.bookmark.is_finished { 0 } else { 1 })
 
     walker.switch_to_replacements(tree)
@@ -115,11 +120,13 @@ fn Walker.check_path(edit self, tree: T) {
 
   claim if succeeds { @has_grounds(tree) and @has_listed_frames(tree, @path) }
   claim if succeeds { @adds_up(tree) }
+  claim if succeeds { @is_true(tree) }
   claim if tree.is_orderly() { never fails OutOfOrder { .. } | EmptyPage { .. } }
 
   for depth, level in @bookmark.levels {
     invariant @frames.size == depth + 1 and frames_fit(@frames, @path)
     invariant @has_listed_frames(tree, @path)
+    invariant @has_true_levels(tree) and frames_hold_rest(tree, @frames, @path[..depth], none)
     invariant if @watched(tree) is some(node) {
       (every above in 0..depth { @awaits(above, node) })
         and (node.path != @path[..depth] or @frames[depth].replacement is none)
@@ -137,6 +144,11 @@ fn Walker.check_path(edit self, tree: T) {
     invariant frames_fit(@frames, @path)
     invariant @has_grounds(tree) and @has_listed_frames(tree, @path)
     invariant @adds_up(tree)
+    invariant @is_true(tree)
+    invariant if tree.is_steady() and @path.size >= @frames.size {
+      node_at(tree, @path[..@frames.size]) is none
+    }
+
     invariant @follows(tree) and not @bookmark.is_finished
     invariant if @watched(tree) is some(node) and @path.size >= @frames.size {
       node.path.size < @frames.size or node.path[..@frames.size] != @path[..@frames.size]
@@ -145,6 +157,7 @@ fn Walker.check_path(edit self, tree: T) {
     invariant every path: List<T.Key> { @visits(path) <= (old self).visits(path) }
     invariant identical(@origin, old @origin)
 
+    proof if tree.is_steady() { nothing_is_below_a_gap(tree, @path, @frames.size) }
     @leave(tree, :vanished)
   }
 }
@@ -168,6 +181,9 @@ fn Walker.switch_to_replacements(edit self, tree: T) {
   claim if succeeds { @has_grounds(tree) and @has_listed_frames(tree, @path) }
   proved require @adds_up(tree)
   claim if succeeds { @adds_up(tree) }
+  proved require @is_true(tree)
+  claim if succeeds { @is_true(tree) }
+  claim if succeeds { @frames[@path.size].replacement is none }
 
   if @frames[@path.size].replacement is none { return }
 
@@ -177,6 +193,7 @@ fn Walker.switch_to_replacements(edit self, tree: T) {
     invariant @path.size <= old @path.size and @path == (old @path)[..@path.size]
     invariant @has_grounds(tree) and @has_listed_frames(tree, old @path)
     invariant @adds_up(tree)
+    invariant @has_true_events(tree) and @has_true_levels(tree)
     invariant every depth in @path.size + 1..@frames.size { @frames[depth].replacement is not none }
     invariant new_paths(@events) == new_paths(old @events)
     invariant entered_paths(@events) == entered_paths(old @events)
@@ -190,6 +207,13 @@ fn Walker.switch_to_replacements(edit self, tree: T) {
     invariant @path.size <= old @path.size and @path == (old @path)[..@path.size]
     invariant @has_grounds(tree) and @has_listed_frames(tree, old @path)
     invariant @adds_up(tree)
+    invariant @has_true_events(tree) and @has_true_levels(tree)
+    invariant if tree.is_steady() {
+      every depth in @path.size + 1..@frames.size {
+        identical(@frames[depth].replacement, node_at(tree, (old @path)[..depth]))
+      }
+    }
+
     invariant @frames.size == old @frames.size and frames_fit(@frames, old @path)
     invariant every depth in @path.size + 1..@frames.size { @frames[depth].replacement is not none }
     invariant new_paths(@events) == new_paths(old @events)
@@ -235,6 +259,8 @@ fn Walker.step(edit self, tree: T) -> Bool {
   claim if succeeds { @has_grounds(tree) and @has_listed_frames(tree, @path) }
   proved require @adds_up(tree)
   claim if succeeds { @adds_up(tree) }
+  proved require @is_true(tree) and @frames[@path.size].replacement is none
+  claim if succeeds { @is_true(tree) }
   claim if tree.is_orderly() { never fails OutOfOrder { .. } | EmptyPage { .. } }
 
   if @frames[@path.size].children.next_after(tree, @path, @bookmark.after) is some(child) {
@@ -286,6 +312,10 @@ fn Walker.enter(edit self, tree: T, child: ChildOf<T>, is_replacement: Bool) {
 
   claim if succeeds { @has_grounds(tree) }
   claim if succeeds and (old self).adds_up(tree) { @adds_up(tree) }
+  proved require @has_true_events(tree)
+  proved require if tree.is_steady() { identical(node_at(tree, @path + [child.key]), child) }
+  claim if succeeds { @has_true_events(tree) }
+  claim if succeeds { @bookmark.levels.last()?.is_replacement == is_replacement }
 
   @path.push(child.key)
   summary = tree.summarize(@path, child.info)
@@ -302,6 +332,13 @@ fn Walker.enter(edit self, tree: T, child: ChildOf<T>, is_replacement: Bool) {
 
 fn Walker.leave(edit self, tree: T, ending: Ending) {
   proved require @is_nested() and @path.size > 0
+  proved require ending
+    != if @bookmark.levels[@path.size - 1].is_replacement {
+      Ending.finished
+    } else {
+      Ending.remainder
+    }
+
   claim @is_nested() and @path == (old @path)[..old @path.size - 1]
   claim @bookmark.after == (old @path).last()
   claim entered_paths(@events) == entered_paths(old @events)
@@ -312,6 +349,12 @@ fn Walker.leave(edit self, tree: T, ending: Ending) {
     and not @bookmark.is_finished
   claim if (old self).has_grounds(tree) { @has_grounds(tree) }
   claim if (old self).adds_up(tree) { @adds_up(tree) }
+  proved require @has_true_events(tree)
+  proved require if tree.is_steady() {
+    is_ending_for(node_at(tree, @path), @bookmark.levels[@path.size - 1].id, ending)
+  }
+
+  claim @has_true_events(tree)
 
   level = @bookmark.levels.pop() else panic("only an open node is left")
   if edit @bookmark.levels.last() is some(parent) {

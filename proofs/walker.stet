@@ -81,3 +81,55 @@ spec fn Walker.adds_up(self, tree: T) -> Bool {
   not tree.has_pure_summaries()
     or identical(summaries_after(tree, summaries_in(@origin), @events), summaries_in(@bookmark))
 }
+
+// In a steady tree, every event so far is true.
+spec fn Walker.has_true_events(self, tree: T) -> Bool {
+  not tree.is_steady() or every event in @events { is_true_of(tree, event) }
+}
+
+// Whether a frame says what a steady tree has at `path`, where a node with this id is open.
+spec fn Frame.is_true(self, tree: T, path: [T.Key], id: T.Id) -> Bool {
+  now = node_at(tree, path) else return false
+  if now.id == id { @replacement is none } else { identical(@replacement, now) }
+}
+
+// In a steady tree, each open level's frame is true.
+spec fn Walker.has_true_levels(self, tree: T) -> Bool {
+  not tree.is_steady() or every depth in 1..min(@frames.size, @path.size + 1) {
+    depth <= @bookmark.levels.size
+      and @frames[depth].is_true(tree, @path[..depth], @bookmark.levels[depth - 1].id)
+  }
+}
+
+// In a steady tree, the frames hold all that's left to walk for a walk that's in `branch`, and has
+// passed its children up to `after`.
+spec fn frames_hold_rest<T: Tree>(
+  tree: T,
+  frames: [Frame<T>],
+  branch: [T.Key],
+  after: T.Key?,
+) -> Bool {
+  if not tree.is_steady() { return true }
+
+  frames.size <= branch.size + 1 and every depth, frame in frames {
+    if depth < branch.size {
+      frame.children.hold_rest(tree, branch[..depth], branch[depth])
+    } else {
+      frame.children.hold_rest(tree, branch, after)
+    }
+  }
+}
+
+// All that the walker knows of a steady tree is true.
+spec fn Walker.is_true(self, tree: T) -> Bool {
+  @has_true_events(tree)
+    and @has_true_levels(tree)
+    and frames_hold_rest(tree, @frames, @path, @bookmark.after)
+}
+
+proof fn nothing_is_below_a_gap<T: Tree>(tree: T, path: [T.Key], depth: Int) {
+  require 0 < depth <= path.size, node_at(tree, path[..depth]) is none
+  claim node_at(tree, path) is none and not is_branch_at(tree, path)
+
+  if depth < path.size { nothing_is_below_a_gap(tree, path[..path.size - 1], depth) }
+}
