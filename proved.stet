@@ -2,9 +2,9 @@
 // given, so this gives `walk` a tree that may answer anything, and differently each time.
 
 import ./rules {
-  Lasting, Open, entered_paths, is_below, is_founded, is_good_page, is_in_order, is_true_of,
-  is_true_page, is_wanted, new_paths, open_after, open_in, summaries_after, summaries_in,
-  visits_left,
+  Lasting, Open, is_passed, place_after, place_in, entered_paths, is_below, is_founded,
+  is_good_page, is_in_order, is_true_of, is_true_page, is_wanted, new_paths, open_after, open_in,
+  summaries_after, summaries_in, visits_left,
 }
 import ./treewalk { BookmarkOf, Child, ChildOf, Ending, EventOf, From, Limit, Page, Progress, Tree }
 
@@ -152,6 +152,11 @@ pub fn one_slice(tree: AnyTree, bookmark: BookmarkOf<AnyTree>, limit: Limit) -> 
 
   claim if succeeds and tree.steady is not none {
     every event in result.events { is_true_of(tree, event) }
+  }
+
+  claim if succeeds and tree.steady is not none and not bookmark.is_finished {
+    place_after(tree, place_in(bookmark), result.events) == place_in(result.bookmark)
+      and if result.bookmark.is_finished { is_passed(tree, place_in(result.bookmark)) }
   }
 
   treewalk.walk(tree, bookmark, limit)

@@ -245,3 +245,50 @@ pub spec fn is_true_of<T: Tree>(tree: T, event: EventOf<T>) -> Bool {
     :leave(node) => is_ending_for(node_at(tree, node.path), node.id, node.ending)
   }
 }
+
+// A walk is in `branch`, and has passed its children up to `after`.
+pub spec data Place<K> { branch: List<K>, after: K? }
+
+pub spec fn place_in<K, I, S>(bookmark: Bookmark<K, I, S>) -> Place<K> {
+  Place { branch: open_in(bookmark).keys, after: bookmark.after }
+}
+
+// Whether a steady tree has no more children in this place's branch.
+pub spec fn is_passed<T: Tree>(tree: T, place: Place<T.Key>) -> Bool {
+  every key: T.Key {
+    if is_beyond(key, place.after) { child_of(tree, place.branch, key) is none }
+  }
+}
+
+// Whether this key is beyond a place, and a steady tree has no child in between.
+pub spec fn is_next<T: Tree>(tree: T, place: Place<T.Key>, next: T.Key) -> Bool {
+  is_beyond(next, place.after) and every key: T.Key {
+    if is_beyond(key, place.after) and key < next { child_of(tree, place.branch, key) is none }
+  }
+}
+
+// Where a walk of a steady tree is after these events. It's none if one of them enters anything but
+// the next child, or leaves a branch that has more. Swapping a branch for its replacement doesn't
+// move the walk.
+pub spec fn place_after<T: Tree>(
+  tree: T,
+  first: Place<T.Key>,
+  events: [EventOf<T>],
+) -> Place<T.Key>? {
+  event = events.last() else return first
+  place = try place_after(tree, first, events[..events.size - 1])
+  match event {
+    :enter(node) => {
+      if node.is_replacement { return place }
+      key = try node.path.last()
+      if node.path != place.branch + [key] or not is_next(tree, place, key) { return none }
+      Place { branch: node.path, after: none }
+    }
+    :leave(node) => {
+      if node.ending is :replaced { return place }
+      key = try node.path.last()
+      if node.path != place.branch or not is_passed(tree, place) { return none }
+      Place { branch: node.path[..node.path.size - 1], after: key }
+    }
+  }
+}

@@ -1,6 +1,8 @@
 // Reads the children of one branch during a slice, asking the tree for a page only when needed.
 
-import ./rules { Lasting, child_of, is_below, is_beyond, is_branch_at, reaches }
+import ./rules {
+  Lasting, Place, child_of, is_below, is_beyond, is_branch_at, is_next, is_passed, reaches,
+}
 import ./treewalk { ChildOf, EmptyPage, From, OutOfOrder, Page, Tree }
 
 pub type Siblings<T: Tree> {
@@ -98,9 +100,11 @@ pub fn Siblings.next_after(edit self, tree: T, path: [T.Key], after: T.Key?) -> 
 
   claim if succeeds and tree.is_steady() and (old self).hold_rest(tree, path, after) {
     if result is some(child) {
-      identical(child_of(tree, path, child.key), child) and @hold_rest(tree, path, child.key)
+      identical(child_of(tree, path, child.key), child)
+        and @hold_rest(tree, path, child.key)
+        and is_next(tree, Place { branch: path, after }, child.key)
     } else {
-      @hold_rest(tree, path, after)
+      @hold_rest(tree, path, after) and is_passed(tree, Place { branch: path, after })
     }
   }
 

@@ -8,8 +8,9 @@ pub module
 import bytes { Bytes }
 import json { Json }
 import ./rules {
-  Lasting, entered_paths, is_below, is_founded, is_good_page, is_in_order, is_true_of, is_true_page,
-  is_wanted, new_paths, open_after, open_in, summaries_after, summaries_in, visits_left,
+  Lasting, entered_paths, is_below, is_founded, is_good_page, is_in_order, is_passed, is_true_of,
+  is_true_page, is_wanted, new_paths, open_after, open_in, place_after, place_in, summaries_after,
+  summaries_in, visits_left,
 }
 import ./walker
 
@@ -214,6 +215,12 @@ pub fn walk<T: Tree>(tree: T, bookmark: BookmarkOf<T>, limit: Limit) -> Progress
   // Each leave's ending says what's now at its path.
   claim if succeeds and tree.is_steady() {
     every event in result.events { is_true_of(tree, event) }
+  }
+
+  // The walk takes the nodes that are ahead of it in order, skips none, and doesn't finish early.
+  claim if succeeds and tree.is_steady() and not bookmark.is_finished {
+    place_after(tree, place_in(bookmark), result.events) == place_in(result.bookmark)
+      and if result.bookmark.is_finished { is_passed(tree, place_in(result.bookmark)) }
   }
 
   // Each leave has its node's own summary merged with its children's, and the bookmark has all that

@@ -3,8 +3,9 @@
 part proofs/walker
 
 import ./rules {
-  Lasting, entered_paths, is_below, is_beyond, is_branch_at, is_ending_for, is_founded, is_true_of,
-  new_paths, node_at, open_after, open_id, open_in, summaries_after, summaries_in, visits_left,
+  Lasting, Place, is_next, is_passed, place_after, place_in, entered_paths, is_below, is_beyond,
+  is_branch_at, is_ending_for, is_founded, is_true_of, new_paths, node_at, open_after, open_id,
+  open_in, summaries_after, summaries_in, visits_left,
 }
 import ./siblings { Siblings }
 import ./treewalk {
@@ -51,6 +52,11 @@ pub fn run<T: Tree>(tree: T, bookmark: BookmarkOf<T>, limit: Limit) -> Progress<
     every event in result.events { is_true_of(tree, event) }
   }
 
+  claim if succeeds and tree.is_steady() {
+    place_after(tree, place_in(bookmark), result.events) == place_in(result.bookmark)
+      and if result.bookmark.is_finished { is_passed(tree, place_in(result.bookmark)) }
+  }
+
   claim if tree.is_orderly() { never fails OutOfOrder { .. } | EmptyPage { .. } }
 
   var walker = Walker<T> {
@@ -78,7 +84,7 @@ pub fn run<T: Tree>(tree: T, bookmark: BookmarkOf<T>, limit: Limit) -> Progress<
     // Only what was listed is entered.
     invariant walker.has_grounds(tree) and walker.has_listed_frames(tree, walker.path)
     invariant walker.adds_up(tree)
-    invariant walker.is_true(tree)
+    invariant walker.is_true(tree) and walker.has_skipped_nothing(tree)
     decreases (limit - entered, walker.path.size, if walker.bookmark.is_finished { 0 } else { 1 })
 
     walker.switch_to_replacements(tree)
@@ -120,7 +126,7 @@ fn Walker.check_path(edit self, tree: T) {
 
   claim if succeeds { @has_grounds(tree) and @has_listed_frames(tree, @path) }
   claim if succeeds { @adds_up(tree) }
-  claim if succeeds { @is_true(tree) }
+  claim if succeeds { @is_true(tree) and @has_skipped_nothing(tree) }
   claim if tree.is_orderly() { never fails OutOfOrder { .. } | EmptyPage { .. } }
 
   for depth, level in @bookmark.levels {
@@ -144,7 +150,7 @@ fn Walker.check_path(edit self, tree: T) {
     invariant frames_fit(@frames, @path)
     invariant @has_grounds(tree) and @has_listed_frames(tree, @path)
     invariant @adds_up(tree)
-    invariant @is_true(tree)
+    invariant @is_true(tree) and @has_skipped_nothing(tree)
     invariant if tree.is_steady() and @path.size >= @frames.size {
       node_at(tree, @path[..@frames.size]) is none
     }
@@ -181,8 +187,8 @@ fn Walker.switch_to_replacements(edit self, tree: T) {
   claim if succeeds { @has_grounds(tree) and @has_listed_frames(tree, @path) }
   proved require @adds_up(tree)
   claim if succeeds { @adds_up(tree) }
-  proved require @is_true(tree)
-  claim if succeeds { @is_true(tree) }
+  proved require @is_true(tree) and @has_skipped_nothing(tree)
+  claim if succeeds { @is_true(tree) and @has_skipped_nothing(tree) }
   claim if succeeds { @frames[@path.size].replacement is none }
 
   if @frames[@path.size].replacement is none { return }
@@ -194,6 +200,7 @@ fn Walker.switch_to_replacements(edit self, tree: T) {
     invariant @has_grounds(tree) and @has_listed_frames(tree, old @path)
     invariant @adds_up(tree)
     invariant @has_true_events(tree) and @has_true_levels(tree)
+    invariant @reached(tree) == (old self).reached(tree)
     invariant every depth in @path.size + 1..@frames.size { @frames[depth].replacement is not none }
     invariant new_paths(@events) == new_paths(old @events)
     invariant entered_paths(@events) == entered_paths(old @events)
@@ -208,6 +215,7 @@ fn Walker.switch_to_replacements(edit self, tree: T) {
     invariant @has_grounds(tree) and @has_listed_frames(tree, old @path)
     invariant @adds_up(tree)
     invariant @has_true_events(tree) and @has_true_levels(tree)
+    invariant @reached(tree) == (old self).reached(tree)
     invariant if tree.is_steady() {
       every depth in @path.size + 1..@frames.size {
         identical(@frames[depth].replacement, node_at(tree, (old @path)[..depth]))
@@ -259,8 +267,10 @@ fn Walker.step(edit self, tree: T) -> Bool {
   claim if succeeds { @has_grounds(tree) and @has_listed_frames(tree, @path) }
   proved require @adds_up(tree)
   claim if succeeds { @adds_up(tree) }
-  proved require @is_true(tree) and @frames[@path.size].replacement is none
-  claim if succeeds { @is_true(tree) }
+  proved require @is_true(tree)
+    and @has_skipped_nothing(tree)
+    and @frames[@path.size].replacement is none
+  claim if succeeds { @is_true(tree) and @has_skipped_nothing(tree) }
   claim if tree.is_orderly() { never fails OutOfOrder { .. } | EmptyPage { .. } }
 
   if @frames[@path.size].children.next_after(tree, @path, @bookmark.after) is some(child) {
@@ -315,6 +325,14 @@ fn Walker.enter(edit self, tree: T, child: ChildOf<T>, is_replacement: Bool) {
   proved require @has_true_events(tree)
   proved require if tree.is_steady() { identical(node_at(tree, @path + [child.key]), child) }
   claim if succeeds { @has_true_events(tree) }
+  claim if succeeds and is_replacement { @reached(tree) == (old self).reached(tree) }
+  claim if succeeds
+      and not is_replacement
+      and (old self).has_skipped_nothing(tree)
+      and is_next(tree, place_in(old @bookmark), child.key) {
+    @has_skipped_nothing(tree)
+  }
+
   claim if succeeds { @bookmark.levels.last()?.is_replacement == is_replacement }
 
   @path.push(child.key)
@@ -355,6 +373,12 @@ fn Walker.leave(edit self, tree: T, ending: Ending) {
   }
 
   claim @has_true_events(tree)
+  claim if ending is :replaced { @reached(tree) == (old self).reached(tree) }
+  claim if ending is not :replaced
+      and (old self).has_skipped_nothing(tree)
+      and is_passed(tree, place_in(old @bookmark)) {
+    @has_skipped_nothing(tree)
+  }
 
   level = @bookmark.levels.pop() else panic("only an open node is left")
   if edit @bookmark.levels.last() is some(parent) {

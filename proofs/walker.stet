@@ -127,6 +127,18 @@ spec fn Walker.is_true(self, tree: T) -> Bool {
     and frames_hold_rest(tree, @frames, @path, @bookmark.after)
 }
 
+// Where the events so far have brought the walk, in a steady tree.
+spec fn Walker.reached(self, tree: T) -> Place<T.Key>? {
+  place_after(tree, place_in(@origin), @events)
+}
+
+// In a steady tree, the walk has come to its bookmark without skipping anything.
+spec fn Walker.has_skipped_nothing(self, tree: T) -> Bool {
+  not tree.is_steady()
+    or (@reached(tree) == place_in(@bookmark)
+      and if @bookmark.is_finished { is_passed(tree, place_in(@bookmark)) })
+}
+
 proof fn nothing_is_below_a_gap<T: Tree>(tree: T, path: [T.Key], depth: Int) {
   require 0 < depth <= path.size, node_at(tree, path[..depth]) is none
   claim node_at(tree, path) is none and not is_branch_at(tree, path)
