@@ -1,0 +1,53 @@
+// The proofs are about walks that succeed. This shows that one can, with every promise made.
+
+import ./any_tree { Sums }
+import ./rules { Lasting }
+import ./treewalk { Child, Ending, From, Page }
+
+const folder = Child<Text, Int, Int> { key: "a", id: 1, info: 0, is_branch: true }
+const file = Child<Text, Int, Int> { key: "x", id: 2, info: 5, is_branch: false }
+
+data OneFile { slice_size: Limit }
+
+OneFile is Answers {
+  fn children(self, path: [Text], _from: From<Text>) -> Page<Text, Int, Int> {
+    Page { children: [if path.is_empty() { folder } else { file }] }
+  }
+
+  fn summarize(self, _path: [Text], _info: Int) -> Int { panic("the tree's tables answer") }
+
+  fn merge(self, _parent: Int, _child: Int, _ending: Ending) -> Int {
+    panic("the tree's tables answer")
+  }
+
+  fn limit(self) -> Limit { @slice_size }
+}
+
+fn promising() -> AnyTree {
+  top = List<Text>()
+  inside: List<Text> = ["a"]
+  var sums = Sums { own: Map(), merged: Map() }
+  sums.own[(inside, 0)] = 0
+  sums.own[(inside + ["x"], 5)] = 5
+  sums.merged[(0, 5, :finished)] = 5
+
+  var nodes = Map<(List<Text>, Text), Child<Text, Int, Int>>()
+  nodes[(top, "a")] = folder
+  nodes[(inside, "x")] = file
+  AnyTree {
+    node: Lasting { path: ["a", "x"], id: 2 },
+    is_orderly: true,
+    listed: Set.of([(top, folder), (inside, file)]),
+    sums,
+    steady: nodes,
+  }
+}
+
+test "a tree that makes every promise can be walked" {
+  tree = promising()
+  with Answers = OneFile { slice_size: each(1..=3) } {
+    expect one_slice(tree, treewalk.start(tree, 0), 9).bookmark.is_finished
+    walked = whole_walk(tree)
+    expect walked.events.size == 4 and walked.bookmark.total == 5
+  }
+}
