@@ -1,10 +1,12 @@
 // This file is only here for its proofs. A generic function is proved for the types that it's
 // given, so this gives `walk` a tree that may answer anything, and differently each time.
 
+part proofs/proved
+
 import ./any_tree { Answers, AnyTree, Failed }
 import ./rules {
-  Open, entered_paths, is_founded, is_passed, is_true_of, new_paths, open_after, open_in,
-  place_after, place_in, summaries_after, summaries_in, visits_left,
+  Open, Place, entered_paths, is_founded, is_passed, is_true_of, new_paths, node_at, open_after,
+  open_in, place_after, place_in, summaries_after, summaries_in, visits_left,
 }
 import ./treewalk { BookmarkOf, EventOf, Limit, Progress }
 
@@ -33,10 +35,8 @@ pub fn one_slice(tree: AnyTree, bookmark: BookmarkOf<AnyTree>, limit: Limit) -> 
 // Returns the events and the last bookmark of a whole walk, in slices of any sizes. A slice that
 // fails is tried again.
 pub fn whole_walk(tree: AnyTree) -> Progress<AnyTree> {
-  spec nothing = Open<Text, Int> { keys: [], ids: [], are_replacements: [] }
-
   // Every enter gets one leave.
-  claim open_after(nothing, result.events) == nothing
+  claim open_after(nothing(), result.events) == nothing()
 
   // No path is entered twice, unless by a replacement.
   claim every path: List<Text> { new_paths(result.events).count_of(path) <= 1 }
@@ -51,10 +51,18 @@ pub fn whole_walk(tree: AnyTree) -> Progress<AnyTree> {
     summaries_after(tree, [0], result.events) == [result.bookmark.total]
   }
 
+  // If the tree never changes, the walk goes through all of it in order, and closes nothing early.
+  claim if tree.steady is not none {
+    (every event in result.events { is_true_of(tree, event) and is_ordinary(event) })
+      and place_after(tree, top(), result.events) is some(place)
+      and place.branch.is_empty()
+      and is_passed(tree, place)
+  }
+
   var bookmark = treewalk.start(tree, 0), events = List<EventOf<AnyTree>>()
   while not bookmark.is_finished {
     // The bookmark holds one entry for each node that's been entered and not left.
-    invariant open_after(nothing, events) == open_in(bookmark)
+    invariant open_after(nothing(), events) == open_in(bookmark)
     invariant every path: List<Text> {
       new_paths(events).count_of(path) + visits_left(bookmark, path) <= 1
     }
@@ -68,9 +76,25 @@ pub fn whole_walk(tree: AnyTree) -> Progress<AnyTree> {
       summaries_after(tree, [0], events) == summaries_in(bookmark)
     }
 
+    invariant if tree.steady is not none {
+      (every event in events { is_true_of(tree, event) and is_ordinary(event) })
+        and place_after(tree, top(), events) == place_in(bookmark)
+        and if bookmark.is_finished { is_passed(tree, place_in(bookmark)) }
+    }
+
     progress = treewalk.walk(tree, bookmark, Answers.limit()) catch _ { continue }
-    proof slices_join(nothing, events, progress.events)
+    proof slices_join(nothing(), events, progress.events)
     proof summaries_join(tree, [0], events, progress.events)
+    proof places_join(tree, top(), events, progress.events)
+    proof if tree.steady is not none {
+      open_nodes_are_present(tree, events)
+      prove every event in progress.events {
+        if event is :enter(node) { not node.is_replacement }
+      }
+
+      leaves_are_ordinary(tree, events + progress.events)
+    }
+
     events += progress.events
     bookmark = progress.bookmark
   }
@@ -78,31 +102,30 @@ pub fn whole_walk(tree: AnyTree) -> Progress<AnyTree> {
   Progress { events, bookmark }
 }
 
-proof fn slices_join(
-  first: Open<Text, Int>,
-  earlier: [EventOf<AnyTree>],
-  later: [EventOf<AnyTree>],
-) {
-  claim entered_paths(earlier + later) == entered_paths(earlier) + entered_paths(later)
-  claim new_paths(earlier + later) == new_paths(earlier) + new_paths(later)
-  claim if open_after(first, earlier) is some(open) {
-    open_after(first, earlier + later) == open_after(open, later)
+// Walks a tree twice. Each walk has slices and pages of its own sizes, so one may be a single
+// slice.
+pub fn two_walks(tree: AnyTree) -> (Progress<AnyTree>, Progress<AnyTree>) {
+  // If the tree doesn't change, it makes no difference where a walk stops and starts again.
+  claim if tree.steady is not none and tree.sums is not none {
+    result.0.events == result.1.events and result.0.bookmark.total == result.1.bookmark.total
   }
 
-  if later.size > 0 { slices_join(first, earlier, later[..later.size - 1]) }
+  one = whole_walk(tree)
+  other = whole_walk(tree)
+  proof if tree.steady is not none and tree.sums is not none {
+    whole_walks_agree(tree, one.events, other.events)
+  }
+
+  (one, other)
 }
 
-proof fn summaries_join(
-  tree: AnyTree,
-  first: [Int],
-  earlier: [EventOf<AnyTree>],
-  later: [EventOf<AnyTree>],
-) {
-  claim if summaries_after(tree, first, earlier) is some(summaries) {
-    summaries_after(tree, first, earlier + later) == summaries_after(tree, summaries, later)
-  }
+spec fn nothing() -> Open<Text, Int> { Open { keys: [], ids: [], are_replacements: [] } }
+spec fn top() -> Place<Text> { Place { branch: [], after: none } }
 
-  if later.size > 0 {
-    summaries_join(tree, first, earlier, later[..later.size - 1])
+// Whether an event shows no sign that the tree has changed.
+spec fn is_ordinary(event: EventOf<AnyTree>) -> Bool {
+  match event {
+    :enter(node) => not node.is_replacement
+    :leave(node) => node.ending is :finished
   }
 }

@@ -47,7 +47,7 @@ test "a tree that makes every promise can be walked" {
   tree = promising()
   with Answers = OneFile { slice_size: each(1..=3) } {
     expect one_slice(tree, treewalk.start(tree, 0), 9).bookmark.is_finished
-    walked = whole_walk(tree)
-    expect walked.events.size == 4 and walked.bookmark.total == 5
+    (one, other) = two_walks(tree)
+    expect one.events.size == 4 and other.bookmark.total == 5
   }
 }

@@ -205,6 +205,22 @@ test "the rules hold whatever changes between slices" (seed: u32) {
   observer.see_end(bookmark, lasting)
 }
 
+test "slices of a tree that doesn't change add up to one long walk" (seed: u32) {
+  var rng = random.new(seed)
+  var tree = random_tree(edit rng)
+  whole = walk(tree, start(tree, []), Int.max_value())
+
+  var bookmark = start(tree, []), events = List<EventOf<Snapshot>>()
+  while not bookmark.is_finished {
+    tree.page_size = 1 + rng.below(4)
+    progress = walk(tree, bookmark, 1 + rng.below(4))
+    events += progress.events
+    bookmark = restarted(progress.bookmark)
+  }
+
+  expect events == whole.events and bookmark == whole.bookmark
+}
+
 port Storage {
   list(path: [Int], from: From<Int>) -> Page<Int, Int, Node>
 }
