@@ -3,6 +3,8 @@
 
 part proofs/proved
 
+import bytes
+import json
 import ./any_tree { Answers, AnyTree, Failed }
 import ./rules {
   Open, Place, entered_paths, is_founded, is_passed, is_true_of, new_paths, node_at, open_after,
@@ -117,6 +119,17 @@ pub fn two_walks(tree: AnyTree) -> (Progress<AnyTree>, Progress<AnyTree>) {
   }
 
   (one, other)
+}
+
+// So a bookmark that's saved between two slices is as good as one that's kept in memory.
+pub proof fn bookmark_reads_back(bookmark: BookmarkOf<AnyTree>) {
+  claim json.try_decode<BookmarkOf<AnyTree>>(json.encode(bookmark)) == bookmark
+  claim bytes.try_decode<BookmarkOf<AnyTree>>(bytes.encode(bookmark)) == bookmark
+}
+
+pub proof fn events_read_back(events: List<EventOf<AnyTree>>) {
+  claim json.try_decode<List<EventOf<AnyTree>>>(json.encode(events)) == events
+  claim bytes.try_decode<List<EventOf<AnyTree>>>(bytes.encode(events)) == events
 }
 
 spec fn nothing() -> Open<Text, Int> { Open { keys: [], ids: [], are_replacements: [] } }
