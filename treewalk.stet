@@ -232,6 +232,11 @@ pub fn walk<T: Tree>(tree: T, bookmark: BookmarkOf<T>, limit: Limit) -> Progress
     )
   }
 
+  // A finished walk stays as it is.
+  claim if bookmark.is_finished {
+    succeeds and result.events.is_empty() and identical(result.bookmark, bookmark)
+  }
+
   // Good listings are never refused.
   claim if tree.is_orderly() { never fails OutOfOrder { .. } | EmptyPage { .. } }
 

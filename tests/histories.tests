@@ -153,6 +153,7 @@ fn Observer.see_end(self, bookmark: BookmarkOf<Snapshot>, lasting: [Node]) {
   for node in lasting {
     expect @entered.count(visit => visit.path == node.path) == 1
     expect @entered.any(visit => visit.path == node.path and visit.id == node.id)
+    expect @covered.any(covered => covered.path == node.path and covered.ending == :finished)
   }
 }
 
@@ -265,4 +266,18 @@ test "the rules hold when the tree changes in the middle of a slice" (seed: u32)
   }
 
   observer.see_end(bookmark, storage.lasting)
+}
+
+test "a branch that's removed during a slice, and listed as empty, is left as finished" {
+  branch = Node { path: [0], id: 0, is_branch: true }
+  before = Snapshot {
+    nodes: [branch, Node { path: [0, 0], id: 0, is_branch: false }],
+    page_size: 9,
+  }
+
+  Storage.list.answer_next(before.children([], :first))
+  Storage.list.answer_next(Page { children: [] })
+
+  progress = walk(Live {}, start(Live {}, []), 9)
+  expect progress.bookmark.total == [Covered { path: [0], info: branch, ending: :finished }]
 }

@@ -61,6 +61,13 @@ test "a whole listing is asked for once in a slice" {
   expect Requests.record.calls.size == 4
 }
 
+test "a finished walk asks the tree nothing" {
+  tree = Wide { width: 2, page_size: 2 }
+  bookmark = walk(tree, start(tree, 0), 9).bookmark
+  asked = Requests.record.calls.size
+  expect walk(tree, bookmark, 9).bookmark.is_finished and Requests.record.calls.size == asked
+}
+
 test "a page that gets no further is refused" {
   tree = Wide { width: 6, page_size: each(0, 3), ignores_from: true }
   expect walk(tree, start(tree, 0), 9) fails EmptyPage { path: [0] }
