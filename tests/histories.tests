@@ -101,7 +101,7 @@ fn random_tree(edit rng: random.Rng) -> Snapshot {
 
 // What a user who saw only the events would know. `since` is a position in `entered`, and in
 // `covered`.
-data Visit { path: Route, id: Int, since: Int, is_replacement: Bool }
+data Visit { path: Route, id: Int, parent_id: Int?, since: Int, is_replacement: Bool }
 data Observer { entered: List<Visit> = [], covered: List<Covered> = [], open: List<Visit> = [] }
 
 // Checks that enters and leaves pair up, and that each summary covers just what lay between them.
@@ -114,6 +114,7 @@ fn Observer.see(edit self, events: [EventOf<Snapshot>], bookmark: BookmarkOf<Sna
         visit = Visit {
           path: node.path,
           id: node.id,
+          parent_id: @open.last()?.id,
           since: @entered.size,
           is_replacement: node.is_replacement,
         }
@@ -182,6 +183,7 @@ test "the rules hold whatever changes between slices" (seed: u32) {
     limit = 1 + rng.below(4)
     before = observer.new_paths()
     was_open = observer.open_path()
+    seen = observer.entered.size
     progress = walk(tree, bookmark, limit)
     bookmark = restarted(progress.bookmark)
     observer.see(progress.events, bookmark)
@@ -195,6 +197,11 @@ test "the rules hold whatever changes between slices" (seed: u32) {
       .filter(path => path > reached and (was_open == reached or not is_within(path, reached)))
     expect observer.new_paths()[before.size..] == ahead.first_items(limit)
     expect bookmark.is_finished == (ahead.size < limit)
+
+    // A replaced branch is closed before any more children are entered under its path.
+    for visit in observer.entered[seen..] {
+      expect visit.parent_id == tree.id_at(visit.path[..visit.path.size - 1])
+    }
 
     // No slice ends inside a node that has gone.
     if observer.open.last() is some(visit) { expect tree.id_at(visit.path) == visit.id }
