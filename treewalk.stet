@@ -23,7 +23,7 @@ pub trait Tree {
   // Tells a node from another one that later takes its path, as an inode number does.
   type Id: Equal + Copy + Owned
 
-  // Anything else that a listing knows about a node, such as its size. It's never saved.
+  // Anything else that a listing knows about a node, such as its size. It's not in a bookmark.
   type Info: Copy + Owned
 
   // What you want to know about a node together with everything below it.
@@ -182,6 +182,7 @@ pub fn start<T: Tree>(_tree: T, take empty: T.Summary) -> BookmarkOf<T> {
 pub fn walk<T: Tree>(tree: T, bookmark: BookmarkOf<T>, limit: Limit) -> Progress<T>
     fails T.Failure | OutOfOrder<T.Key> | EmptyPage<T.Key> {
   // Enters and leaves pair up, and the bookmark has one level for each enter that has no leave yet.
+  // A replacement is never left as `finished`, and nothing else is left as a `remainder`.
   claim if succeeds {
     open_after(open_in(bookmark), result.events) == open_in(result.bookmark)
   }

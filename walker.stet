@@ -3,9 +3,9 @@
 part proofs/walker
 
 import ./rules {
-  Lasting, Place, is_next, is_passed, place_after, place_in, entered_paths, is_below, is_beyond,
-  is_branch_at, is_ending_for, is_founded, is_true_of, new_paths, node_at, open_after, open_id,
-  open_in, summaries_after, summaries_in, visits_left,
+  Lasting, Place, entered_paths, is_below, is_beyond, is_branch_at, is_ending_for, is_founded,
+  is_next, is_passed, is_true_of, new_paths, node_at, open_after, open_id, open_in, place_after,
+  place_in, summaries_after, summaries_in, visits_left,
 }
 import ./siblings { Siblings }
 import ./treewalk {
@@ -81,10 +81,8 @@ pub fn run<T: Tree>(tree: T, bookmark: BookmarkOf<T>, limit: Limit) -> Progress<
     // A node that's always listed is never passed without being entered.
     invariant walker.follows(tree)
 
-    // Only what was listed is entered.
-    invariant walker.has_grounds(tree) and walker.has_listed_frames(tree, walker.path)
-    invariant walker.adds_up(tree)
-    invariant walker.is_true(tree) and walker.has_skipped_nothing(tree)
+    // The events, the summaries and the frames all agree with the tree.
+    invariant walker.is_faithful(tree)
     decreases (limit - entered, walker.path.size, if walker.bookmark.is_finished { 0 } else { 1 })
 
     walker.switch_to_replacements(tree)
@@ -124,9 +122,7 @@ fn Walker.check_path(edit self, tree: T) {
     every path: List<T.Key> { @visits(path) <= (old self).visits(path) }
   }
 
-  claim if succeeds { @has_grounds(tree) and @has_listed_frames(tree, @path) }
-  claim if succeeds { @adds_up(tree) }
-  claim if succeeds { @is_true(tree) and @has_skipped_nothing(tree) }
+  claim if succeeds { @is_faithful(tree) }
   claim if tree.is_orderly() { never fails OutOfOrder { .. } | EmptyPage { .. } }
 
   for depth, level in @bookmark.levels {
@@ -148,9 +144,7 @@ fn Walker.check_path(edit self, tree: T) {
   while @path.size >= @frames.size {
     invariant @is_nested() and new_paths(@events) == new_paths(old @events)
     invariant frames_fit(@frames, @path)
-    invariant @has_grounds(tree) and @has_listed_frames(tree, @path)
-    invariant @adds_up(tree)
-    invariant @is_true(tree) and @has_skipped_nothing(tree)
+    invariant @is_faithful(tree)
     invariant if tree.is_steady() and @path.size >= @frames.size {
       node_at(tree, @path[..@frames.size]) is none
     }
@@ -183,13 +177,10 @@ fn Walker.switch_to_replacements(edit self, tree: T) {
   claim identical(@origin, old @origin)
   proved require @follows(tree)
   claim if succeeds { @follows(tree) }
-  proved require @has_grounds(tree) and @has_listed_frames(tree, @path)
-  claim if succeeds { @has_grounds(tree) and @has_listed_frames(tree, @path) }
-  proved require @adds_up(tree)
-  claim if succeeds { @adds_up(tree) }
-  proved require @is_true(tree) and @has_skipped_nothing(tree)
-  claim if succeeds { @is_true(tree) and @has_skipped_nothing(tree) }
-  claim if succeeds { @frames[@path.size].replacement is none }
+  proved require @is_faithful(tree)
+  claim if succeeds {
+    @is_faithful(tree) and @frames[@path.size].replacement is none
+  }
 
   if @frames[@path.size].replacement is none { return }
 
@@ -197,10 +188,8 @@ fn Walker.switch_to_replacements(edit self, tree: T) {
   while @frames[@path.size].replacement is not none {
     invariant @is_nested() and not @bookmark.is_finished
     invariant @path.size <= old @path.size and @path == (old @path)[..@path.size]
-    invariant @has_grounds(tree) and @has_listed_frames(tree, old @path)
-    invariant @adds_up(tree)
-    invariant @has_true_events(tree) and @has_true_levels(tree)
-    invariant @reached(tree) == (old self).reached(tree)
+    invariant @has_faithful_events(tree) and @reached(tree) == (old self).reached(tree)
+    invariant @has_listed_frames(tree, old @path) and @has_true_levels(tree)
     invariant every depth in @path.size + 1..@frames.size { @frames[depth].replacement is not none }
     invariant new_paths(@events) == new_paths(old @events)
     invariant entered_paths(@events) == entered_paths(old @events)
@@ -212,10 +201,8 @@ fn Walker.switch_to_replacements(edit self, tree: T) {
   while @path.size + 1 < @frames.size {
     invariant @is_nested() and not @bookmark.is_finished
     invariant @path.size <= old @path.size and @path == (old @path)[..@path.size]
-    invariant @has_grounds(tree) and @has_listed_frames(tree, old @path)
-    invariant @adds_up(tree)
-    invariant @has_true_events(tree) and @has_true_levels(tree)
-    invariant @reached(tree) == (old self).reached(tree)
+    invariant @has_faithful_events(tree) and @reached(tree) == (old self).reached(tree)
+    invariant @has_listed_frames(tree, old @path) and @has_true_levels(tree)
     invariant if tree.is_steady() {
       every depth in @path.size + 1..@frames.size {
         identical(@frames[depth].replacement, node_at(tree, (old @path)[..depth]))
@@ -263,14 +250,8 @@ fn Walker.step(edit self, tree: T) -> Bool {
 
   proved require @follows(tree)
   claim if succeeds { @follows(tree) }
-  proved require @has_grounds(tree) and @has_listed_frames(tree, @path)
-  claim if succeeds { @has_grounds(tree) and @has_listed_frames(tree, @path) }
-  proved require @adds_up(tree)
-  claim if succeeds { @adds_up(tree) }
-  proved require @is_true(tree)
-    and @has_skipped_nothing(tree)
-    and @frames[@path.size].replacement is none
-  claim if succeeds { @is_true(tree) and @has_skipped_nothing(tree) }
+  proved require @is_faithful(tree) and @frames[@path.size].replacement is none
+  claim if succeeds { @is_faithful(tree) }
   claim if tree.is_orderly() { never fails OutOfOrder { .. } | EmptyPage { .. } }
 
   if @frames[@path.size].children.next_after(tree, @path, @bookmark.after) is some(child) {
@@ -315,16 +296,13 @@ fn Walker.enter(edit self, tree: T, child: ChildOf<T>, is_replacement: Bool) {
     open_in(@bookmark).ids == open_in(old @bookmark).ids + [child.id]
   }
 
-  proved require @has_grounds(tree) and tree.may_list(@path, child)
+  proved require @has_faithful_events(tree) and tree.may_list(@path, child)
   proved require if is_replacement {
     open_id(@origin, @path + [child.key]) is some(id) and id != child.id
   }
 
-  claim if succeeds { @has_grounds(tree) }
-  claim if succeeds and (old self).adds_up(tree) { @adds_up(tree) }
-  proved require @has_true_events(tree)
   proved require if tree.is_steady() { identical(node_at(tree, @path + [child.key]), child) }
-  claim if succeeds { @has_true_events(tree) }
+  claim if succeeds { @has_faithful_events(tree) }
   claim if succeeds and is_replacement { @reached(tree) == (old self).reached(tree) }
   claim if succeeds
       and not is_replacement
@@ -350,12 +328,9 @@ fn Walker.enter(edit self, tree: T, child: ChildOf<T>, is_replacement: Bool) {
 
 fn Walker.leave(edit self, tree: T, ending: Ending) {
   proved require @is_nested() and @path.size > 0
-  proved require ending
-    != if @bookmark.levels[@path.size - 1].is_replacement {
-      Ending.finished
-    } else {
-      Ending.remainder
-    }
+  proved require if ending is :finished | :remainder {
+    (ending is :remainder) == @bookmark.levels[@path.size - 1].is_replacement
+  }
 
   claim @is_nested() and @path == (old @path)[..old @path.size - 1]
   claim @bookmark.after == (old @path).last()
@@ -365,14 +340,13 @@ fn Walker.leave(edit self, tree: T, ending: Ending) {
   claim identical(@origin, old @origin)
     and identical(@frames, old @frames)
     and not @bookmark.is_finished
-  claim if (old self).has_grounds(tree) { @has_grounds(tree) }
-  claim if (old self).adds_up(tree) { @adds_up(tree) }
-  proved require @has_true_events(tree)
+
+  proved require @has_faithful_events(tree)
   proved require if tree.is_steady() {
     is_ending_for(node_at(tree, @path), @bookmark.levels[@path.size - 1].id, ending)
   }
 
-  claim @has_true_events(tree)
+  claim @has_faithful_events(tree)
   claim if ending is :replaced { @reached(tree) == (old self).reached(tree) }
   claim if ending is not :replaced
       and (old self).has_skipped_nothing(tree)

@@ -120,13 +120,6 @@ spec fn frames_hold_rest<T: Tree>(
   }
 }
 
-// All that the walker knows of a steady tree is true.
-spec fn Walker.is_true(self, tree: T) -> Bool {
-  @has_true_events(tree)
-    and @has_true_levels(tree)
-    and frames_hold_rest(tree, @frames, @path, @bookmark.after)
-}
-
 // Where the events so far have brought the walk, in a steady tree.
 spec fn Walker.reached(self, tree: T) -> Place<T.Key>? {
   place_after(tree, place_in(@origin), @events)
@@ -137,6 +130,19 @@ spec fn Walker.has_skipped_nothing(self, tree: T) -> Bool {
   not tree.is_steady()
     or (@reached(tree) == place_in(@bookmark)
       and if @bookmark.is_finished { is_passed(tree, place_in(@bookmark)) })
+}
+
+spec fn Walker.has_faithful_events(self, tree: T) -> Bool {
+  @has_grounds(tree) and @adds_up(tree) and @has_true_events(tree)
+}
+
+// All that the walker has reported, and all that it remembers, agrees with the tree's promises.
+spec fn Walker.is_faithful(self, tree: T) -> Bool {
+  @has_faithful_events(tree)
+    and @has_listed_frames(tree, @path)
+    and @has_true_levels(tree)
+    and frames_hold_rest(tree, @frames, @path, @bookmark.after)
+    and @has_skipped_nothing(tree)
 }
 
 proof fn nothing_is_below_a_gap<T: Tree>(tree: T, path: [T.Key], depth: Int) {
