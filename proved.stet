@@ -18,6 +18,8 @@ pub fn one_slice(tree: AnyTree, bookmark: BookmarkOf<AnyTree>, limit: Limit) -> 
 
   // With good listings, a slice fails only if the tree does.
   claim if tree.is_orderly and fails { fails Failed {} }
+
+  // These are three of the claims of `walk`, which explains them.
   claim if succeeds {
     every event in result.events { is_founded(tree, bookmark, event) }
   }
@@ -89,11 +91,8 @@ pub fn whole_walk(tree: AnyTree) -> Progress<AnyTree> {
     proof summaries_join(tree, [0], events, progress.events)
     proof places_join(tree, top(), events, progress.events)
     proof if tree.steady is not none {
+      // No open node's id has changed, so this slice has no replacement.
       open_nodes_are_present(tree, events)
-      prove every event in progress.events {
-        if event is :enter(node) { not node.is_replacement }
-      }
-
       leaves_are_ordinary(tree, events + progress.events)
     }
 

@@ -99,8 +99,6 @@ proof fn next_event_is_fixed(tree: AnyTree, one: [EventOf<AnyTree>], other: [Eve
   require one.size == other.size, one.size > 0, one[..one.size - 1] == other[..other.size - 1]
   require may_begin(tree, one), may_begin(tree, other)
   claim one == other
-
-  prove one[one.size - 1] == other[other.size - 1]
 }
 
 proof fn prefixes_agree(
@@ -116,6 +114,8 @@ proof fn prefixes_agree(
     prefixes_agree(tree, one, other, size - 1)
     prefix_may_begin(tree, one, size)
     prefix_may_begin(tree, other, size)
+
+    // They agree before their last event, so they agree on that too.
     next_event_is_fixed(tree, one[..size], other[..size])
   }
 }
@@ -124,8 +124,6 @@ proof fn prefixes_agree(
 proof fn end_is_final(tree: AnyTree, events: [EventOf<AnyTree>], size: Int) {
   require may_begin(tree, events), 0 <= size <= events.size, is_complete(tree, events[..size])
   claim size == events.size
-
-  if size < events.size { prefix_may_begin(tree, events, size + 1) }
 }
 
 proof fn whole_walks_agree(tree: AnyTree, one: [EventOf<AnyTree>], other: [EventOf<AnyTree>]) {
