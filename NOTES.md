@@ -19,6 +19,7 @@
    events and summaries are those of one long walk.
 5. Every slice moves the walk forward, however often a branch is replaced.
 6. A slice that fails changes nothing, and children that are out of order are never walked.
+7. Bookmarks and events that one version saved, as JSON or bytes, can be read by every later one.
 
 ## Other rules
 - The top of the tree has no events and no id. To get them for a root, list it as the top's only
@@ -30,3 +31,4 @@
   listed as empty, is left as `finished`.
 - A slice stops as soon as it reaches its limit, so the last slice of a walk may enter nothing.
 - Walking from a finished bookmark gives no events, and doesn't ask the tree anything.
+- The cases of `Ending` keep their order, so `Int(ending)` is safe to save.

@@ -104,25 +104,55 @@ Every summary goes to `merge` with its ending, so you decide whether a partial o
 
 ## What's proved
 
-These hold for a tree whose listings may change at any time, even during a slice, and for slices of
-any size. They're proved with text keys and integer ids (proved.stet, in the terms of rules.stet).
+The proofs are for text keys, with integers for ids, info and summaries, and for slices and pages of
+any size. proved.stet and the claims on `walk` state them, in the terms of rules.stet, about the
+tree in any_tree.stet. `stet prove` calls some claims "empty" for the trees of the demo and the
+benchmark, which make none of the promises that those claims need.
+
+**However the tree changes, even during a slice:**
 
 - In a walk that finishes, a node that keeps its path and its id throughout is entered exactly once,
   even if branches above it are replaced.
 - No path is entered twice, except by a replacement.
-- Every enter gets one leave, with the same path and id, innermost first.
+- A node is entered only if a page that was in order listed it, and its event has the id, info and
+  `is_branch` that were listed.
+- A replacement is entered only at a path that the bookmark had open with another id.
+- Every enter gets one leave, with the same path and id, innermost first. A replacement is never
+  left as `finished`, and nothing else is left as a `remainder`.
 - The bookmark has exactly one level for each node that has been entered and not left.
+- A leave's summary is its node's own, merged in order with each child's and that child's ending.
+  The total is made in the same way, and the bookmark carries all that's been merged so far. This
+  needs `summarize` and `merge` to give the same result whenever they get the same arguments.
+- If every page is in order, and either has a child that was asked for or is the last, a slice fails
+  only when your tree does.
 - A slice that succeeds enters exactly its limit of nodes, not counting replacements, or enters
   fewer and finishes the walk. A slice always ends, and doesn't panic, if your tree's methods do
-  likewise.
+  likewise. A finished bookmark gives no events, and stays as it is.
+
+**If the tree changes only between slices:**
+
+- A leave's ending is `vanished` exactly when nothing has its path during that slice, and `replaced`
+  exactly when a node with another id has it.
+- A slice enters the nodes that are ahead of the bookmark in order, including any that were added,
+  and skips none. It doesn't finish the walk while one is left.
+
+**If the tree doesn't change at all,** and `summarize` and `merge` are as above, any two walks that
+finish have the same events and the same total, wherever their slices ended.
+
+**A bookmark or a list of events** reads back as it was saved, in JSON and in bytes, in the same
+build.
 
 ## What's only tested
 
-- That good listings are never refused, and that bad ones are.
-- The summaries, and which ending a leave has.
-- That a node added ahead of the bookmark is entered, and that only listed nodes are.
-- That bookmarks and events read back as they were saved.
-- How often the tree is asked for children, and the demo.
+- That a bad page is refused with `OutOfOrder` or `EmptyPage`, and that your tree's failure is
+  passed on as it was.
+- That a whole walk comes to an end. Only each slice is proved to.
+- How soon a branch that vanished or was replaced is left, and that a leaf is left in the slice that
+  entered it.
+- That a node which stays put is left as `finished`, if the rest of the tree changes during a slice.
+- That a later build reads what this one saved. tests/layouts.tests pins bookmarks and events in
+  both formats, and `stet check` compares the bookmark's type with its record in saved/.
+- How often the tree is asked for children, other types of key and summary, and the demo.
 
-Most of that is checked on random histories of changes, against a plain model. That a finished
-bookmark has no open branches is also checked whenever one is read.
+Much of this, and of what's proved, is also checked on random histories of changes, against a plain
+model. That a finished bookmark has no open branches is checked at run time, whenever one is read.
