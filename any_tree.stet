@@ -32,7 +32,10 @@ pub AnyTree is Tree {
   spec fn lasting(self) -> Lasting<Text, Int>? { @node }
   spec fn is_orderly(self) -> Bool { @is_orderly }
 
-  spec fn may_list(self, path: [Text], child: ChildOf<AnyTree>) -> Bool { @allows(path, child) }
+  spec fn may_list(self, path: [Text], child: ChildOf<AnyTree>) -> Bool {
+    listed = @listed else return true
+    listed.has((path, child))
+  }
 
   spec fn is_steady(self) -> Bool { @steady is not none }
 
@@ -82,7 +85,8 @@ fn AnyTree.may_give(self, path: [Text], from: From<Text>, page: Page<Text, Int, 
     == (keeps_node
       and (not @is_orderly or is_good_page(page, from))
       and (@steady is none or is_true_page(self, path, from, page))
-      and (not is_in_order(page.children) or every child in page.children { @allows(path, child) }))
+      and (not is_in_order(page.children)
+        or every child in page.children { @may_list(path, child) }))
 
   if @node is some(node) and drops(page, path, from, node) { return false }
   if @is_orderly and not is_good(page, from) { return false }
@@ -91,6 +95,8 @@ fn AnyTree.may_give(self, path: [Text], from: From<Text>, page: Page<Text, Int, 
 }
 
 fn AnyTree.allows(self, path: [Text], child: ChildOf<AnyTree>) -> Bool {
+  claim result == @may_list(path, child)
+
   if @listed is some(listed) { listed.has((copy path, child)) } else { true }
 }
 

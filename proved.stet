@@ -106,6 +106,8 @@ pub fn whole_walk(tree: AnyTree) -> Progress<AnyTree> {
 // Walks a tree twice. Each walk has slices and pages of its own sizes, so one may be a single
 // slice.
 pub fn two_walks(tree: AnyTree) -> (Progress<AnyTree>, Progress<AnyTree>) {
+  claim result.0.bookmark.is_finished and result.1.bookmark.is_finished
+
   // If the tree doesn't change, it makes no difference where a walk stops and starts again.
   claim if tree.steady is not none and tree.sums is not none {
     result.0.events == result.1.events and result.0.bookmark.total == result.1.bookmark.total
