@@ -1,62 +1,7 @@
 #!/bin/sh
-# Adds the package to a new program, as a user would. That program has to prove the walker's
-# `proved require` lines again for its own types, or it can't be released.
+# Tries the package from another project. slow/types.sh tries many more types.
 set -eu
-
-package=$PWD
-work=$(mktemp -d)
-trap 'rm -rf "$work"' EXIT
-stet new "$work/user" tool empty > /dev/null
-cd "$work/user"
-stet add "$package" local/treewalk > /dev/null
-
-# Writes a program that walks a branch and its leaf, one in each slice, and prints how many events
-# there were. Its arguments are the key, id, info and summary, each as "TYPE = VALUE".
-write_program() {
-  cat > src/main.stet <<END
-import local/treewalk { Child, Ending, From, Page, Tree }
-
-type Name = ${1%% = *}
-type Id = ${2%% = *}
-type Info = ${3%% = *}
-type Summary = ${4%% = *}
-data Chain {}
-
-Chain is Tree {
-  fn children(self, path: [Name], _from: From<Name>) -> Page<Name, Id, Info> {
-    child = Child<Name, Id, Info> {
-      key: ${1#* = },
-      id: ${2#* = },
-      info: ${3#* = },
-      is_branch: path.is_empty(),
-    }
-
-    Page { children: [child] }
-  }
-
-  fn summarize(self, _path: [Name], _info: Info) -> Summary { ${4#* = } }
-  fn merge(self, edit parent: Summary, child: Summary, _ending: Ending) { parent = child }
-}
-
-fn main() {
-  var bookmark = treewalk.start(Chain {}, ${4#* = }), events = 0
-  while not bookmark.is_finished {
-    progress = treewalk.walk(Chain {}, bookmark, 1) catch _ { panic("a good page was refused") }
-    events += progress.events.size
-    bookmark = progress.bookmark
-  }
-
-  Console.print("{events} events")
-}
-END
-}
-
-releases() {
-  echo "releasing: $*"
-  write_program "$@"
-  stet release
-  test "$(out/main)" = "4 events"
-}
+. test/user_program.sh
 
 # A tree may have no ids, no info and nothing to sum up.
 releases 'Text = "a"' '() = ()' '() = ()' '() = ()'
