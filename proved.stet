@@ -7,8 +7,8 @@ import bytes
 import json
 import ./any_tree { Answers, AnyTree, Failed }
 import ./rules {
-  Open, Place, entered_paths, is_founded, is_passed, is_true_of, new_paths, node_at, open_after,
-  open_in, place_after, place_in, summaries_after, summaries_in, visits_left,
+  Open, Partial, Place, entered_paths, is_founded, is_passed, is_true_of, new_paths, node_at,
+  open_after, open_in, place_after, place_in, summaries_after, summaries_in, visits_left,
 }
 import ./treewalk { BookmarkOf, EventOf, Limit, Progress }
 
@@ -52,7 +52,7 @@ pub fn whole_walk(tree: AnyTree) -> Progress<AnyTree> {
 
   // Every summary is right, wherever the slices ended.
   claim if tree.sums is not none {
-    summaries_after(tree, [0], result.events) == [result.bookmark.total]
+    summaries_after(tree, zero(), result.events) == [Partial { summary: result.bookmark.total }]
   }
 
   // If the tree never changes, the walk goes through all of it in order, and closes nothing early.
@@ -77,7 +77,7 @@ pub fn whole_walk(tree: AnyTree) -> Progress<AnyTree> {
     }
 
     invariant if tree.sums is not none {
-      summaries_after(tree, [0], events) == summaries_in(bookmark)
+      summaries_after(tree, zero(), events) == summaries_in(bookmark)
     }
 
     invariant if tree.steady is not none {
@@ -88,7 +88,7 @@ pub fn whole_walk(tree: AnyTree) -> Progress<AnyTree> {
 
     progress = treewalk.walk(tree, bookmark, Answers.limit()) catch _ { continue }
     proof slices_join(nothing(), events, progress.events)
-    proof summaries_join(tree, [0], events, progress.events)
+    proof summaries_join(tree, zero(), events, progress.events)
     proof places_join(tree, top(), events, progress.events)
     proof if tree.steady is not none {
       // No open node's id has changed, so this slice has no replacement.
@@ -133,7 +133,8 @@ pub proof fn events_read_back(events: List<EventOf<AnyTree>>) {
   claim bytes.try_decode<List<EventOf<AnyTree>>>(bytes.encode(events)) == events
 }
 
-spec fn nothing() -> Open<Text, Int> { Open { keys: [], ids: [], are_replacements: [] } }
+spec fn nothing() -> Open<Text, Int> { Open { keys: [], visits: [] } }
+spec fn zero() -> [Partial<Int>] { [Partial { summary: 0 }] }
 spec fn top() -> Place<Text> { Place { branch: [], after: none } }
 
 // Whether an event shows no sign that the tree has changed.

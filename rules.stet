@@ -6,14 +6,21 @@ import ./treewalk {
   Bookmark, BookmarkOf, Child, ChildOf, Ending, Enter, Event, EventOf, From, Page, Tree,
 }
 
+// Lists here hold an id or a summary inside a record, since either may be `()`, and the prover
+// can't follow a `map` to that. A program that imports the package proves it for its own types.
+pub spec data Visit<I> { id: I, is_replacement: Bool }
+pub spec data Partial<S> { summary: S }
+
 // The nodes that have been entered and not left, outermost first.
-pub spec data Open<K, I> { keys: List<K>, ids: List<I>, are_replacements: List<Bool> }
+pub spec data Open<K, I> { keys: List<K>, visits: List<Visit<I>> }
 
 pub spec fn open_in<K, I, S>(bookmark: Bookmark<K, I, S>) -> Open<K, I> {
   Open {
     keys: bookmark.levels.map(level => level.key),
-    ids: bookmark.levels.map(level => level.id),
-    are_replacements: bookmark.levels.map(level => level.is_replacement),
+    visits: bookmark.levels.map(level => Visit {
+      id: level.id,
+      is_replacement: level.is_replacement,
+    }),
   }
 }
 
@@ -32,22 +39,16 @@ pub spec fn open_after<K: Equal, I: Equal, N, S>(
       if node.path.size != depth + 1 or node.path[..depth] != open.keys { return none }
       Open {
         keys: node.path,
-        ids: open.ids + [node.id],
-        are_replacements: open.are_replacements + [node.is_replacement],
+        visits: open.visits + [Visit { id: node.id, is_replacement: node.is_replacement }],
       }
     }
     :leave(node) => {
-      if depth == 0 or node.path != open.keys or open.ids.last() != node.id { return none }
+      visit = try open.visits.last()
+      if depth == 0 or node.path != open.keys or visit.id != node.id { return none }
+      if node.ending is :finished and visit.is_replacement { return none }
+      if node.ending is :remainder and not visit.is_replacement { return none }
 
-      is_replacement = try open.are_replacements.last()
-      if node.ending is :finished and is_replacement { return none }
-      if node.ending is :remainder and not is_replacement { return none }
-
-      Open {
-        keys: open.keys[..depth - 1],
-        ids: open.ids[..open.ids.size - 1],
-        are_replacements: open.are_replacements[..open.are_replacements.size - 1],
-      }
+      Open { keys: open.keys[..depth - 1], visits: open.visits[..open.visits.size - 1] }
     }
   }
 }
@@ -120,7 +121,7 @@ pub spec fn Lasting.is_known<K: Equal, I: Equal, S>(self, bookmark: Bookmark<K, 
   open = open_in(bookmark)
   depth = @path.size
   if 0 < depth <= open.keys.size and open.keys[..depth] == @path {
-    open.ids[depth - 1] == @id
+    open.visits[depth - 1].id == @id
   } else {
     true
   }
@@ -148,7 +149,7 @@ pub spec fn is_wanted<K: Ordered>(key: K, from: From<K>) -> Bool {
 pub spec fn open_id<K: Equal, I, S>(bookmark: Bookmark<K, I, S>, path: [K]) -> I? {
   open = open_in(bookmark)
   if 0 < path.size <= open.keys.size and open.keys[..path.size] == path {
-    open.ids[path.size - 1]
+    open.visits[path.size - 1].id
   } else {
     none
   }
@@ -168,25 +169,27 @@ pub spec fn is_founded<T: Tree>(tree: T, bookmark: BookmarkOf<T>, event: EventOf
 }
 
 // The total, and then the partial summary of each open node.
-pub spec fn summaries_in<K, I, S>(bookmark: Bookmark<K, I, S>) -> [S] {
-  [bookmark.total] + bookmark.levels.map(level => level.summary)
+pub spec fn summaries_in<K, I, S>(bookmark: Bookmark<K, I, S>) -> [Partial<S>] {
+  [Partial { summary: bookmark.total }]
+    + bookmark.levels.map(level => Partial { summary: level.summary })
 }
 
 // What those are after these events. An enter starts a summary, and a leave merges that into the
 // one before it, with the leave's ending. It's none if a leave has any other summary.
 pub spec fn summaries_after<T: Tree>(
   tree: T,
-  first: [T.Summary],
+  first: [Partial<T.Summary>],
   events: [EventOf<T>],
-) -> [T.Summary]? {
+) -> [Partial<T.Summary>]? {
   event = events.last() else return first
-  summaries = try summaries_after(tree, first, events[..events.size - 1])
+  partials = try summaries_after(tree, first, events[..events.size - 1])
   match event {
-    :enter(node) => summaries + [try tree.summary_of(node.path, node.info)]
+    :enter(node) => partials + [Partial { summary: try tree.summary_of(node.path, node.info) }]
     :leave(node) => {
-      parent = summaries.size - 2
-      if parent < 0 or not identical(summaries[parent + 1], node.summary) { return none }
-      summaries[..parent] + [try tree.merged(summaries[parent], node.summary, node.ending)]
+      parent = partials.size - 2
+      if parent < 0 or not identical(partials[parent + 1].summary, node.summary) { return none }
+      summary = try tree.merged(partials[parent].summary, node.summary, node.ending)
+      partials[..parent] + [Partial { summary }]
     }
   }
 }

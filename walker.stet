@@ -3,9 +3,9 @@
 part proofs/walker
 
 import ./rules {
-  Lasting, Place, entered_paths, is_below, is_beyond, is_branch_at, is_ending_for, is_founded,
-  is_next, is_passed, is_true_of, new_paths, node_at, open_after, open_id, open_in, place_after,
-  place_in, summaries_after, summaries_in, visits_left,
+  Lasting, Place, Visit, entered_paths, is_below, is_beyond, is_branch_at, is_ending_for,
+  is_founded, is_next, is_passed, is_true_of, new_paths, node_at, open_after, open_id, open_in,
+  place_after, place_in, summaries_after, summaries_in, visits_left,
 }
 import ./siblings { Siblings }
 import ./treewalk {
@@ -293,7 +293,8 @@ fn Walker.enter(edit self, tree: T, child: ChildOf<T>, is_replacement: Bool) {
   }
 
   claim if succeeds {
-    open_in(@bookmark).ids == open_in(old @bookmark).ids + [child.id]
+    open_in(@bookmark).visits
+      == open_in(old @bookmark).visits + [Visit { id: child.id, is_replacement }]
   }
 
   proved require @has_faithful_events(tree) and tree.may_list(@path, child)
@@ -335,7 +336,7 @@ fn Walker.leave(edit self, tree: T, ending: Ending) {
   claim @is_nested() and @path == (old @path)[..old @path.size - 1]
   claim @bookmark.after == (old @path).last()
   claim entered_paths(@events) == entered_paths(old @events)
-  claim open_in(@bookmark).ids == open_in(old @bookmark).ids[..@path.size]
+  claim open_in(@bookmark).visits == open_in(old @bookmark).visits[..@path.size]
   claim new_paths(@events) == new_paths(old @events)
   claim identical(@origin, old @origin)
     and identical(@frames, old @frames)

@@ -18,7 +18,7 @@ proof fn slices_join(
 
 proof fn summaries_join(
   tree: AnyTree,
-  first: [Int],
+  first: [Partial<Int>],
   earlier: [EventOf<AnyTree>],
   later: [EventOf<AnyTree>],
 ) {
@@ -48,8 +48,8 @@ proof fn places_join(
 proof fn open_nodes_are_present(tree: AnyTree, events: [EventOf<AnyTree>]) {
   require every event in events { is_true_of(tree, event) }
   claim if open_after(nothing(), events) is some(open) {
-    open.ids.size == open.keys.size and every depth in 1..=open.keys.size {
-      node_at(tree, open.keys[..depth])?.id == open.ids[depth - 1]
+    open.visits.size == open.keys.size and every depth in 1..=open.keys.size {
+      node_at(tree, open.keys[..depth])?.id == open.visits[depth - 1].id
     }
   }
 
@@ -65,7 +65,8 @@ proof fn leaves_are_ordinary(tree: AnyTree, events: [EventOf<AnyTree>]) {
   }
 
   claim every event in events { is_ordinary(event) }
-  claim open_after(nothing(), events) is some(open) and not open.are_replacements.has(true)
+  claim open_after(nothing(), events) is some(open)
+    and every visit in open.visits { not visit.is_replacement }
 
   if events.size > 0 {
     leaves_are_ordinary(tree, events[..events.size - 1])
@@ -76,7 +77,7 @@ proof fn leaves_are_ordinary(tree: AnyTree, events: [EventOf<AnyTree>]) {
 // Whether a walk of a tree that never changes may begin with these events.
 spec fn may_begin(tree: AnyTree, events: [EventOf<AnyTree>]) -> Bool {
   open_after(nothing(), events) is not none
-    and summaries_after(tree, [0], events) is not none
+    and summaries_after(tree, zero(), events) is not none
     and place_after(tree, top(), events) is not none
     and every event in events { is_true_of(tree, event) and is_ordinary(event) }
 }
