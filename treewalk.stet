@@ -17,11 +17,12 @@ import ./walker
 // A hierarchy to walk. A path is the list of keys that leads from the top to a node. The top
 // itself, whose path is empty, isn't a node and has no events.
 pub trait Tree {
-  // Names a child among its siblings, and puts it in order.
-  type Key: Ordered + Copy + Owned
+  // Names a child among its siblings, and puts it in order. Like an id, it has to be fit to be a
+  // Map's key. That rules out floats, since a bookmark could never find a NaN again.
+  type Key: Ordered + Key + Copy + Owned
 
   // Tells a node from another one that later takes its path, as an inode number does.
-  type Id: Equal + Copy + Owned
+  type Id: Key + Copy + Owned
 
   // Anything else that a listing knows about a node, such as its size. It's not in a bookmark.
   type Info: Copy + Owned
