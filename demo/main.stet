@@ -20,13 +20,10 @@ data Folders { top: Path }
 
 Folders is Tree {
   fn children(self, path: [Text], _from: From<Text>) -> Page<Text, Int, io.Stat> fails io.Error {
-    var folder = copy @top
-    for name in path { folder = "{folder}/{name}" }
-
-    entries = io.list(folder) catch e {
+    entries = io.Folder.open_to_read(@top).list(path.join("/")) catch e {
       // A folder may go while a slice is running. But if the top is missing, its disk may only be
       // unmounted, and that mustn't end the walk.
-      if path.is_empty() or e.reason is not :missing | :not_folder { fail e }
+      if path.is_empty() or e.reason is not :missing | :not_folder | :link { fail e }
       []
     }
 
