@@ -21,3 +21,13 @@ printf 22 > deep/last
 ./scan deep deep.json -n 25 > /dev/null
 ./scan deep deep.json > actual
 test "$(tail -n 1 actual)" = "done: 2 files, 3 bytes"
+
+# A name can't pass for another event, or give orders to a terminal.
+mkdir names
+touch "names/$(printf 'a\ndone: 9 files\033[2J')"
+./scan names names.json > actual
+diff - actual <<'END'
+enter a\u{a}done: 9 files\u{1b}[2J
+leave a\u{a}done: 9 files\u{1b}[2J (finished): 1 file, 0 bytes
+done: 1 file, 0 bytes
+END
