@@ -2,6 +2,7 @@
 // scan carries on from its bookmark.
 
 import cli
+import error
 import io
 import json { Json }
 import treewalk { BookmarkOf, Child, Ending, EventOf, From, Page, Tree }
@@ -51,10 +52,13 @@ fn describe(usage: Usage) -> Text {
   "{usage.files.with_noun("file", "files")}, {usage.bytes.with_noun("byte", "bytes")}"
 }
 
+// A name may have a line break or a terminal's escape in it.
+fn shown(path: [Text]) -> Text { error.printable(path.join("/"), Int.max_value()) }
+
 fn line_for(event: EventOf<Folders>) -> Text {
   match event {
-    :enter(node) => "enter {node.path.join("/")}\n"
-    :leave(node) => "leave {node.path.join("/")} ({node.ending.name}): {describe(node.summary)}\n"
+    :enter(node) => "enter {shown(node.path)}\n"
+    :leave(node) => "leave {shown(node.path)} ({node.ending.name}): {describe(node.summary)}\n"
   }
 }
 
