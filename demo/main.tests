@@ -13,3 +13,17 @@ test "a folder that goes during a slice is listed as empty, whatever takes its p
   expect tree.children(["other"], :first).children.size == 1
   expect tree.children([each("missing", "file", "link")], :first).children.is_empty()
 }
+
+// A sparse file takes no room, so anyone can make several of the largest size.
+test "sizes add up beyond what one file can hold" {
+  largest = Usage { files: 1, bytes: Int.max_value() }
+  var total = Usage {}
+  for _ in 0..3 { Folders { top: "top" }.merge(edit total, largest, :finished) }
+  expect describe(total) == "3 files, 27,670,116,110,564,327,421 bytes"
+  expect json.decode<Usage>(json.encode(total)) == total
+}
+
+test "a size that was saved as a plain number reads back" {
+  expect json.decode<Usage>(`{"files":2,"bytes":9223372036854775807}`)
+    == Usage { files: 2, bytes: Int.max_value() }
+}
