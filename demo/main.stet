@@ -16,7 +16,9 @@ data Options {
 
 Options is cli.Cli { folder as "FOLDER", bookmark as "BOOKMARK", limit as "-n" }
 
-data Usage is Json { files: Int = 0, bytes: Int = 0 }
+// A few sparse files can add up to more bytes than an Int holds.
+data Usage is Json { files: Int = 0, bytes: i128 = 0 }
+
 data Folders { top: Path }
 
 Folders is Tree {
@@ -49,7 +51,8 @@ Folders is Tree {
 }
 
 fn describe(usage: Usage) -> Text {
-  "{usage.files.with_noun("file", "files")}, {usage.bytes.with_noun("byte", "bytes")}"
+  unit = if usage.bytes == 1 { "byte" } else { "bytes" }
+  "{usage.files.with_noun("file", "files")}, {usage.bytes.text().with_commas()} {unit}"
 }
 
 // A name may have a line break or a terminal's escape in it.
