@@ -7,8 +7,8 @@ import bytes
 import json
 import ./any_tree { Answers, AnyTree, Failed }
 import ./rules {
-  Open, Partial, Place, entered_paths, is_founded, is_passed, is_true_of, new_paths, node_at,
-  open_after, open_in, place_after, place_in, summaries_after, summaries_in, visits_left,
+  Open, Partial, Place, entered_paths, is_current, is_founded, is_passed, is_true_of, new_paths,
+  node_at, open_after, open_in, place_after, place_in, summaries_after, summaries_in, visits_left,
 }
 import ./treewalk { BookmarkOf, EventOf, Limit, Progress }
 
@@ -19,7 +19,7 @@ pub fn one_slice(tree: AnyTree, bookmark: BookmarkOf<AnyTree>, limit: Limit) -> 
   // With good listings, a slice fails only if the tree does.
   claim if tree.is_orderly and fails { fails Failed {} }
 
-  // These are three of the claims of `walk`, which explains them.
+  // These are four of the claims of `walk`, which explains them.
   claim if succeeds {
     every event in result.events { is_founded(tree, bookmark, event) }
   }
@@ -28,6 +28,7 @@ pub fn one_slice(tree: AnyTree, bookmark: BookmarkOf<AnyTree>, limit: Limit) -> 
     every event in result.events { is_true_of(tree, event) }
   }
 
+  claim if succeeds and tree.steady is not none { is_current(tree, result.bookmark) }
   claim if succeeds and tree.steady is not none and not bookmark.is_finished {
     place_after(tree, place_in(bookmark), result.events) == place_in(result.bookmark)
       and if result.bookmark.is_finished { is_passed(tree, place_in(result.bookmark)) }

@@ -249,6 +249,14 @@ pub spec fn is_true_of<T: Tree>(tree: T, event: EventOf<T>) -> Bool {
   }
 }
 
+// Whether a bookmark's path leads through a steady tree's branches alone, and the innermost of them
+// is the very node that's open there.
+pub spec fn is_current<T: Tree>(tree: T, bookmark: BookmarkOf<T>) -> Bool {
+  level = bookmark.levels.last() else return true
+  path = open_in(bookmark).keys
+  is_branch_at(tree, path) and node_at(tree, path) is some(node) and node.id == level.id
+}
+
 // A walk is in `branch`, and has passed its children up to `after`.
 pub spec data Place<K> { branch: List<K>, after: K? }
 

@@ -8,9 +8,9 @@ pub module
 import bytes { Bytes }
 import json { Json }
 import ./rules {
-  Lasting, entered_paths, is_below, is_founded, is_good_page, is_in_order, is_passed, is_true_of,
-  is_true_page, is_wanted, new_paths, open_after, open_in, place_after, place_in, summaries_after,
-  summaries_in, visits_left,
+  Lasting, entered_paths, is_below, is_current, is_founded, is_good_page, is_in_order, is_passed,
+  is_true_of, is_true_page, is_wanted, new_paths, open_after, open_in, place_after, place_in,
+  summaries_after, summaries_in, visits_left,
 }
 import ./walker
 
@@ -218,6 +218,9 @@ pub fn walk<T: Tree>(tree: T, bookmark: BookmarkOf<T>, limit: Limit) -> Progress
   claim if succeeds and tree.is_steady() {
     every event in result.events { is_true_of(tree, event) }
   }
+
+  // No slice ends inside a leaf or a vanished branch, or directly in one that was replaced.
+  claim if succeeds and tree.is_steady() { is_current(tree, result.bookmark) }
 
   // The walk takes the nodes that are ahead of it in order, skips none, and doesn't finish early.
   claim if succeeds and tree.is_steady() and not bookmark.is_finished {

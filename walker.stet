@@ -3,9 +3,9 @@
 part proofs/walker
 
 import ./rules {
-  Lasting, Place, Visit, entered_paths, is_below, is_beyond, is_branch_at, is_ending_for,
-  is_founded, is_next, is_passed, is_true_of, new_paths, node_at, open_after, open_id, open_in,
-  place_after, place_in, summaries_after, summaries_in, visits_left,
+  Lasting, Place, Visit, entered_paths, is_below, is_beyond, is_branch_at, is_current,
+  is_ending_for, is_founded, is_next, is_passed, is_true_of, new_paths, node_at, open_after,
+  open_id, open_in, place_after, place_in, summaries_after, summaries_in, visits_left,
 }
 import ./siblings { Siblings }
 import ./treewalk {
@@ -57,6 +57,7 @@ pub fn run<T: Tree>(tree: T, bookmark: BookmarkOf<T>, limit: Limit) -> Progress<
       and if result.bookmark.is_finished { is_passed(tree, place_in(result.bookmark)) }
   }
 
+  claim if succeeds and tree.is_steady() { is_current(tree, result.bookmark) }
   claim if tree.is_orderly() { never fails OutOfOrder { .. } | EmptyPage { .. } }
 
   var walker = Walker<T> {
@@ -83,6 +84,7 @@ pub fn run<T: Tree>(tree: T, bookmark: BookmarkOf<T>, limit: Limit) -> Progress<
 
     // The events, the summaries and the frames all agree with the tree.
     invariant walker.is_faithful(tree)
+    invariant if entered == limit and tree.is_steady() { is_current(tree, walker.bookmark) }
     decreases (limit - entered, walker.path.size, if walker.bookmark.is_finished { 0 } else { 1 })
 
     walker.switch_to_replacements(tree)
@@ -252,6 +254,7 @@ fn Walker.step(edit self, tree: T) -> Bool {
   claim if succeeds { @follows(tree) }
   proved require @is_faithful(tree) and @frames[@path.size].replacement is none
   claim if succeeds { @is_faithful(tree) }
+  claim if succeeds and result and tree.is_steady() { is_current(tree, @bookmark) }
   claim if tree.is_orderly() { never fails OutOfOrder { .. } | EmptyPage { .. } }
 
   if @frames[@path.size].children.next_after(tree, @path, @bookmark.after) is some(child) {
