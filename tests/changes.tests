@@ -53,6 +53,24 @@ test "a branch that survives inside a replaced one isn't entered twice" {
     == "+a/b/y -a/b/y=1 -a/b=3 -a=4(replaced) *a +a/d -a/d=1 -a=2(remainder)"
 }
 
+test "a replacement that goes again before a surviving branch is finished has no events" {
+  progress = walk(outline("a/#2 a/b/ a/b/x"), stopped(outline("a/ a/b/ a/b/x"), 2), 1)
+  expect shown(progress.events) == "+a/b/x -a/b/x=1"
+  expect rest(outline(""), progress.bookmark) == "-a/b=2(vanished) -a=3(vanished)"
+  expect rest(outline("a/ a/b/ a/b/x"), progress.bookmark) == "-a/b=2 -a=3"
+}
+
+test "a branch that's renamed to a later key before every slice keeps the walk going" {
+  var bookmark = stopped(outline("0/"), 1)
+  for name in 1..=9 {
+    progress = walk(outline("{name}/"), bookmark, 1)
+    expect shown(progress.events) == "-{name - 1}=1(vanished) +{name}"
+    bookmark = progress.bookmark
+  }
+
+  expect rest(outline("9/"), bookmark) == "-9=1"
+}
+
 test "a branch can be replaced by a leaf" {
   expect resumed_in("a#2 e") == "-a/b=2(vanished) -a=3(replaced) *a -a=1(remainder) +e -e=1"
 }
