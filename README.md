@@ -98,9 +98,20 @@ Every summary goes to `merge` with its ending, so you decide whether a partial o
   past a folder that can't be read, have `children` list it as empty.
 - **Page a very wide branch.** Each slice lists every branch on its path again. To keep that cheap,
   return a few children starting at `from`, and set `has_more`. `from.includes(key)` tests a key.
-- **An id has to stay the same when a branch's contents change.** If you have none, use a constant.
-- **Each event has its own copy of its path,** so a slice's memory grows with its limit times the
-  depth. bench/main.stet walks 11 million nodes, seven levels deep, in about half a second.
+- **An id has to stay the same when a branch's contents change.** If you have none, use `()`. A new
+  branch with the old one's path and id is taken to be the old one. Some disks, such as ext4, reuse
+  an inode number at once, so the demo can miss that a folder was removed and made again.
+- **Keys and ids have to be fit to be a Map's key,** so they can't hold floats. Info and summaries
+  can.
+- **A walk ends only if it catches up with the tree.** It goes on while nodes are added or renamed
+  ahead of it as fast as it enters them. It doesn't look for cycles, so list a link as a leaf.
+- **Each event has its own copy of its path, and the limit counts only enters.** One slice may
+  leave every open branch, so its memory grows with (limit + depth) × depth. With integer keys and a
+  limit of 1, that's about 100 MB at a depth of 5,000, and 1.5 GB at 20,000. If others choose the
+  depth, list a branch that's too deep as a leaf. bench/main.stet walks 11 million nodes, seven
+  levels deep, in about half a second.
+- **A program that says `must not panic` can't be released with this package.** Use
+  `must only panic explicitly`, and put `claim never panics` on the function that calls `walk`.
 
 ## What's proved
 
@@ -112,7 +123,8 @@ benchmark, which make none of the promises that those claims need.
 **However the tree changes, even during a slice:**
 
 - In a walk that finishes, a node that keeps its path and its id throughout is entered exactly once,
-  even if branches above it are replaced.
+  even if branches above it are replaced. This needs `children` never to leave it out, or any branch
+  above it.
 - No path is entered twice, except by a replacement.
 - A node is entered only if a page that was in order listed it, and its event has the id, info and
   `is_branch` that were listed.
@@ -135,6 +147,8 @@ benchmark, which make none of the promises that those claims need.
   exactly when a node with another id has it.
 - A slice enters the nodes that are ahead of the bookmark in order, including any that were added,
   and skips none. It doesn't finish the walk while one is left.
+- When a slice ends, the tree has a branch at every path that's open, and the innermost has the id
+  in the bookmark. So no leaf or vanished branch stays open. A replaced one further out may.
 
 **If the tree doesn't change at all,** and `summarize` and `merge` are as above, any two walks that
 finish have the same events and the same total, wherever their slices ended.
@@ -147,12 +161,13 @@ build.
 - That a bad page is refused with `OutOfOrder` or `EmptyPage`, and that your tree's failure is
   passed on as it was.
 - That a whole walk comes to an end. Only each slice is proved to.
-- How soon a branch that vanished or was replaced is left, and that a leaf is left in the slice that
-  entered it.
+- That a replaced branch is left before any more children are entered directly under its path.
 - That a node which stays put is left as `finished`, if the rest of the tree changes during a slice.
 - That a later build reads what this one saved. tests/layouts.tests pins bookmarks and events in
   both formats, and `stet check` compares the bookmark's type with its record in saved/.
-- How often the tree is asked for children, other types of key and summary, and the demo.
+- How often each of the tree's methods is called, and the demo.
+- Other types of key, id, info and summary. Your program's release proves part of the walker again
+  for its own types, and slow/types.sh tries that with a range of them.
 
 Much of this, and of what's proved, is also checked on random histories of changes, against a plain
 model. That a finished bookmark has no open branches is checked at run time, whenever one is read.

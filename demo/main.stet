@@ -25,7 +25,7 @@ Folders is Tree {
   fn children(self, path: [Text], _from: From<Text>) -> Page<Text, Int, io.Stat> fails io.Error {
     entries = io.Folder.open_to_read(@top).list(path.join("/")) catch e {
       // A folder may go while a slice is running. But if the top is missing, its disk may only be
-      // unmounted, and that mustn't end the walk.
+      // unmounted, and that mustn't end the walk. An empty mount point does end it.
       if path.is_empty() or e.reason is not :missing | :not_folder | :link { fail e }
       []
     }
