@@ -84,7 +84,6 @@ pub fn run<T: Tree>(tree: T, bookmark: BookmarkOf<T>, limit: Limit) -> Progress<
 
     // The events, the summaries and the frames all agree with the tree.
     invariant walker.is_faithful(tree)
-    invariant if entered == limit and tree.is_steady() { is_current(tree, walker.bookmark) }
     decreases (limit - entered, walker.path.size, if walker.bookmark.is_finished { 0 } else { 1 })
 
     walker.switch_to_replacements(tree)

@@ -113,6 +113,8 @@ proof fn prefixes_agree(
 
   if size > 0 {
     prefixes_agree(tree, one, other, size - 1)
+
+    // Both prefixes keep the rules.
     prefix_may_begin(tree, one, size)
     prefix_may_begin(tree, other, size)
 
