@@ -9,6 +9,7 @@ pub port Answers {
   children(path: [Text], from: From<Text>) -> Page<Text, Int, Int> fails Failed
   summarize(path: [Text], info: Int) -> Int fails Failed
   merge(parent: Int, child: Int, ending: Ending) -> Int
+  top_id() -> Int? fails Failed
   limit() -> Limit
 }
 
@@ -22,7 +23,11 @@ pub data AnyTree {
   sums: Sums?,
   // Its children by path and key, if it's steady.
   steady: Map<(List<Text>, Text), Child<Text, Int, Int>>?,
+  top: SteadyTop?,
 }
+
+// The top has this id, or none, throughout.
+pub data SteadyTop { id: Int? }
 
 // Any functions for `summarize` and `merge`. A walk makes only so many calls, so tables can stand
 // for them.
@@ -42,6 +47,9 @@ pub AnyTree is Tree {
   spec fn child_at(self, path: [Text], key: Text) -> ChildOf<AnyTree>? {
     (try @steady).get((path, key))
   }
+
+  spec fn has_steady_top(self) -> Bool { @top is not none }
+  spec fn steady_top_id(self) -> Int? { (try @top).id }
 
   spec fn has_pure_summaries(self) -> Bool { @sums is not none }
   spec fn summary_of(self, path: [Text], info: Int) -> Int? { (try @sums).own.get((path, info)) }
@@ -70,6 +78,10 @@ pub AnyTree is Tree {
     } else {
       Answers.merge(parent, child, ending)
     }
+  }
+
+  fn top_id(self) -> Int? fails Failed {
+    if @top is some(top) { top.id } else { Answers.top_id() }
   }
 }
 

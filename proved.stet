@@ -7,17 +7,24 @@ import bytes
 import json
 import ./any_tree { Answers, AnyTree, Failed }
 import ./rules {
-  Open, Partial, Place, entered_paths, is_current, is_founded, is_passed, is_true_of, new_paths,
-  node_at, open_after, open_in, place_after, place_in, summaries_after, summaries_in, visits_left,
+  Open, Partial, Place, entered_paths, is_current, is_elsewhere, is_founded, is_passed, is_true_of,
+  new_paths, node_at, open_after, open_in, place_after, place_in, summaries_after, summaries_in,
+  visits_left,
 }
-import ./treewalk { BookmarkOf, EventOf, Limit, Progress }
+import ./treewalk { BookmarkOf, EventOf, Limit, Progress, WrongTop }
 
 pub fn one_slice(tree: AnyTree, bookmark: BookmarkOf<AnyTree>, limit: Limit) -> Progress<AnyTree> {
   claim never panics
   claim terminates
 
-  // With good listings, a slice fails only if the tree does.
-  claim if tree.is_orderly and fails { fails Failed {} }
+  // With good listings in the right top, a slice fails only if the tree does.
+  claim if tree.is_orderly and fails { fails Failed {} | WrongTop {} }
+  claim if tree.top is some(top) and not is_elsewhere(bookmark, top.id) { never fails WrongTop {} }
+
+  // In the wrong top, a slice says so.
+  claim if tree.top is some(top) and is_elsewhere(bookmark, top.id) and not bookmark.is_finished {
+    fails WrongTop {}
+  }
 
   // These are four of the claims of `walk`, which explains them.
   claim if succeeds {

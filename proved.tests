@@ -1,6 +1,6 @@
 // The proofs are about walks that succeed. This shows that one can, with every promise made.
 
-import ./any_tree { Sums }
+import ./any_tree { SteadyTop, Sums }
 import ./rules { Lasting }
 import ./treewalk { Child, Ending, From, Page }
 
@@ -20,6 +20,7 @@ OneFile is Answers {
     panic("the tree's tables answer")
   }
 
+  fn top_id(self) -> Int? { panic("the tree's top is steady") }
   fn limit(self) -> Limit { @slice_size }
 }
 
@@ -40,6 +41,7 @@ fn promising() -> AnyTree {
     listed: Set.of([(top, folder), (inside, file)]),
     sums,
     steady: nodes,
+    top: SteadyTop { id: 7 },
   }
 }
 

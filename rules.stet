@@ -93,6 +93,11 @@ pub spec fn visits_left<K: Ordered, I, S>(bookmark: Bookmark<K, I, S>, path: [K]
   }
 }
 
+// Whether a top with this id is known not to be the one that a bookmark's walk is in.
+pub spec fn is_elsewhere<K, I: Equal, S>(bookmark: Bookmark<K, I, S>, top_id: I?) -> Bool {
+  bookmark.top_id is some(expected) and top_id is some(found) and found != expected
+}
+
 // A node that keeps its path and its id throughout a walk. The branches above it may be replaced.
 pub data Lasting<K, I> { path: List<K>, id: I }
 

@@ -8,9 +8,9 @@ pub module
 import bytes { Bytes }
 import json { Json }
 import ./rules {
-  Lasting, entered_paths, is_below, is_current, is_founded, is_good_page, is_in_order, is_passed,
-  is_true_of, is_true_page, is_wanted, new_paths, open_after, open_in, place_after, place_in,
-  summaries_after, summaries_in, visits_left,
+  Lasting, entered_paths, is_below, is_current, is_elsewhere, is_founded, is_good_page, is_in_order,
+  is_passed, is_true_of, is_true_page, is_wanted, new_paths, open_after, open_in, place_after,
+  place_in, summaries_after, summaries_in, visits_left,
 }
 import ./walker
 
@@ -56,6 +56,14 @@ pub trait Tree {
   merge(self, edit parent: Self.Summary, child: Self.Summary, ending: Ending)
     claim if @has_pure_summaries() { identical(@merged(old parent, child, ending), parent) }
 
+  // Returns the present id of the top, if it has one. A walk then refuses to go on in any other
+  // top, such as the empty folder that's left where a disk was mounted.
+  top_id(self) -> Self.Id? fails Self.Failure {
+    claim if succeeds and @has_steady_top() { result == @steady_top_id() }
+
+    none
+  }
+
   // The rest is only for proofs, and you can leave it out. Each is a promise that a tree may make.
 
   // Names a node that's always listed.
@@ -76,6 +84,10 @@ pub trait Tree {
   spec child_at(self, _path: [Self.Key], _key: Self.Key) -> Child<Self.Key, Self.Id, Self.Info>? {
     none
   }
+
+  // Whether `top_id` gives what the next member does, throughout a slice.
+  spec has_steady_top(self) -> Bool { false }
+  spec steady_top_id(self) -> Self.Id? { none }
 
   // Whether `summarize` and `merge` always give what the next two members do.
   spec has_pure_summaries(self) -> Bool { false }
@@ -134,6 +146,8 @@ pub data Bookmark<K, I, S> {
   // The summaries of the top-level nodes that have been left.
   total: S,
   is_finished: Bool,
+  // The id of the top that the walk is in, from the first slice whose tree gave one.
+  top_id: I? = none,
 } where not is_finished or levels.is_empty(), "a finished walk can't have open branches"
 
 pub Bookmark<K: Json, I: Json, S: Json> is Json
@@ -169,6 +183,14 @@ pub EmptyPage<K: Shown> is Shown {
   }
 }
 
+// The top's id isn't the one in the bookmark, or it changed during the slice. Walking on would pass
+// over nodes of the real top for good. The same bookmark carries on once that's back.
+pub data WrongTop {}
+
+pub WrongTop is Shown {
+  fn text(self) -> Text { "the top isn't the one that the walk was in" }
+}
+
 // How many nodes a slice may enter.
 pub type Limit = Int where it >= 1
 
@@ -181,7 +203,7 @@ pub fn start<T: Tree>(_tree: T, take empty: T.Summary) -> BookmarkOf<T> {
 // aren't counted, so a branch that's replaced before every slice can't hold the walk up. If this
 // fails, no event has happened, and the same bookmark can be tried again.
 pub fn walk<T: Tree>(tree: T, bookmark: BookmarkOf<T>, limit: Limit) -> Progress<T>
-    fails T.Failure | OutOfOrder<T.Key> | EmptyPage<T.Key> {
+    fails T.Failure | OutOfOrder<T.Key> | EmptyPage<T.Key> | WrongTop {
   // Enters and leaves pair up, and the bookmark has one level for each enter that has no leave yet.
   // A replacement is never left as `finished`, and nothing else is left as a `remainder`.
   claim if succeeds {
@@ -235,6 +257,17 @@ pub fn walk<T: Tree>(tree: T, bookmark: BookmarkOf<T>, limit: Limit) -> Progress
       summaries_after(tree, summaries_in(bookmark), result.events),
       summaries_in(result.bookmark),
     )
+  }
+
+  // A walk never moves on, or finishes, in another top, and is never refused in its own.
+  claim if tree.has_steady_top() and not bookmark.is_finished {
+    if is_elsewhere(bookmark, tree.steady_top_id()) { fails } else { never fails WrongTop {} }
+  }
+
+  // A bookmark keeps the top's id, and takes the tree's if it has none.
+  claim if succeeds and bookmark.top_id is not none { result.bookmark.top_id == bookmark.top_id }
+  claim if succeeds and bookmark.top_id is none and not bookmark.is_finished {
+    if tree.has_steady_top() { result.bookmark.top_id == tree.steady_top_id() }
   }
 
   // A finished walk stays as it is.

@@ -2,7 +2,7 @@
 
 import bytes
 import random
-import treewalk { BookmarkOf, Child, Ending, EventOf, From, Page, Tree, start, walk }
+import treewalk { BookmarkOf, Child, Ending, EventOf, From, Page, Tree, WrongTop, start, walk }
 
 type Route = List<Int>
 data Node { path: Route, id: Int, is_branch: Bool }
@@ -287,4 +287,68 @@ test "a branch that's removed during a slice, and listed as empty, is left as fi
 
   progress = walk(Live {}, start(Live {}, []), 9)
   expect progress.bookmark.total == [Covered { path: [0], info: branch, ending: :finished }]
+}
+
+port Mount {
+  list(path: [Int], from: From<Int>) -> Page<Int, Int, Node>
+  top_id() -> Int
+}
+
+data Mounted {}
+
+Mounted is Tree {
+  fn children(self, path: [Int], from: From<Int>) -> Page<Int, Int, Node> { Mount.list(path, from) }
+  fn top_id(self) -> Int? { Mount.top_id() }
+  fn summarize(self, path: [Int], info: Node) -> List<Covered> { [Covered { path, info }] }
+  fn merge(self, edit parent: List<Covered>, child: List<Covered>, ending: Ending) {
+    parent += with_ending(child, ending)
+  }
+}
+
+// A top that another may take the place of at any call, and that may be back for any listing.
+data Unsteady { real: Snapshot, other: Snapshot, rng: random.Rng, is_away: Bool, has_gone: Bool }
+
+fn Unsteady.may_go(edit self) {
+  if @rng.below(12) == 0 {
+    @is_away = true
+    @has_gone = true
+  }
+}
+
+Unsteady is Mount {
+  fn list(edit self, path: [Int], from: From<Int>) -> Page<Int, Int, Node> {
+    if @rng.below(2) == 0 { @is_away = false }
+    @may_go()
+    if @is_away { @other.children(path, from) } else { @real.children(path, from) }
+  }
+
+  fn top_id(edit self) -> Int {
+    id = if @is_away { 8 } else { 7 }
+    @may_go()
+    id
+  }
+}
+
+test "a top that goes and comes back, even within a slice, leaves no mark on the walk" (seed: u32) {
+  var rng = random.new(seed)
+  real = random_tree(edit rng)
+  other = if rng.below(2) == 0 { random_tree(edit rng) } else { Snapshot { ..real, nodes: [] } }
+  var mount = Unsteady { real, other, rng: random.new(seed), is_away: false, has_gone: false }
+  var bookmark = start(Mounted {}, []), events = List<EventOf<Mounted>>()
+  while not bookmark.is_finished {
+    // A walk can't tell that it began in the wrong top.
+    mount.is_away = bookmark.top_id is not none and rng.below(3) == 0
+    mount.has_gone = mount.is_away
+    limit = 1 + rng.below(4)
+    progress = with Mount = edit mount { walk(Mounted {}, bookmark, limit) } catch WrongTop {} {
+      expect mount.has_gone
+      continue
+    }
+
+    events += progress.events
+    bookmark = restarted(progress.bookmark)
+  }
+
+  whole = walk(real, start(real, []), Int.max_value())
+  expect events == whole.events and bookmark.total == whole.bookmark.total
 }

@@ -12,7 +12,8 @@ type SavedEvent = Event<Text, Int, Int, Int>
 // Fields of one type have different values, so that they can't change places unnoticed.
 data Sample<T> { value: T, json: Text, hex: Text }
 
-fn bookmarks() -> List<Sample<SavedBookmark>> {
+// These were saved before a bookmark had the top's id.
+fn first_bookmarks() -> List<Sample<SavedBookmark>> {
   outer = Level<Text, Int, Int> { key: "a", id: 2, summary: 3, is_replacement: true }
   inner = Level<Text, Int, Int> { key: "d", id: 5, summary: 6, is_replacement: false }
   [
@@ -32,6 +33,23 @@ fn bookmarks() -> List<Sample<SavedBookmark>> {
       value: Bookmark { levels: [], after: "a", total: 7, is_finished: true },
       json: `{"levels":[],"after":"a","total":7,"is_finished":true}`,
       hex: "84ad17a7662d968ca96041610701",
+    },
+  ]
+}
+
+fn bookmarks() -> List<Sample<SavedBookmark>> {
+  first = first_bookmarks()
+  [
+    Sample { ..first[0], hex: "85ad17a7662d968ca90ac860e00000e0" },
+    Sample {
+      ..first[1],
+      hex: "85ad17a7662d968ca90ac8a2043509b757d85d79a00103024161000605416441780400e0",
+    },
+    Sample { ..first[2], hex: "85ad17a7662d968ca90ac86041610701e0" },
+    Sample {
+      value: Bookmark { levels: [], after: "a", total: 7, is_finished: false, top_id: 9 },
+      json: `{"levels":[],"after":"a","total":7,"is_finished":false,"top_id":9}`,
+      hex: "85ad17a7662d968ca90ac8604161070009",
     },
   ]
 }
@@ -80,6 +98,13 @@ fn events() -> List<Sample<SavedEvent>> {
 }
 
 fn from_hex(hex: Str) -> List<u8> { codec.from_hex(hex) else panic("a sample isn't hex") }
+
+test "a bookmark that an earlier version saved still reads" {
+  for sample in first_bookmarks() {
+    expect json.decode<SavedBookmark>(sample.json) == sample.value
+    expect bytes.try_decode<SavedBookmark>(from_hex(sample.hex)) == sample.value
+  }
+}
 
 test "a bookmark keeps its layout in JSON and in bytes" {
   for sample in bookmarks() {
