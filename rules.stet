@@ -93,6 +93,11 @@ pub spec fn visits_left<K: Ordered, I, S>(bookmark: Bookmark<K, I, S>, path: [K]
   }
 }
 
+// Whether the tree gives this as its top's id, throughout a slice.
+pub spec fn keeps_top<T: Tree>(tree: T, top_id: T.Id?) -> Bool {
+  tree.has_steady_top() and tree.steady_top_id() == top_id
+}
+
 // Whether a top with this id is known not to be the one that a bookmark's walk is in.
 pub spec fn is_elsewhere<K, I: Equal, S>(bookmark: Bookmark<K, I, S>, top_id: I?) -> Bool {
   bookmark.top_id is some(expected) and top_id is some(found) and found != expected

@@ -1,9 +1,10 @@
 // Reads the children of one branch during a slice, asking the tree for a page only when needed.
 
 import ./rules {
-  Lasting, Place, child_of, is_below, is_beyond, is_branch_at, is_next, is_passed, reaches,
+  Lasting, Place, child_of, is_below, is_beyond, is_branch_at, is_next, is_passed, keeps_top,
+  reaches,
 }
-import ./treewalk { ChildOf, EmptyPage, From, OutOfOrder, Page, Tree }
+import ./treewalk { ChildOf, EmptyPage, From, OutOfOrder, Page, Tree, WrongTop }
 
 pub type Siblings<T: Tree> {
   // The children that have been listed and not yet passed, with the next one last.
@@ -53,7 +54,7 @@ pub fn Siblings.below(node: ChildOf<T>) -> Siblings<T> {
 }
 
 // Removes and returns the child that has this key, if there is one, and passes those before it.
-pub fn Siblings.find(edit self, tree: T, path: [T.Key], key: T.Key) -> ChildOf<T>? {
+pub fn Siblings.find(edit self, tree: T, top_id: T.Id?, path: [T.Key], key: T.Key) -> ChildOf<T>? {
   claim if succeeds and result is some(child) { child.key == key }
   claim if succeeds and tree.lasting() is some(node) and (old self).leads_to(node, path) {
     wanted = node.path[path.size]
@@ -73,13 +74,20 @@ pub fn Siblings.find(edit self, tree: T, path: [T.Key], key: T.Key) -> ChildOf<T
   }
 
   claim if tree.is_orderly() { never fails OutOfOrder { .. } | EmptyPage { .. } }
+  claim if keeps_top(tree, top_id) { never fails WrongTop {} }
 
-  @seek(tree, path, :at(key))
+  @seek(tree, top_id, path, :at(key))
   if @waiting.last() is some(child) and child.key == key { @waiting.pop() } else { none }
 }
 
 // Removes and returns the first child whose key is beyond `after`.
-pub fn Siblings.next_after(edit self, tree: T, path: [T.Key], after: T.Key?) -> ChildOf<T>? {
+pub fn Siblings.next_after(
+  edit self,
+  tree: T,
+  top_id: T.Id?,
+  path: [T.Key],
+  after: T.Key?,
+) -> ChildOf<T>? {
   claim if succeeds and result is some(child) and after is some(key) { child.key > key }
   claim if succeeds
       and tree.lasting() is some(node)
@@ -109,13 +117,14 @@ pub fn Siblings.next_after(edit self, tree: T, path: [T.Key], after: T.Key?) -> 
   }
 
   claim if tree.is_orderly() { never fails OutOfOrder { .. } | EmptyPage { .. } }
+  claim if keeps_top(tree, top_id) { never fails WrongTop {} }
 
-  @seek(tree, path, if after is some(key) { :after(key) } else { :first })
+  @seek(tree, top_id, path, if after is some(key) { :after(key) } else { :first })
   @waiting.pop()
 }
 
 // Makes the first child that `from` includes the next one, or leaves none waiting if there's none.
-fn Siblings.seek(edit self, tree: T, path: [T.Key], from: From<T.Key>) {
+fn Siblings.seek(edit self, tree: T, top_id: T.Id?, path: [T.Key], from: From<T.Key>) {
   claim if succeeds and @waiting.last() is some(child) { from.includes(child.key) }
   claim if succeeds { not @waiting.is_empty() or not @has_more }
   claim if succeeds and tree.lasting() is some(node) and (old self).leads_to(node, path) {
@@ -132,11 +141,15 @@ fn Siblings.seek(edit self, tree: T, path: [T.Key], from: From<T.Key>) {
   }
 
   claim if tree.is_orderly() { never fails OutOfOrder { .. } | EmptyPage { .. } }
+  claim if keeps_top(tree, top_id) { never fails WrongTop {} }
 
   @skip_to(from)
   if not @waiting.is_empty() or not @has_more { return }
 
   Page { children, has_more } = take tree.children(path, from)
+
+  // The end of the slice would be too late to ask, since the real top may be back by then.
+  check_top(tree, top_id)
   for at in 1..children.size {
     key = children[at].key
     if key <= children[at - 1].key { fail OutOfOrder<T.Key> { path, key } }
@@ -155,4 +168,9 @@ fn Siblings.skip_to(edit self, from: From<T.Key>) {
   claim if @waiting.last() is some(child) { from.includes(child.key) }
 
   while @waiting.last() is some(child) and not from.includes(child.key) { _ = @waiting.pop() }
+}
+
+// Fails unless the top's id is still the one that the slice began with.
+pub fn check_top<T: Tree>(tree: T, top_id: T.Id?) {
+  if tree.top_id() != top_id { fail WrongTop {} }
 }

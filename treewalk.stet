@@ -12,6 +12,7 @@ import ./rules {
   is_passed, is_true_of, is_true_page, is_wanted, new_paths, open_after, open_in, place_after,
   place_in, summaries_after, summaries_in, visits_left,
 }
+import ./siblings { check_top }
 import ./walker
 
 // A hierarchy to walk. A path is the list of keys that leads from the top to a node. The top
@@ -279,5 +280,14 @@ pub fn walk<T: Tree>(tree: T, bookmark: BookmarkOf<T>, limit: Limit) -> Progress
   claim if tree.is_orderly() { never fails OutOfOrder { .. } | EmptyPage { .. } }
 
   if bookmark.is_finished { return Progress { events: [], bookmark } }
-  walker.run(tree, bookmark, limit)
+
+  top_id = tree.top_id()
+  if bookmark.top_id is some(expected) and top_id is some(found) and found != expected {
+    fail WrongTop {}
+  }
+
+  var progress = walker.run(tree, top_id, bookmark, limit)
+  check_top(tree, top_id)
+  progress.bookmark.top_id = bookmark.top_id else top_id
+  progress
 }

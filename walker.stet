@@ -4,16 +4,16 @@ part proofs/walker
 
 import ./rules {
   Lasting, Place, Visit, entered_paths, is_below, is_beyond, is_branch_at, is_current,
-  is_ending_for, is_founded, is_next, is_passed, is_true_of, new_paths, node_at, open_after,
-  open_id, open_in, place_after, place_in, summaries_after, summaries_in, visits_left,
+  is_ending_for, is_founded, is_next, is_passed, is_true_of, keeps_top, new_paths, node_at,
+  open_after, open_id, open_in, place_after, place_in, summaries_after, summaries_in, visits_left,
 }
 import ./siblings { Siblings }
 import ./treewalk {
   BookmarkOf, ChildOf, EmptyPage, Ending, Enter, EventOf, Leave, Level, Limit, OutOfOrder, Progress,
-  Tree,
+  Tree, WrongTop,
 }
 
-pub fn run<T: Tree>(tree: T, bookmark: BookmarkOf<T>, limit: Limit) -> Progress<T> {
+pub fn run<T: Tree>(tree: T, top_id: T.Id?, bookmark: BookmarkOf<T>, limit: Limit) -> Progress<T> {
   proved require not bookmark.is_finished
   claim if succeeds {
     open_after(open_in(bookmark), result.events) == open_in(result.bookmark)
@@ -59,12 +59,14 @@ pub fn run<T: Tree>(tree: T, bookmark: BookmarkOf<T>, limit: Limit) -> Progress<
 
   claim if succeeds and tree.is_steady() { is_current(tree, result.bookmark) }
   claim if tree.is_orderly() { never fails OutOfOrder { .. } | EmptyPage { .. } }
+  claim if keeps_top(tree, top_id) { never fails WrongTop {} }
 
   var walker = Walker<T> {
     bookmark,
     path: bookmark.levels.map(level => level.key),
     frames: [Frame { children: Siblings<T>.unread() }],
     events: [],
+    top_id,
     origin: proof_only(bookmark),
   }
 
@@ -101,6 +103,8 @@ type Walker<T: Tree> {
   // One for the top, and then one for each level that's still in the tree.
   frames: List<Frame<T>>,
   events: List<EventOf<T>>,
+  // What the tree gave as the top's id when the slice began.
+  top_id: T.Id?,
   // The bookmark that the slice began with.
   origin: ProofOnly<BookmarkOf<T>>,
 }
@@ -125,6 +129,7 @@ fn Walker.check_path(edit self, tree: T) {
 
   claim if succeeds { @is_faithful(tree) }
   claim if tree.is_orderly() { never fails OutOfOrder { .. } | EmptyPage { .. } }
+  claim if keeps_top(tree, @top_id) { never fails WrongTop {} }
 
   for depth, level in @bookmark.levels {
     invariant @frames.size == depth + 1 and frames_fit(@frames, @path)
@@ -137,7 +142,7 @@ fn Walker.check_path(edit self, tree: T) {
           or @frames[depth].children.leads_to(node, @path[..depth]))
     }
 
-    node = @frames[depth].children.find(tree, @path[..depth], level.key) else break
+    node = @frames[depth].children.find(tree, @top_id, @path[..depth], level.key) else break
     children = Siblings<T>.below(node)
     @frames.push(Frame { children, replacement: if node.id == level.id { none } else { node } })
   }
@@ -255,8 +260,9 @@ fn Walker.step(edit self, tree: T) -> Bool {
   claim if succeeds { @is_faithful(tree) }
   claim if succeeds and result and tree.is_steady() { is_current(tree, @bookmark) }
   claim if tree.is_orderly() { never fails OutOfOrder { .. } | EmptyPage { .. } }
+  claim if keeps_top(tree, @top_id) { never fails WrongTop {} }
 
-  if @frames[@path.size].children.next_after(tree, @path, @bookmark.after) is some(child) {
+  if @frames[@path.size].children.next_after(tree, @top_id, @path, @bookmark.after) is some(child) {
     @enter(tree, child, is_replacement: false)
     if child.is_branch {
       @frames.push(Frame { children: Siblings<T>.unread() })

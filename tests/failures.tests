@@ -58,7 +58,7 @@ test "every small page is refused if it's bad, and only then" {
   }
 }
 
-// A tree that can't list or summarize one path.
+// A tree that can't list or summarize one path. The empty path stands for the top's id.
 data Damaged { tree: Outline, path: Text }
 data Unreadable { path: Text }
 
@@ -73,13 +73,18 @@ Damaged is Tree {
     weight
   }
 
+  fn top_id(self) -> Int? fails Unreadable {
+    if @path.is_empty() { fail Unreadable { path: @path } }
+    7
+  }
+
   fn merge(self, edit parent: Int, child: Int, _ending: Ending) { parent += child }
 }
 
 test "the tree's own failure is passed on, and the slice can be tried again" {
   tree = outline("a/ a/b a/c/ a/c/x")
   bookmark = stopped(tree, 1)
-  path = each("/", "a/", "a/c/", "a/b", "a/c/x")
+  path = each("", "/", "a/", "a/c/", "a/b", "a/c/x")
   expect walk(Damaged { tree, path }, bookmark, 9) fails Unreadable { path }
 
   retried = walk(Damaged { tree, path: "elsewhere" }, bookmark, 9)
