@@ -26,6 +26,19 @@ pub fn one_slice(tree: AnyTree, bookmark: BookmarkOf<AnyTree>, limit: Limit) -> 
     fails WrongTop {}
   }
 
+  // If the top may change during a slice, one that succeeds asked for its id once all was listed,
+  // and got the first answer again, which agrees with the bookmark.
+  claim if succeeds and tree.top is none {
+    after Answers.children(_, _) returned _ { Answers.top_id called }
+  }
+
+  claim if succeeds and tree.top is none and not bookmark.is_finished {
+    last Answers.top_id() returned id
+      and Answers.top_id.calls[0].result == some(id)
+      and not is_elsewhere(bookmark, id)
+      and result.bookmark.top_id == (bookmark.top_id else id)
+  }
+
   // These are four of the claims of `walk`, which explains them.
   claim if succeeds {
     every event in result.events { is_founded(tree, bookmark, event) }
