@@ -154,6 +154,9 @@ pub data Bookmark<K, I, S> {
 pub Bookmark<K: Json, I: Json, S: Json> is Json
 pub Bookmark<K: Bytes<For>, I: Bytes<For>, S: Bytes<For>> is Bytes
 
+// Lets the walk carry on from the same place in another top, whose id its next slice takes.
+pub fn Bookmark.forget_top_id(edit self) { @top_id = none }
+
 // An open branch. Its summary covers itself and the children that have been left.
 pub data Level<K, I, S> { key: K, id: I, summary: S, is_replacement: Bool }
 

@@ -61,6 +61,13 @@ test "a bookmark keeps the top's id while the tree gives none" {
   expect shown(progress.events) == "+a/2 -a/2=1" and progress.bookmark.top_id == 7
 }
 
+test "a bookmark that forgets the top's id carries on in a new top" {
+  var bookmark = first_slice(7)
+  expect walk(disk(real, 8), bookmark, 100) fails WrongTop {}
+  bookmark.forget_top_id()
+  expect_to_take(bookmark, id: 8, other_id: 7)
+}
+
 test "a bookmark that an earlier version saved takes the top's id" {
   as_json = `{"levels":[{"key":"a","id":1,"summary":1,"is_replacement":false}],`
     + `"after":"1","total":0,"is_finished":false}`
