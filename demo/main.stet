@@ -5,13 +5,14 @@ import cli
 import error
 import io
 import json { Json }
-import treewalk { BookmarkOf, Child, Ending, EventOf, From, Page, Tree }
+import treewalk { BookmarkOf, Child, Ending, EventOf, From, Page, Tree, WrongTop }
 
 // Scans a little more of a folder, and prints what it found.
 data Options {
   folder: cli.File,              // the folder to scan
   bookmark: cli.File,            // a file outside it, where the place is kept between runs
   limit: treewalk.Limit = 1000,  // how many files and folders to look at
+  accept_top: Bool,              // carry on even if FOLDER isn't the folder that the scan was in
 }
 
 Options is cli.Cli { folder as "FOLDER", bookmark as "BOOKMARK", limit as "-n" }
@@ -23,9 +24,10 @@ data Folders { top: Path }
 
 Folders is Tree {
   fn children(self, path: [Text], _from: From<Text>) -> Page<Text, Int, io.Stat> fails io.Error {
-    entries = io.Folder.open_to_read(@top).list(path.join("/")) catch e {
+    top = io.Folder.open_to_read(@top)
+    entries = top.list(path.join("/")) catch e {
       // A folder may go while a slice is running. But if the top is missing, its disk may only be
-      // unmounted, and that mustn't end the walk. An empty mount point does end it.
+      // unmounted, and that mustn't end the walk.
       if path.is_empty() or e.reason is not :missing | :not_folder | :link { fail e }
       []
     }
@@ -38,6 +40,13 @@ Folders is Tree {
     })
 
     Page { children }
+  }
+
+  // The device is left out, since its number can change between mounts. A missing top has to fail,
+  // because the walk checks nothing if it's given none.
+  fn top_id(self) -> Int? fails io.Error {
+    stat = io.stat(@top) else fail io.Error { path: "{@top}", reason: :missing }
+    stat.inode
   }
 
   fn summarize(self, _path: [Text], stat: io.Stat) -> Usage {
@@ -73,7 +82,14 @@ fn load_bookmark(tree: Folders, file: Path) -> BookmarkOf<Folders> {
 fn main() -> u8 {
   options = cli.read<Options>("scan") catch e { return cli.report(e) }
   tree = Folders { top: options.folder.path() }
-  progress = treewalk.walk(tree, load_bookmark(tree, options.bookmark.path()), options.limit)
+  var bookmark = load_bookmark(tree, options.bookmark.path())
+  if options.accept_top { bookmark.forget_top_id() }
+
+  progress = treewalk.walk(tree, bookmark, options.limit) catch WrongTop {} {
+    Log.line("{options.folder} isn't the folder that the scan was in; is its disk mounted?")
+    Log.line("to carry on in {options.folder} as it is now, pass --accept-top")
+    return 1
+  }
 
   // The events go out before the bookmark is saved, so a crash repeats a slice and never loses one.
   io.write_stdout(progress.events.map(line_for).join(""))

@@ -14,6 +14,13 @@ test "a folder that goes during a slice is listed as empty, whatever takes its p
   expect tree.children([each("missing", "file", "link")], :first).children.is_empty()
 }
 
+test "a missing top is never taken for an empty one, or one with no id" {
+  tree = Folders { top: "missing" }
+  expect tree.top_id() fails io.Error { reason: :missing, .. }
+  expect tree.children([], :first) fails io.Error { reason: :missing, .. }
+  expect tree.children(["a"], :first) fails io.Error { reason: :missing, .. }
+}
+
 // A sparse file takes no room, so anyone can make several of the largest size.
 test "sizes add up beyond what one file can hold" {
   largest = Usage { files: 1, bytes: Int.max_value() }

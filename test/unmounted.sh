@@ -34,3 +34,34 @@ test "$(tail -n 1 actual)" = "done: 4 files, 40 bytes"
 mkdir other
 printf 1 > other/c
 is_refused other
+
+# A copy is refused too, until the user accepts it.
+cp -al disk copy
+mv disk aside
+mv copy disk
+is_refused disk
+./scan disk bookmark.json --accept-top > actual
+diff - actual <<'END'
+leave a (replaced): 1 file, 10 bytes
+enter a
+enter a/2
+leave a/2 (finished): 1 file, 10 bytes
+leave a (remainder): 1 file, 10 bytes
+enter b
+enter b/1
+leave b/1 (finished): 1 file, 10 bytes
+enter b/2
+leave b/2 (finished): 1 file, 10 bytes
+leave b (finished): 2 files, 20 bytes
+done: 4 files, 40 bytes
+END
+
+# A scan that's done doesn't look at its folder.
+test "$(./scan missing bookmark.json)" = "done: 4 files, 40 bytes"
+
+# A link stands for the folder that it leads to.
+ln -s aside link
+cp begun.json bookmark.json
+./scan link bookmark.json -n 1 > /dev/null
+ln -sfn other link
+is_refused link
