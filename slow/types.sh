@@ -4,11 +4,13 @@
 set -eu
 . test/user_program.sh
 
-releases 'Int = 0' '() = ()' 'Int = 0' 'Int = 0'
-releases 'Int = 0' 'Int = 0' '() = ()' 'Int = 0'
-releases 'Int = 0' 'Int = 0' 'Int = 0' '() = ()'
-releases 'u64 = 1' 'i128 = 1' 'F64 = 0.0 / 0.0' 'F64 = F64.infinity()'
-releases 'Bool = true' 'Int? = none' 'Text? = none' 'Int? = none'
-releases 'List<u8> = [255]' '[u8; 32] = [0; 32]' 'Set<Int> = Set()' 'Map<Text, Int> = Map()'
-releases '(Bool, Text) = (true, "a")' '(Int, Int) = (1, 2)' 'Text = ""' 'List<Text> = []'
-releases 'Moment = Moment.from_ms(1)' 'Chain = Chain {}' 'Ending = :finished' 'Chain = Chain {}'
+for has_top_id in no yes; do
+  releases 'Int = 0' '() = ()' 'Int = 0' 'Int = 0'
+  releases 'Int = 0' 'Int = 0' '() = ()' 'Int = 0'
+  releases 'Int = 0' 'Int = 0' 'Int = 0' '() = ()'
+  releases 'u64 = 1' 'i128 = 1' 'F64 = 0.0 / 0.0' 'F64 = F64.infinity()'
+  releases 'Bool = true' 'Int? = none' 'Text? = none' 'Int? = none'
+  releases 'List<u8> = [255]' '[u8; 32] = [0; 32]' 'Set<Int> = Set()' 'Map<Text, Int> = Map()'
+  releases '(Bool, Text) = (true, "a")' '(Int, Int) = (1, 2)' 'Text = ""' 'List<Text> = []'
+  releases 'Moment = Moment.from_ms(1)' 'Chain = Chain {}' 'Ending = :finished' 'Chain = Chain {}'
+done

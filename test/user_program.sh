@@ -9,8 +9,12 @@ cd "$work/user"
 stet add "$package" local/treewalk > /dev/null
 
 # Writes a program that walks a branch and its leaf, one in each slice, and prints how many events
-# there were. Its arguments are the key, id, info and summary, each as "TYPE = VALUE".
+# there were. Its arguments are the key, id, info and summary, each as "TYPE = VALUE". The top has
+# that id too, if has_top_id is yes.
 write_program() {
+  top_id=
+  if [ "${has_top_id:-no}" = yes ]; then top_id="fn top_id(self) -> Id? { some(${2#* = }) }"; fi
+
   cat > src/main.stet <<END
 import local/treewalk { Child, Ending, From, Page, Tree }
 
@@ -32,6 +36,7 @@ Chain is Tree {
     Page { children: [child] }
   }
 
+  $top_id
   fn summarize(self, _path: [Name], _info: Info) -> Summary { ${4#* = } }
   fn merge(self, edit parent: Summary, child: Summary, _ending: Ending) { parent = child }
 }
