@@ -1,9 +1,7 @@
 # Notes
 
 ## Open questions
-- **Should the top have an id?** It has none, so if it's swapped for an empty one, as a mount point
-  is when its disk is unmounted, the open branches vanish and the walk finishes. With an id in the
-  bookmark, a slice could fail instead.
+None.
 
 ## Rules that must always hold
 1. A node that keeps its path throughout is entered exactly once.
@@ -14,10 +12,15 @@
 5. Every slice moves the walk forward, however often a branch is replaced.
 6. A slice that fails changes nothing, and children that are out of order are never walked.
 7. Bookmarks and events that one version saved, as JSON or bytes, can be read by every later one.
+8. A walk never moves on, or finishes, in a top whose id differs from its bookmark's.
+9. If the top goes away and comes back unchanged, the events and the total are those of a walk in
+   which it never went. README.md lists the swaps that a walk can't notice.
 
 ## Other rules
-- The top of the tree has no events and no id. To get them for a root, list it as the top's only
+- The top of the tree has no events and no level. To get them for a root, list it as the top's only
   child.
+- A top that gains or loses its id during a slice has changed, so that slice fails with `WrongTop`.
+- If one of the tree's methods fails before a change of top is noticed, the slice has that failure.
 - A leaf is entered and left in the same slice, so it's never in a bookmark's levels.
 - A replacement is walked on from the place already reached, so its children before that place wait
   for the next walk.

@@ -88,6 +88,33 @@ The walk is depth first, in key order, and never goes back.
 
 Every summary goes to `merge` with its ending, so you decide whether a partial one counts.
 
+## When the top is swapped
+
+A disk that isn't mounted yet looks like an empty folder, in which a walk would finish early. To
+prevent that, give the top an id in your `Tree`:
+
+    fn top_id(self) -> Int? { @volume_number }
+
+A bookmark with no id for the top takes the tree's in its next slice that succeeds. A slice fails
+with `WrongTop` if the tree's id differs from the bookmark's, or changes during the slice. Once the
+real top is back, the same bookmark carries on. If the swap was meant, call
+`bookmark.forget_top_id()`, and the walk carries on from the same place in the new top.
+
+If the tree gives none, nothing is checked, and the bookmark keeps any id that it has. So when
+`top_id` can't find the id, have it fail.
+
+The demo's id is the folder's inode number. In another folder it prints no events, leaves its
+bookmark alone and exits with 1, unless you pass `--accept-top`.
+
+The walk can't notice:
+
+- **A swap between tops with equal ids.** The roots of all ext4 disks have the same inode number.
+- **That it began on an empty mount point.** It takes that for the real top, and finishes. So does a
+  bookmark that was saved with no id, if its next slice is there.
+- **A top that goes and comes back between two calls of `top_id`.** It's called at a slice's start,
+  after each page and at the end, but not after each `summarize`. If that reads from the disk, have
+  it fail when the disk is away.
+
 ## Using it well
 
 - **Save the events' effects and the bookmark together,** or else make the effects safe to repeat.
@@ -136,10 +163,17 @@ benchmark, which make none of the promises that those claims need.
   The total is made in the same way, and the bookmark carries all that's been merged so far. This
   needs `summarize` and `merge` to give the same result whenever they get the same arguments.
 - If every page is in order, and either has a child that was asked for or is the last, a slice fails
-  only when your tree does.
+  only when your tree does, or with `WrongTop`.
+- A bookmark that has an id for the top keeps it.
+- If a slice of an unfinished walk succeeds, `top_id` was called after its last page, and its first
+  and last answers were the same. If that's an id, it's the bookmark's, or the bookmark had none and
+  takes it.
 - A slice that succeeds enters exactly its limit of nodes, not counting replacements, or enters
   fewer and finishes the walk. A slice always ends, and doesn't panic, if your tree's methods do
   likewise. A finished bookmark gives no events, and stays as it is.
+
+**If `top_id` gives one answer throughout a slice** of an unfinished walk, the slice fails with
+`WrongTop` exactly when that answer and the bookmark both have an id, and they differ.
 
 **If the tree changes only between slices:**
 
@@ -160,6 +194,9 @@ build.
 
 - That a bad page is refused with `OutOfOrder` or `EmptyPage`, and that your tree's failure is
   passed on as it was.
+- That a change of top during a slice is reported as `WrongTop`, and is noticed after each page.
+- That a walk whose top went and came back has the events and total of one whose top never went, and
+  that `forget_top_id` lets it carry on in a new top.
 - That a whole walk comes to an end. Only each slice is proved to.
 - That a replaced branch is left before any more children are entered directly under its path.
 - That a node which stays put is left as `finished`, if the rest of the tree changes during a slice.
