@@ -1,10 +1,13 @@
 # Notes
 
 ## Open questions
-None.
+- Is a tree "unchanged" if where a branch becomes unreadable depends on where its page began? A slice
+  begins its pages at the bookmark, so the events would then depend on where slices end, against
+  rule 4. For now such a tree counts as changing, and README.md says how to avoid being one.
 
 ## Rules that must always hold
-1. A node that keeps its path throughout is entered exactly once.
+1. Nothing is missed silently. In a finished walk, a node that kept its path throughout was entered
+   exactly once, or else wasn't entered and lies below a path left as `unreadable` or `skipped`.
 2. Every enter gets one leave, innermost first, even when the branch has since vanished.
 3. The bookmark holds only one entry for each level of the current path.
 4. Stopping, saving the bookmark and starting again loses nothing: if the tree hasn't changed, the
@@ -15,19 +18,26 @@ None.
 8. A walk never moves on, or finishes, in a top whose id differs from its bookmark's.
 9. If the top goes away and comes back unchanged, the events and the total are those of a walk in
    which it never went. README.md lists the swaps that a walk can't notice.
+10. A branch is left as `unreadable` or `skipped` only if the tree said so in that slice, of its path
+    or one above it.
 
 ## Other rules
 - The top of the tree has no events and no level. To get them for a root, list it as the top's only
   child.
 - A top that gains or loses its id during a slice has changed, so that slice fails with `WrongTop`.
 - If one of the tree's methods fails before a change of top is noticed, the slice has that failure.
+- The top's id is checked before a page is used, so `WrongTop` comes before `UnreadableTop`.
 - A leaf is entered and left in the same slice, so it's never in a bookmark's levels.
+- A slice may end just after entering an unreadable branch, since it hasn't yet asked for its
+  children. If the branch can be read by the next slice, it's walked as usual.
+- A branch that's both marked and unreadable is `skipped`, since it's never asked.
 - A replacement is walked on from the place already reached, so its children before that place wait
   for the next walk.
 - A replaced branch is closed after an open branch that survives inside it, however many slices that
   takes, since entering exactly once comes first. The inner branch's summary goes to the old branch.
   If the replacement has gone by then, it gets no events.
-- A node that has been left isn't entered again, even if it's replaced or gains children.
+- A node that has been left isn't entered again, even if it's replaced, gains children, becomes
+  readable or loses its mark.
 - An open branch that becomes a leaf with the same id is the same node, and is left as `finished`.
 - A change made during a slice may go unseen until the next one. A branch that's removed then, and
   listed as empty, is left as `finished`.
@@ -36,3 +46,7 @@ None.
 - A slice stops as soon as it reaches its limit, so the last slice of a walk may enter nothing.
 - Walking from a finished bookmark gives no events, and doesn't ask the tree anything.
 - The cases of `Ending` keep their order, so `Int(ending)` is safe to save.
+- The demo counts every leave with a new ending, so a folder that was open inside an unreadable or
+  skipped one counts too.
+- To the demo, a folder is also unreadable if it can be listed, but looking up one of its entries is
+  denied. A top to which access is denied fails the run with the system's error.
