@@ -4,12 +4,16 @@ import ./rules {
   Lasting, Place, child_of, is_below, is_beyond, is_branch_at, is_next, is_passed, keeps_top,
   reaches,
 }
-import ./treewalk { ChildOf, EmptyPage, From, OutOfOrder, Page, Tree, WrongTop }
+import ./treewalk {
+  ChildOf, EmptyPage, Ending, From, OutOfOrder, Page, Tree, UnreadableTop, WrongTop,
+}
 
 pub type Siblings<T: Tree> {
   // The children that have been listed and not yet passed, with the next one last.
   waiting: List<ChildOf<T>>,
   has_more: Bool,
+  // The branch's ending, once the tree has said that the rest of its children won't be listed.
+  pub readonly cutoff: Ending? = none,
 }
 
 pub spec fn Siblings.is_sorted(self) -> Bool {
@@ -146,10 +150,17 @@ fn Siblings.seek(edit self, tree: T, top_id: T.Id?, path: [T.Key], from: From<T.
   @skip_to(from)
   if not @waiting.is_empty() or not @has_more { return }
 
-  Page { children, has_more } = take tree.children(path, from)
+  Page { children, has_more, is_unreadable } = take tree.children(path, from)
 
   // The end of the slice would be too late to ask, since the real top may be back by then.
   check_top(tree, top_id)
+  if is_unreadable {
+    if path.is_empty() { fail UnreadableTop {} }
+    @has_more = false
+    @cutoff = :unreadable
+    return
+  }
+
   for at in 1..children.size {
     key = children[at].key
     if key <= children[at - 1].key { fail OutOfOrder<T.Key> { path, key } }

@@ -35,7 +35,8 @@ pub trait Tree {
 
   // Lists the present children of a branch, or of the top, in ascending order of key. Those before
   // `from` aren't needed, and are passed over if you list them anyway. If the branch has just gone,
-  // list nothing. The claims ask nothing of a tree that leaves out the spec members below.
+  // list nothing. If it's there but can't be read, and trying again won't help, answer
+  // `Page.unreadable()`. The claims ask nothing of a tree that leaves out the spec members below.
   children(self, path: [Self.Key], from: From<Self.Key>) -> Page<Self.Key, Self.Id, Self.Info>
     fails Self.Failure
     claim if succeeds and @lasting() is some(node) and is_below(node.path, path) {
@@ -102,7 +103,16 @@ pub trait Tree {
 pub data Child<K, I, N> { key: K, id: I, info: N, is_branch: Bool }
 
 // All of a branch's children, or with `has_more`, the next few. The walk then asks for the rest.
-pub data Page<K, I, N> { children: List<Child<K, I, N>>, has_more: Bool = false }
+pub data Page<K, I, N> {
+  children: List<Child<K, I, N>>,
+  has_more: Bool = false,
+  // If this is set, the other fields are ignored.
+  is_unreadable: Bool = false,
+}
+
+// Says that the children which were asked for can't be read. The walk leaves their branch as
+// `unreadable`, and goes on with its next sibling.
+pub fn Page.unreadable() -> Page<K, I, N> { Page { children: [], is_unreadable: true } }
 
 // Where a listing has to begin. The key needn't be that of a child.
 pub type From<K> = first | at(K) | after(K)
@@ -133,10 +143,11 @@ pub data Leave<K, I, S> { path: List<K>, id: I, ending: Ending, summary: S }
 
 // Why a node was left.
 pub type Ending =
-  | finished   // The walk reached the end of its children.
-  | vanished   // Nothing has its path any more, so its summary is partial.
-  | replaced   // A node with another id has its path, so its summary is partial.
-  | remainder  // It's a replacement that's now finished. Its summary covers what was left to walk.
+  | finished    // The walk reached the end of its children.
+  | vanished    // Nothing has its path any more, so its summary is partial.
+  | replaced    // A node with another id has its path, so its summary is partial.
+  | remainder   // It's a replacement that's now finished. Its summary covers what was left to walk.
+  | unreadable  // It, or a branch above it, can't be read, so its summary is partial.
 
 // Where a walk has got to. It's plain data, which you can save as JSON or bytes.
 pub data Bookmark<K, I, S> {
@@ -195,6 +206,14 @@ pub WrongTop is Shown {
   fn text(self) -> Text { "the top isn't the one that the walk was in" }
 }
 
+// The tree answered that the top is unreadable. The top has no leave to say so with, and finishing
+// would miss the rest silently. The same bookmark carries on once it can be read.
+pub data UnreadableTop {}
+
+pub UnreadableTop is Shown {
+  fn text(self) -> Text { "the top can't be read" }
+}
+
 // How many nodes a slice may enter.
 pub type Limit = Int where it >= 1
 
@@ -207,7 +226,7 @@ pub fn start<T: Tree>(_tree: T, take empty: T.Summary) -> BookmarkOf<T> {
 // aren't counted, so a branch that's replaced before every slice can't hold the walk up. If this
 // fails, no event has happened, and the same bookmark can be tried again.
 pub fn walk<T: Tree>(tree: T, bookmark: BookmarkOf<T>, limit: Limit) -> Progress<T>
-    fails T.Failure | OutOfOrder<T.Key> | EmptyPage<T.Key> | WrongTop {
+    fails T.Failure | OutOfOrder<T.Key> | EmptyPage<T.Key> | WrongTop | UnreadableTop {
   // Enters and leaves pair up, and the bookmark has one level for each enter that has no leave yet.
   // A replacement is never left as `finished`, and nothing else is left as a `remainder`.
   claim if succeeds {

@@ -100,7 +100,7 @@ type Walker<T: Tree> {
   bookmark: BookmarkOf<T>,
   // The keys of the bookmark's levels.
   path: List<T.Key>,
-  // One for the top, and then one for each level that's still in the tree.
+  // One for the top, and then one for each level that was found in the tree.
   frames: List<Frame<T>>,
   events: List<EventOf<T>>,
   // What the tree gave as the top's id when the slice began.
@@ -112,7 +112,8 @@ type Walker<T: Tree> {
 // What's now at the path of an open branch. `replacement` is set if it's another node.
 type Frame<T: Tree> { children: Siblings<T>, replacement: ChildOf<T>? = none }
 
-// Looks for the saved path in the present tree, and leaves the branches that are no longer there.
+// Looks for the saved path in the present tree, and leaves the branches that can't be found. If
+// that's because one above them was cut off, they get its ending, since they may still be there.
 fn Walker.check_path(edit self, tree: T) {
   proved require @is_nested() and @frames.size == 1 and @frames[0].replacement is none
   proved require @events.is_empty() and identical(@origin, @bookmark) and not @bookmark.is_finished
@@ -147,6 +148,7 @@ fn Walker.check_path(edit self, tree: T) {
     @frames.push(Frame { children, replacement: if node.id == level.id { none } else { node } })
   }
 
+  ending = @frames[@frames.size - 1].children.cutoff else :vanished
   while @path.size >= @frames.size {
     invariant @is_nested() and new_paths(@events) == new_paths(old @events)
     invariant frames_fit(@frames, @path)
@@ -164,7 +166,7 @@ fn Walker.check_path(edit self, tree: T) {
     invariant identical(@origin, old @origin)
 
     proof if tree.is_steady() { nothing_is_below_a_gap(tree, @path, @frames.size) }
-    @leave(tree, :vanished)
+    @leave(tree, ending)
   }
 }
 
@@ -274,8 +276,9 @@ fn Walker.step(edit self, tree: T) -> Bool {
   }
 
   if @bookmark.levels.last() is some(level) {
+    cutoff = @frames[@path.size].children.cutoff
     _ = @frames.pop()
-    @leave(tree, if level.is_replacement { :remainder } else { :finished })
+    @leave(tree, cutoff else if level.is_replacement { :remainder } else { :finished })
   } else {
     @bookmark.is_finished = true
   }

@@ -94,6 +94,11 @@ fn events() -> List<Sample<SavedEvent>> {
       json: `{"leave":{"path":["a","b"],"id":7,"ending":"remainder","summary":2}}`,
       hex: "c1b39484c541b757d85db1c9c0154e02076241614162",
     },
+    Sample {
+      value: left(:unreadable),
+      json: `{"leave":{"path":["a","b"],"id":7,"ending":"unreadable","summary":2}}`,
+      hex: "c1b39484c541b757d85db1c9c0b36802076241614162",
+    },
   ]
 }
 
@@ -130,6 +135,6 @@ test "every ending has a sample" {
 
 // Both formats save an ending by its name. But a user may have put `Int(ending)` in a summary.
 test "endings keep their positions" {
-  expect [Ending.finished, :vanished, :replaced, :remainder].map(ending => Int(ending))
-    == [0, 1, 2, 3]
+  expect [Ending.finished, :vanished, :replaced, :remainder, :unreadable].map(ending => Int(ending))
+    == [0, 1, 2, 3, 4]
 }

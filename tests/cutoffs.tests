@@ -1,0 +1,170 @@
+// Branches that are cut off, because they can't be read.
+
+import treewalk {
+  BookmarkOf, Child, Ending, EventOf, From, Page, Tree, UnreadableTop, WrongTop, start, walk,
+}
+import ./outline { Outline, outline, shown }
+
+const sample = "a/ a/1 a/2 b/ b/1 b/d/ b/d/1 b/d/2 b/e c/ c/1"
+const all_of_a = "+a +a/1 -a/1=1 +a/2 -a/2=1 -a=2"
+const all_of_c = "+c +c/1 -c/1=1 -c=1"
+
+port Storage {
+  list(path: Str, from: From<Text>) -> Page<Text, Int, Int>
+  top_id() -> Int
+}
+
+// A summary counts leaves.
+data Stored {}
+
+Stored is Tree {
+  fn children(self, path: [Text], from: From<Text>) -> Page<Text, Int, Int> {
+    Storage.list(path.join("/"), from)
+  }
+
+  fn top_id(self) -> Int? { Storage.top_id() }
+  fn summarize(self, _path: [Text], leaves: Int) -> Int { leaves }
+  fn merge(self, edit parent: Int, child: Int, _ending: Ending) { parent += child }
+}
+
+shared type Disk {
+  tree: Outline = outline(sample),
+  unreadable: List<Text> = [],
+  // A path that's unreadable only when it's asked for what comes after this key.
+  breaks_after: (Text, Text)? = none,
+  page_size: Int = 9,
+}
+
+Disk is Storage {
+  fn list(self, path: Str, from: From<Text>) -> Page<Text, Int, Int> {
+    if @unreadable.has(path) { return Page.unreadable() }
+    if from is :after(key) and @breaks_after == (copy path, key) { return Page.unreadable() }
+
+    keys = path.split('/').filter(key => not key.is_empty()).map(key => copy key)
+    wanted = @tree.children(keys, from).children
+      .filter(child => from.includes(child.key))
+      .map(child => Child { ..child, info: if child.is_branch { 0 } else { 1 } })
+    Page { children: copy wanted.first_items(@page_size), has_more: wanted.size > @page_size }
+  }
+
+  fn top_id(self) -> Int { 7 }
+}
+
+with Storage = Disk {}
+
+// Gives these branches another id.
+fn replace_branches(paths: [Text]) {
+  for edit node in Storage.tree.nodes {
+    if paths.has(node.path.join("/")) { node.id += 1 }
+  }
+}
+
+fn fresh() -> BookmarkOf<Stored> { start(Stored {}, 0) }
+
+// Stops just after b/d/1.
+fn stopped_inside() -> BookmarkOf<Stored> {
+  bookmark = walk(Stored {}, fresh(), 7).bookmark
+  expect bookmark.levels.map(level => (level.key[..], level.summary)) == [("b", 1), ("d", 1)]
+  expect bookmark.total == 2
+  bookmark
+}
+
+// Checks the rest of a walk, both in one slice and in many.
+fn expect_rest(first: BookmarkOf<Stored>, expected: Str, total: Int) {
+  for limit in [1, 100] {
+    var bookmark = first, events = List<EventOf<Stored>>()
+    while not bookmark.is_finished {
+      progress = walk(Stored {}, bookmark, limit)
+      events += progress.events
+      bookmark = progress.bookmark
+    }
+
+    expect shown(events) == expected
+    expect bookmark.total == total
+  }
+}
+
+test "the walk goes past a branch that's unreadable" {
+  Storage.unreadable = ["b"]
+  expect_rest(fresh(), "{all_of_a} +b -b=0(unreadable) {all_of_c}", 3)
+}
+
+test "the branches above an unreadable one end as usual" {
+  bookmark = stopped_inside()
+  Storage.unreadable = ["b/d"]
+  expect_rest(bookmark, "-b/d=1(unreadable) +b/e -b/e=1 -b=3 {all_of_c}", 6)
+}
+
+test "a branch that's open inside an unreadable one hasn't vanished, or been replaced" {
+  bookmark = stopped_inside()
+  Storage.unreadable = ["b"]
+  if each(false, true) { replace_branches(["b/d"]) }
+  expect_rest(bookmark, "-b/d=1(unreadable) -b=2(unreadable) {all_of_c}", 5)
+}
+
+test "an unreadable branch with another id is replaced, and its replacement is unreadable" {
+  bookmark = stopped_inside()
+  replace_branches(["b"])
+  Storage.unreadable = ["b"]
+  expect_rest(bookmark, "-b/d=1(unreadable) -b=2(replaced) *b -b=0(unreadable) {all_of_c}", 5)
+}
+
+test "a branch that answered unreadable isn't asked again for its replacement" {
+  bookmark = stopped_inside()
+  replace_branches(["b"])
+  Storage.list.answer_next(Disk { tree: Storage.tree }.list("", :first))
+  Storage.list.answer_next(Page.unreadable())
+  expect shown(walk(Stored {}, bookmark, 100).events)
+    == "-b/d=1(unreadable) -b=2(replaced) *b -b=0(unreadable) {all_of_c}"
+}
+
+test "a branch can be unreadable from a later page on" {
+  Storage.page_size = 1
+  Storage.breaks_after = ("b", "d")
+  in_b = "+b/1 -b/1=1 +b/d +b/d/1 -b/d/1=1 +b/d/2 -b/d/2=1 -b/d=2"
+  expect_rest(fresh(), "{all_of_a} +b {in_b} -b=3(unreadable) {all_of_c}", 6)
+}
+
+test "a branch that was left as unreadable isn't entered again once it can be read" {
+  bookmark = stopped_inside()
+  Storage.unreadable = ["b"]
+  progress = walk(Stored {}, bookmark, 1)
+  Storage.unreadable = []
+  expect_rest(progress.bookmark, "+c/1 -c/1=1 -c=1", 5)
+}
+
+test "an unreadable answer's other fields are ignored" {
+  bookmark = walk(Stored {}, fresh(), 4).bookmark
+  child = Child<Text, Int, Int> { key: "x", id: 1, info: 1, is_branch: false }
+  children = List.filled(each(0..=2), child)
+  Storage.list.answer_next(Disk {}.list("", :first))
+  Storage.list.answer_next(Page { children, has_more: each(false, true), is_unreadable: true })
+  expect shown(walk(Stored {}, bookmark, 100).events) == "-b=0(unreadable) {all_of_c}"
+}
+
+test "a slice fails if the top is unreadable or has changed, and can be tried again" {
+  bookmark = stopped_inside()
+  Storage.unreadable = [""]
+  expect walk(Stored {}, bookmark, 100) fails UnreadableTop {}
+
+  // The id is asked for at the start, and after each page. It changes once the top is listed.
+  Storage.unreadable = ["b"]
+  for id in [7, 7, 8] { Storage.top_id.answer_next(id) }
+  expect walk(Stored {}, bookmark, 100) fails WrongTop {}
+
+  Storage.unreadable = []
+  expect_rest(bookmark, "+b/d/2 -b/d/2=1 -b/d=2 +b/e -b/e=1 -b=4 {all_of_c}", 7)
+}
+
+test "a top that's unreadable from any page on fails the slice" {
+  Storage.page_size = 1
+  if each(true, false) { Storage.unreadable = [""] } else { Storage.breaks_after = ("", "b") }
+  expect walk(Stored {}, fresh(), 100) fails UnreadableTop {}
+  expect "{UnreadableTop {}}" == "the top can't be read"
+}
+
+test "an unreadable top that took the real one's place is a wrong top" {
+  Storage.unreadable = [""]
+  for id in [7, 8] { Storage.top_id.answer_next(id) }
+  expect walk(Stored {}, fresh(), 100) fails WrongTop {}
+}
