@@ -54,6 +54,10 @@ pub spec fn Siblings.hold_rest(self, tree: T, path: [T.Key], after: T.Key?) -> B
 pub fn Siblings.unread() -> Siblings<T> { Siblings { waiting: [], has_more: true } }
 
 pub fn Siblings.below(node: ChildOf<T>) -> Siblings<T> {
+  if node.is_branch and node.is_skipped {
+    return Siblings { waiting: [], has_more: false, cutoff: :skipped }
+  }
+
   Siblings { waiting: [], has_more: node.is_branch }
 }
 

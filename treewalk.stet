@@ -100,7 +100,14 @@ pub trait Tree {
 }
 
 // A node, as its parent lists it. The walk asks only a branch for its children.
-pub data Child<K, I, N> { key: K, id: I, info: N, is_branch: Bool }
+pub data Child<K, I, N> {
+  key: K,
+  id: I,
+  info: N,
+  is_branch: Bool,
+  // A branch with this mark is left as `skipped`, without being asked. It means nothing on a leaf.
+  is_skipped: Bool = false,
+}
 
 // All of a branch's children, or with `has_more`, the next few. The walk then asks for the rest.
 pub data Page<K, I, N> {
@@ -148,6 +155,7 @@ pub type Ending =
   | replaced    // A node with another id has its path, so its summary is partial.
   | remainder   // It's a replacement that's now finished. Its summary covers what was left to walk.
   | unreadable  // It, or a branch above it, can't be read, so its summary is partial.
+  | skipped     // It, or a branch above it, is marked as skipped, so its summary is partial.
 
 // Where a walk has got to. It's plain data, which you can save as JSON or bytes.
 pub data Bookmark<K, I, S> {

@@ -266,10 +266,12 @@ fn Walker.step(edit self, tree: T) -> Bool {
 
   if @frames[@path.size].children.next_after(tree, @top_id, @path, @bookmark.after) is some(child) {
     @enter(tree, child, is_replacement: false)
-    if child.is_branch {
-      @frames.push(Frame { children: Siblings<T>.unread() })
-    } else {
+    if not child.is_branch {
       @leave(tree, :finished)
+    } else if child.is_skipped {
+      @leave(tree, :skipped)
+    } else {
+      @frames.push(Frame { children: Siblings<T>.unread() })
     }
 
     return true

@@ -1,4 +1,4 @@
-// Branches that are cut off, because they can't be read.
+// Branches that are cut off, because they can't be read or are marked as skipped.
 
 import treewalk {
   BookmarkOf, Child, Ending, EventOf, From, Page, Tree, UnreadableTop, WrongTop, start, walk,
@@ -30,6 +30,7 @@ Stored is Tree {
 shared type Disk {
   tree: Outline = outline(sample),
   unreadable: List<Text> = [],
+  marked: List<Text> = [],
   // A path that's unreadable only when it's asked for what comes after this key.
   breaks_after: (Text, Text)? = none,
   page_size: Int = 9,
@@ -43,7 +44,12 @@ Disk is Storage {
     keys = path.split('/').filter(key => not key.is_empty()).map(key => copy key)
     wanted = @tree.children(keys, from).children
       .filter(child => from.includes(child.key))
-      .map(child => Child { ..child, info: if child.is_branch { 0 } else { 1 } })
+      .map(child => Child {
+        ..child,
+        info: if child.is_branch { 0 } else { 1 },
+        is_skipped: @marked.has((keys + [child.key]).join("/")),
+      })
+
     Page { children: copy wanted.first_items(@page_size), has_more: wanted.size > @page_size }
   }
 
@@ -83,6 +89,8 @@ fn expect_rest(first: BookmarkOf<Stored>, expected: Str, total: Int) {
     expect bookmark.total == total
   }
 }
+
+fn listings_of(path: Str) -> Int { Storage.list.calls.count(call => call.args.path == path) }
 
 test "the walk goes past a branch that's unreadable" {
   Storage.unreadable = ["b"]
@@ -167,4 +175,69 @@ test "an unreadable top that took the real one's place is a wrong top" {
   Storage.unreadable = [""]
   for id in [7, 8] { Storage.top_id.answer_next(id) }
   expect walk(Stored {}, fresh(), 100) fails WrongTop {}
+}
+
+test "a marked branch is entered and left in one slice, and a marked leaf is like any other" {
+  Storage.marked = ["b/d", "b/e"]
+  progress = walk(Stored {}, fresh(), 6)
+  expect shown(progress.events) == "{all_of_a} +b +b/1 -b/1=1 +b/d -b/d=0(skipped)"
+  expect progress.bookmark.levels.size == 1
+  expect_rest(progress.bookmark, "+b/e -b/e=1 -b=2 {all_of_c}", 5)
+  expect listings_of("b/d") == 0
+}
+
+test "the first branch on the saved path that's marked is skipped, with all that's open in it" {
+  bookmark = stopped_inside()
+  before = (listings_of("b"), listings_of("b/d"))
+  Storage.marked = ["b"]
+  Storage.unreadable = each([], ["b"], ["b/d"])
+  if each(false, true) { replace_branches(["b/d"]) }
+  expect_rest(bookmark, "-b/d=1(skipped) -b=2(skipped) {all_of_c}", 5)
+  expect (listings_of("b"), listings_of("b/d")) == before
+}
+
+test "a mark inside an unreadable branch isn't seen" {
+  bookmark = stopped_inside()
+  Storage.unreadable = ["b"]
+  Storage.marked = ["b/d"]
+  expect_rest(bookmark, "-b/d=1(unreadable) -b=2(unreadable) {all_of_c}", 5)
+}
+
+test "a marked branch with another id is replaced, and its replacement is skipped" {
+  bookmark = stopped_inside()
+  replace_branches(["b"])
+  Storage.marked = ["b"]
+  expect_rest(bookmark, "-b/d=1(skipped) -b=2(replaced) *b -b=0(skipped) {all_of_c}", 5)
+}
+
+test "a replacement is walked on from a branch that was skipped inside the old one" {
+  bookmark = stopped_inside()
+  replace_branches(["b"])
+  Storage.marked = ["b/d"]
+  in_b = "-b/d=1(skipped) -b=2(replaced) *b +b/e -b/e=1 -b=1(remainder)"
+  expect_rest(bookmark, "{in_b} {all_of_c}", 6)
+}
+
+test "a replacement that's cut off inside another is entered after it" {
+  bookmark = stopped_inside()
+  replace_branches(["b", "b/d"])
+  ending = each(Ending.unreadable, :skipped)
+  if ending is :skipped { Storage.marked = ["b/d"] } else { Storage.unreadable = ["b/d"] }
+  swap = "-b/d=1(replaced) -b=2(replaced) *b *b/d -b/d=0({ending.name})"
+  expect_rest(bookmark, "{swap} +b/e -b/e=1 -b=1(remainder) {all_of_c}", 6)
+}
+
+test "a mark means nothing on an open branch that has become a leaf" {
+  bookmark = stopped_inside()
+  Storage.tree = outline("b c/ c/1")
+  Storage.marked = ["b"]
+  expect_rest(bookmark, "-b/d=1(vanished) -b=2 {all_of_c}", 5)
+}
+
+test "a branch that was skipped isn't entered again once it loses its mark" {
+  Storage.marked = ["b"]
+  progress = walk(Stored {}, fresh(), 4)
+  expect shown(progress.events) == "{all_of_a} +b -b=0(skipped)"
+  Storage.marked = []
+  expect_rest(progress.bookmark, all_of_c, 3)
 }

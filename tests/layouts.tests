@@ -99,6 +99,11 @@ fn events() -> List<Sample<SavedEvent>> {
       json: `{"leave":{"path":["a","b"],"id":7,"ending":"unreadable","summary":2}}`,
       hex: "c1b39484c541b757d85db1c9c0b36802076241614162",
     },
+    Sample {
+      value: left(:skipped),
+      json: `{"leave":{"path":["a","b"],"id":7,"ending":"skipped","summary":2}}`,
+      hex: "c1b39484c541b757d85db1c9c099cb02076241614162",
+    },
   ]
 }
 
@@ -135,6 +140,6 @@ test "every ending has a sample" {
 
 // Both formats save an ending by its name. But a user may have put `Int(ending)` in a summary.
 test "endings keep their positions" {
-  expect [Ending.finished, :vanished, :replaced, :remainder, :unreadable].map(ending => Int(ending))
-    == [0, 1, 2, 3, 4]
+  endings = [Ending.finished, :vanished, :replaced, :remainder, :unreadable, :skipped]
+  expect endings.map(ending => Int(ending)) == [0, 1, 2, 3, 4, 5]
 }
