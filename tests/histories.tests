@@ -8,7 +8,14 @@ type Route = List<Int>
 data Node { path: Route, id: Int, is_branch: Bool }
 
 // The nodes are sorted by path, which is the order of a depth-first walk.
-data Snapshot { nodes: List<Node>, page_size: Int }
+data Snapshot {
+  nodes: List<Node>,
+  page_size: Int,
+  has_cutoffs: Bool = false,
+  marked: Set<Route> = Set(),
+  // For each path that answers unreadable, the first key that it can't list.
+  unreadable_from: Map<Route, Int> = Map(),
+}
 
 // A summary lists the nodes that it covers, so that one which is lost or added twice is noticed.
 // Each has what `summarize` was given for it, and the ending that `merge` was given.
@@ -24,9 +31,14 @@ Snapshot is Tree {
         id: node.id,
         info: node,
         is_branch: node.is_branch,
+        is_skipped: @marked.has(node.path),
       })
-      .filter(child => from.includes(child.key))
-    Page { children: copy wanted.first_items(@page_size), has_more: wanted.size > @page_size }
+      .filter(child => from.includes(child.key) and @can_list(path, child.key))
+    breaks_off = @unreadable_from.has(path)
+    if breaks_off and wanted.is_empty() { return Page.unreadable() }
+
+    has_more = breaks_off or wanted.size > @page_size
+    Page { children: copy wanted.first_items(@page_size), has_more }
   }
 
   fn summarize(self, path: [Int], info: Node) -> List<Covered> { [Covered { path, info }] }
@@ -42,6 +54,28 @@ fn with_ending(summary: [Covered], ending: Ending) -> List<Covered> {
 fn is_within(path: [Int], branch: [Int]) -> Bool { path.first_items(branch.size) == branch }
 
 fn Snapshot.id_at(self, path: [Int]) -> Int? { @nodes.first_where(node => node.path == path)?.id }
+
+fn Snapshot.can_list(self, path: [Int], key: Int) -> Bool {
+  first_lost = @unreadable_from.get(path) else return true
+  key < first_lost
+}
+
+// Whether no branch above this path keeps a walk from it.
+fn Snapshot.is_in_reach(self, path: [Int]) -> Bool {
+  for depth in 1..path.size {
+    if @marked.has(path[..depth]) or not @can_list(path[..depth], path[depth]) { return false }
+  }
+
+  true
+}
+
+// The ending that this path imposes, if it's a branch's and it's looked at from the key `lowest`
+// on.
+fn Snapshot.cutoff(self, path: [Int], lowest: Int) -> Ending? {
+  if not @nodes.any(node => node.path == path and node.is_branch) { return none }
+  if @marked.has(path) { return :skipped }
+  if @children(path, :at(lowest)).is_unreadable { :unreadable } else { none }
+}
 
 // Keys and ids have few values, so that a path or an id often comes back.
 fn Snapshot.grow(edit self, parent: [Int], edit rng: random.Rng) {
@@ -62,6 +96,12 @@ fn Snapshot.change(edit self, open: [Int], edit rng: random.Rng) {
   } else {
     copy rng.choice(@nodes)?.path else [0]
   }
+
+  if @has_cutoffs and rng.below(2) == 0 {
+    @change_cutoff(path[..1 + rng.below(path.size)], edit rng)
+  }
+
+  if @has_cutoffs and rng.below(3) == 0 { return }
 
   depth = path.size - 1
   match rng.below(8) {
@@ -93,9 +133,25 @@ fn Snapshot.change(edit self, open: [Int], edit rng: random.Rng) {
   @nodes.sort_by(node => node.path[..])
 }
 
+fn Snapshot.change_cutoff(edit self, path: Route, edit rng: random.Rng) {
+  match rng.below(4) {
+    0 => @marked.add(path)
+    1 => @unreadable_from[path] = 0
+    2 => @unreadable_from[path] = rng.below(4)
+    else => {
+      @marked.retain(other => not is_within(other, path))
+      @unreadable_from.retain((other, _) => not is_within(other, path))
+    }
+  }
+}
+
 fn random_tree(edit rng: random.Rng) -> Snapshot {
-  var tree = Snapshot { nodes: [], page_size: 1 + rng.below(4) }
+  var tree = Snapshot { nodes: [], page_size: 1 + rng.below(4), has_cutoffs: each(false, true) }
   tree.grow([], edit rng)
+  for node in copy tree.nodes {
+    if tree.has_cutoffs and rng.below(6) == 0 { tree.change_cutoff(node.path, edit rng) }
+  }
+
   tree
 }
 
@@ -151,20 +207,37 @@ fn Observer.new_paths(self) -> List<Route> {
 fn Observer.see_end(self, bookmark: BookmarkOf<Snapshot>, lasting: [Node]) {
   expect @open.is_empty()
   expect bookmark.total == @covered
+  cut_off = @covered.filter(covered => covered.ending is some(:unreadable | :skipped))
   for node in lasting {
-    expect @entered.count(visit => visit.path == node.path) == 1
-    expect @entered.any(visit => visit.path == node.path and visit.id == node.id)
-    expect @covered.any(covered => covered.path == node.path and covered.ending == :finished)
+    visits = @entered.filter(visit => visit.path == node.path)
+    if visits.is_empty() {
+      expect cut_off.any(above => above.path != node.path and is_within(node.path, above.path))
+    } else {
+      expect visits.map(visit => visit.id) == [node.id]
+      expect cut_off.any(covered => covered.path == node.path)
+        or @covered.any(covered => covered.path == node.path and covered.ending == :finished)
+    }
   }
+}
+
+// The ending of the first branch that's cut off on the way to this path, from the outside in.
+fn cutoff_above(path: [Int], tree: Snapshot) -> Ending? {
+  for depth in 1..path.size {
+    if tree.cutoff(path[..depth], path[depth]) is some(ending) { return ending }
+  }
+
+  none
 }
 
 fn check_endings(events: [EventOf<Snapshot>], tree: Snapshot) {
   for event in events {
     match event {
       :enter(node) => expect tree.nodes.has(node.info)
+      :leave(node) if cutoff_above(node.path, tree) is some(ending) => expect node.ending == ending
       :leave(node) => match tree.id_at(node.path) {
         none => expect node.ending is :vanished
         some(id) if id != node.id => expect node.ending is :replaced
+        _ if tree.cutoff(node.path, Int.max_value()) is some(ending) => expect node.ending == ending
         else => expect node.ending is :finished | :remainder
       }
     }
@@ -194,6 +267,7 @@ test "the rules hold whatever changes between slices" (seed: u32) {
     reached = before.last() else []
     ahead = tree.nodes
       .map(node => node.path)
+      .filter(path => tree.is_in_reach(path))
       .filter(path => path > reached and (was_open == reached or not is_within(path, reached)))
     expect observer.new_paths()[before.size..] == ahead.first_items(limit)
     expect bookmark.is_finished == (ahead.size < limit)
@@ -203,8 +277,9 @@ test "the rules hold whatever changes between slices" (seed: u32) {
       expect visit.parent_id == tree.id_at(visit.path[..visit.path.size - 1])
     }
 
-    // No slice ends inside a node that has gone.
+    // No slice ends inside a node that has gone, or that's marked.
     if observer.open.last() is some(visit) { expect tree.id_at(visit.path) == visit.id }
+    expect observer.open.all(visit => not tree.marked.has(visit.path))
 
     for _ in 0..rng.below(4) { tree.change(observer.open_path(), edit rng) }
     lasting.retain(node => tree.id_at(node.path) == node.id)
@@ -247,7 +322,13 @@ Live is Tree {
 }
 
 // Storage that may change each time that it's listed, as a real disk does.
-data Restless { tree: Snapshot, lasting: List<Node>, rng: random.Rng }
+data Restless {
+  tree: Snapshot,
+  lasting: List<Node>,
+  rng: random.Rng,
+  // The paths that it has said are unreadable or skipped, in this slice.
+  said: List<(Route, Ending)> = [],
+}
 
 Restless is Storage {
   fn list(edit self, path: [Int], from: From<Int>) -> Page<Int, Int, Node> {
@@ -256,7 +337,13 @@ Restless is Storage {
       @lasting.retain(node => @tree.id_at(node.path) == node.id)
     }
 
-    @tree.children(path, from)
+    page = @tree.children(path, from)
+    if page.is_unreadable { @said.push((copy path, :unreadable)) }
+    for child in page.children {
+      if child.is_branch and child.is_skipped { @said.push((child.info.path, :skipped)) }
+    }
+
+    page
   }
 }
 
@@ -270,6 +357,15 @@ test "the rules hold when the tree changes in the middle of a slice" (seed: u32)
     progress = with Storage = edit storage { walk(Live {}, bookmark, limit) }
     bookmark = progress.bookmark
     observer.see(progress.events, bookmark)
+    for event in progress.events {
+      if event is :leave(node) and node.ending is :unreadable | :skipped {
+        expect storage.said.any(
+          ((path, ending)) => ending == node.ending and is_within(node.path, path)
+        )
+      }
+    }
+
+    storage.said.clear()
   }
 
   observer.see_end(bookmark, storage.lasting)
