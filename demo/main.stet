@@ -17,8 +17,14 @@ data Options {
 
 Options is cli.Cli { folder as "FOLDER", bookmark as "BOOKMARK", limit as "-n" }
 
-// A few sparse files can add up to more bytes than an Int holds.
-data Usage is Json { files: Int = 0, bytes: i128 = 0 }
+data Usage is Json {
+  files: Int = 0,
+  // A few sparse files can add up to more bytes than an Int holds.
+  bytes: i128 = 0,
+  // How many folders further down were left with each of these endings.
+  unreadable: Int = 0,
+  skipped: Int = 0,
+}
 
 data Folders { top: Path }
 
@@ -26,6 +32,8 @@ Folders is Tree {
   fn children(self, path: [Text], _from: From<Text>) -> Page<Text, Int, io.Stat> fails io.Error {
     top = io.Folder.open_to_read(@top)
     entries = top.list(path.join("/")) catch e {
+      if not path.is_empty() and e.reason is :denied { return Page.unreadable() }
+
       // A folder may go while a slice is running. But if the top is missing, its disk may only be
       // unmounted, and that mustn't end the walk.
       if path.is_empty() or e.reason is not :missing | :not_folder | :link { fail e }
@@ -53,9 +61,11 @@ Folders is Tree {
     if stat.kind is :file { Usage { files: 1, bytes: stat.size } } else { Usage {} }
   }
 
-  fn merge(self, edit parent: Usage, child: Usage, _ending: Ending) {
+  fn merge(self, edit parent: Usage, child: Usage, ending: Ending) {
     parent.files += child.files
     parent.bytes += child.bytes
+    parent.unreadable += child.unreadable + if ending is :unreadable { 1 } else { 0 }
+    parent.skipped += child.skipped + if ending is :skipped { 1 } else { 0 }
   }
 }
 
@@ -72,6 +82,11 @@ fn line_for(event: EventOf<Folders>) -> Text {
     :enter(node) => "enter {shown(node.path)}\n"
     :leave(node) => "leave {shown(node.path)} ({node.ending.name}): {describe(node.summary)}\n"
   }
+}
+
+fn last_line(total: Usage) -> Text {
+  if total.unreadable == 0 and total.skipped == 0 { return "done: {describe(total)}" }
+  "done: {describe(total)}; {total.unreadable} unreadable, {total.skipped} skipped"
 }
 
 fn load_bookmark(tree: Folders, file: Path) -> BookmarkOf<Folders> {
@@ -95,6 +110,6 @@ fn main() -> u8 {
   io.write_stdout(progress.events.map(line_for).join(""))
   io.save(options.bookmark.path(), json.encode(progress.bookmark))
 
-  if progress.bookmark.is_finished { Console.print("done: {describe(progress.bookmark.total)}") }
+  if progress.bookmark.is_finished { Console.print(last_line(progress.bookmark.total)) }
   0
 }

@@ -1,9 +1,9 @@
 import file_details
 import system { FakeDisk }
+import server/scenarios { run_command }
 
-with Fs, Disk, FileInfo, FileControl = FakeDisk.new()
-
-test "a folder that goes during a slice is listed as empty, whatever takes its place" {
+test "a folder that goes during a slice is listed as empty, whatever takes its place"
+    with Fs, Disk, FileInfo, FileControl = FakeDisk.new() {
   io.make_folders("top/other")
   io.save("top/other/x", "1")
   io.save("top/file", "1")
@@ -14,11 +14,31 @@ test "a folder that goes during a slice is listed as empty, whatever takes its p
   expect tree.children([each("missing", "file", "link")], :first).children.is_empty()
 }
 
-test "a missing top is never taken for an empty one, or one with no id" {
+test "a missing top is never taken for an empty one, or one with no id"
+    with Fs, Disk, FileInfo, FileControl = FakeDisk.new() {
   tree = Folders { top: "missing" }
   expect tree.top_id() fails io.Error { reason: :missing, .. }
   expect tree.children([], :first) fails io.Error { reason: :missing, .. }
   expect tree.children(["a"], :first) fails io.Error { reason: :missing, .. }
+}
+
+test "a folder is unreadable if it can't be listed, or its entries can't be looked up"
+    with Fs, Disk, FileInfo, FileControl = FakeDisk.new() {
+  io.make_folders("top/locked")
+  io.save("top/locked/x", "1")
+  file_details.chmod("top/locked", each(0o000, 0o100, 0o400))
+  expect Folders { top: "top" }.children(["locked"], :first).is_unreadable
+}
+
+test "a top to which access is denied fails, as does any other error"
+    with Fs, Disk, FileInfo, FileControl = FakeDisk.new() {
+  io.make_folders("top/a")
+  tree = Folders { top: "top" }
+  Fs.list_with_stat.answer_next(:failed(:other))
+  expect tree.children(["a"], :first) fails io.Error { reason: :other, .. }
+
+  file_details.chmod("top", each(0o000, 0o100, 0o400))
+  expect tree.children([], :first) fails io.Error { reason: :denied, .. }
 }
 
 // A sparse file takes no room, so anyone can make several of the largest size.
@@ -33,4 +53,32 @@ test "sizes add up beyond what one file can hold" {
 test "a size that was saved as a plain number reads back" {
   expect json.decode<Usage>(`{"files":2,"bytes":9223372036854775807}`)
     == Usage { files: 2, bytes: Int.max_value() }
+}
+
+// Makes a folder whose lost+found is locked.
+fn make_disk() {
+  for name in ["a/.git/x", "a/1", "a/2", "z/.git", "z/1", "z/2"] {
+    scenarios.write_file("top/{name}", "0123456789")
+  }
+
+  scenarios.main_host().run_function(() => {
+    io.make_folders("top/lost+found")
+    file_details.chmod("top/lost+found", 0o000)
+  })
+}
+
+// Runs the demo once, and returns the lines that it printed.
+fn scan(options: Str) -> List<Text> {
+  ran = run_command("top bookmark.json {options}")
+  expect ran.exit_code == 0 and ran.stderr == ""
+  ran.stdout.lines().map(line => copy line)
+}
+
+test "a scan goes past a locked folder, and counts it" with scenarios {
+  scenarios.run(main, autostart: false, () => {
+    make_disk()
+    lines = scan("")
+    expect lines.has("leave lost+found (unreadable): 0 files, 0 bytes")
+    expect lines.last() == "done: 6 files, 60 bytes; 1 unreadable, 0 skipped"
+  })
 }
