@@ -13,9 +13,12 @@ data Options {
   bookmark: cli.File,            // a file outside it, where the place is kept between runs
   limit: treewalk.Limit = 1000,  // how many files and folders to look at
   accept_top: Bool,              // carry on even if FOLDER isn't the folder that the scan was in
+  skip: List<cli.AnyText>,       // in this run, don't look inside any folder with this name
 }
 
-Options is cli.Cli { folder as "FOLDER", bookmark as "BOOKMARK", limit as "-n" }
+Options is cli.Cli {
+  folder as "FOLDER", bookmark as "BOOKMARK", limit as "-n", skip as "--skip NAME"
+}
 
 data Usage is Json {
   files: Int = 0,
@@ -26,7 +29,7 @@ data Usage is Json {
   skipped: Int = 0,
 }
 
-data Folders { top: Path }
+data Folders { top: Path, skipped_names: Set<Text> = Set() }
 
 Folders is Tree {
   fn children(self, path: [Text], _from: From<Text>) -> Page<Text, Int, io.Stat> fails io.Error {
@@ -45,6 +48,7 @@ Folders is Tree {
       id: entry.stat.inode,
       info: entry.stat,
       is_branch: entry.stat.kind is :folder,
+      is_skipped: @skipped_names.has(entry.name),
     })
 
     Page { children }
@@ -96,7 +100,8 @@ fn load_bookmark(tree: Folders, file: Path) -> BookmarkOf<Folders> {
 
 fn main() -> u8 {
   options = cli.read<Options>("scan") catch e { return cli.report(e) }
-  tree = Folders { top: options.folder.path() }
+  skipped_names = Set.of(options.skip.map(name => name.text()))
+  tree = Folders { top: options.folder.path(), skipped_names }
   var bookmark = load_bookmark(tree, options.bookmark.path())
   if options.accept_top { bookmark.forget_top_id() }
 

@@ -82,3 +82,48 @@ test "a scan goes past a locked folder, and counts it" with scenarios {
     expect lines.last() == "done: 6 files, 60 bytes; 1 unreadable, 0 skipped"
   })
 }
+
+const skips = "--skip .git --skip cache"
+const counted = "done: 5 files, 50 bytes; 1 unreadable, 1 skipped"
+
+test "a scan skips the folders that are named, and not a file with such a name" with scenarios {
+  scenarios.run(main, autostart: false, () => {
+    make_disk()
+    lines = scan(skips)
+    expect lines.has("leave a/.git (skipped): 0 files, 0 bytes")
+    expect lines.has("leave a (finished): 2 files, 20 bytes")
+    expect lines.has("leave lost+found (unreadable): 0 files, 0 bytes")
+    expect lines.last() == counted
+    expect scan("") == [counted]
+  })
+}
+
+test "the counts are of the whole scan, however many runs it takes" with scenarios {
+  scenarios.run(main, autostart: false, () => {
+    make_disk()
+    for _ in 0..9 {
+      expect not scan("{skips} -n 1").any(line => line.starts_with("done"))
+    }
+
+    expect scan("{skips} -n 1").last() == counted
+  })
+}
+
+test "a name is skipped only if it's exact, and below the top" with scenarios {
+  scenarios.run(main, autostart: false, () => {
+    make_disk()
+    name = each("top", "git", ".GIT", "a/.git", "a,z", "*", "-a", "''")
+    expect scan("--skip {name}").last() == "done: 6 files, 60 bytes; 1 unreadable, 0 skipped"
+  })
+}
+
+test "a name is skipped only in the run that gives it, even if its folder is open" with scenarios {
+  scenarios.run(main, autostart: false, () => {
+    make_disk()
+    expect scan("-n 3 --skip z").last() == "leave a/.git/x (finished): 1 file, 10 bytes"
+    lines = scan("--skip a --skip lost+found")
+    expect lines[..2]
+      == ["leave a/.git (skipped): 1 file, 10 bytes", "leave a (skipped): 1 file, 10 bytes"]
+    expect lines.last() == "done: 4 files, 40 bytes; 0 unreadable, 3 skipped"
+  })
+}
