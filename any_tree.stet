@@ -1,6 +1,8 @@
 // The tree that proved.stet walks. Its answers come from a port, so they may be anything.
 
-import ./rules { Lasting, is_below, is_good_page, is_in_order, is_true_page, is_wanted }
+import ./rules {
+  Lasting, has_allowed_cutoffs, is_below, is_good_page, is_in_order, is_true_page, is_wanted,
+}
 import ./treewalk { Child, ChildOf, Ending, From, Limit, Page, Tree }
 
 pub data Failed {}
@@ -20,9 +22,13 @@ pub data AnyTree {
   is_orderly: Bool,
   // Each path and child that its pages may have, not counting pages that are out of order.
   listed: Set<(List<Text>, Child<Text, Int, Int>)>?,
+  // Each path that it may say is unreadable or skipped, with that ending.
+  cutoffs: Set<(List<Text>, Ending)>?,
   sums: Sums?,
   // Its children by path and key, if it's steady.
   steady: Map<(List<Text>, Text), Child<Text, Int, Int>>?,
+  // If it's steady, the branches that are unreadable beyond those children.
+  broken: Set<List<Text>>,
   top: SteadyTop?,
 }
 
@@ -42,7 +48,13 @@ pub AnyTree is Tree {
     listed.has((path, child))
   }
 
+  spec fn may_cut_off(self, path: [Text], ending: Ending) -> Bool {
+    cutoffs = @cutoffs else return true
+    cutoffs.has((path, ending))
+  }
+
   spec fn is_steady(self) -> Bool { @steady is not none }
+  spec fn breaks_off(self, path: [Text]) -> Bool { @broken.has(path) }
 
   spec fn child_at(self, path: [Text], key: Text) -> ChildOf<AnyTree>? {
     (try @steady).get((path, key))
@@ -87,7 +99,9 @@ pub AnyTree is Tree {
 
 // The claim is exact, since a tree that failed too often would leave pages out of the proofs.
 fn AnyTree.may_give(self, path: [Text], from: From<Text>, page: Page<Text, Int, Int>) -> Bool {
-  spec keeps_node = if @node is some(node) and is_below(node.path, path) {
+  spec keeps_node = if @node is some(node)
+      and is_below(node.path, path)
+      and not page.is_unreadable {
     not is_wanted(node.path[path.size], from) or node.is_offered(path, page.children, page.has_more)
   } else {
     true
@@ -97,13 +111,21 @@ fn AnyTree.may_give(self, path: [Text], from: From<Text>, page: Page<Text, Int, 
     == (keeps_node
       and (not @is_orderly or is_good_page(page, from))
       and (@steady is none or is_true_page(self, path, from, page))
-      and (not is_in_order(page.children)
+      and has_allowed_cutoffs(self, path, page)
+      and (page.is_unreadable
+        or not is_in_order(page.children)
         or every child in page.children { @may_list(path, child) }))
 
-  if @node is some(node) and drops(page, path, from, node) { return false }
+  if @node is some(node) and not page.is_unreadable and drops(page, path, from, node) {
+    return false
+  }
+
   if @is_orderly and not is_good(page, from) { return false }
   if @steady is not none and not @has_page(path, from, page) { return false }
-  not is_sorted(page.children) or page.children.all(child => @allows(path, child))
+  if not @allows_cutoffs(path, page) { return false }
+  page.is_unreadable
+    or not is_sorted(page.children)
+    or page.children.all(child => @allows(path, child))
 }
 
 fn AnyTree.allows(self, path: [Text], child: ChildOf<AnyTree>) -> Bool {
@@ -112,11 +134,27 @@ fn AnyTree.allows(self, path: [Text], child: ChildOf<AnyTree>) -> Bool {
   if @listed is some(listed) { listed.has((copy path, child)) } else { true }
 }
 
+fn AnyTree.allows_cutoffs(self, path: [Text], page: Page<Text, Int, Int>) -> Bool {
+  claim result == has_allowed_cutoffs(self, path, page)
+
+  cutoffs = @cutoffs else return true
+  if page.is_unreadable { return cutoffs.has((copy path, :unreadable)) }
+  page.children.all(child => {
+    not (child.is_branch and child.is_skipped) or cutoffs.has((copy path + [child.key], :skipped))
+  })
+}
+
 fn AnyTree.has_page(self, path: [Text], from: From<Text>, page: Page<Text, Int, Int>) -> Bool {
   claim if @steady is not none { result == is_true_page(self, path, from, page) }
 
   nodes = @steady else return false
-  page.children.all(child => nodes.get((copy path, child.key)) == child)
+  if page.is_unreadable {
+    return @broken.has(path)
+      and nodes.all(((parent, key), _) => parent != path or not from.includes(key))
+  }
+
+  (page.has_more or not @broken.has(path))
+    and page.children.all(child => nodes.get((copy path, child.key)) == child)
     and nodes.all(((parent, key), _) => {
       parent != path
         or not from.includes(key)
@@ -162,6 +200,8 @@ fn is_sorted(children: [ChildOf<AnyTree>]) -> Bool {
 
 fn is_good(page: Page<Text, Int, Int>, from: From<Text>) -> Bool {
   claim result == is_good_page(page, from)
+
+  if page.is_unreadable { return true }
 
   is_sorted(page.children)
     and (not page.has_more or page.children.any(child => from.includes(child.key)))

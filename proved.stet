@@ -7,19 +7,26 @@ import bytes
 import json
 import ./any_tree { Answers, AnyTree, Failed }
 import ./rules {
-  Open, Partial, Place, entered_paths, is_current, is_elsewhere, is_founded, is_passed, is_true_of,
-  new_paths, node_at, open_after, open_in, place_after, place_in, summaries_after, summaries_in,
-  visits_left,
+  Open, Partial, Place, entered_paths, is_below_cutoff, is_current, is_elsewhere, is_founded,
+  is_passed, is_true_of, new_paths, node_at, open_after, open_in, place_after, place_in,
+  summaries_after, summaries_in, visits_left,
 }
-import ./treewalk { BookmarkOf, EventOf, Limit, Progress, WrongTop }
+import ./treewalk { BookmarkOf, EventOf, Limit, Progress, UnreadableTop, WrongTop }
 
 pub fn one_slice(tree: AnyTree, bookmark: BookmarkOf<AnyTree>, limit: Limit) -> Progress<AnyTree> {
   claim never panics
   claim terminates
 
-  // With good listings in the right top, a slice fails only if the tree does.
-  claim if tree.is_orderly and fails { fails Failed {} | WrongTop {} }
+  // With good listings in the right top, a slice fails only if the tree does, or its top is
+  // unreadable.
+  claim if tree.is_orderly and fails { fails Failed {} | WrongTop {} | UnreadableTop {} }
+  claim if not tree.may_cut_off([], :unreadable) { never fails UnreadableTop {} }
   claim if tree.top is some(top) and not is_elsewhere(bookmark, top.id) { never fails WrongTop {} }
+
+  // No slice succeeds once the top has answered unreadable.
+  claim if succeeds {
+    every Answers.children(path, _) returned page { not (path.is_empty() and page.is_unreadable) }
+  }
 
   // In the wrong top, a slice says so.
   claim if tree.top is some(top) and is_elsewhere(bookmark, top.id) and not bookmark.is_finished {
@@ -66,9 +73,11 @@ pub fn whole_walk(tree: AnyTree) -> Progress<AnyTree> {
   // No path is entered twice, unless by a replacement.
   claim every path: List<Text> { new_paths(result.events).count_of(path) <= 1 }
 
-  // A node that keeps its path throughout is entered exactly once.
+  // Nothing is missed silently. A node that keeps its path throughout is entered exactly once, or
+  // else never, and then a path above it was left as `unreadable` or `skipped`.
   claim if tree.node is some(node) and not node.path.is_empty() {
-    entered_paths(result.events).count_of(node.path) == 1
+    visits = entered_paths(result.events).count_of(node.path)
+    visits == 1 or (visits == 0 and is_below_cutoff(node.path, result.events))
   }
 
   // Every summary is right, wherever the slices ended.
@@ -76,7 +85,8 @@ pub fn whole_walk(tree: AnyTree) -> Progress<AnyTree> {
     summaries_after(tree, zero(), result.events) == [Partial { summary: result.bookmark.total }]
   }
 
-  // If the tree never changes, the walk goes through all of it in order, and closes nothing early.
+  // If the tree never changes, the walk goes in order through all that it shows, and closes nothing
+  // early.
   claim if tree.steady is not none {
     (every event in result.events { is_true_of(tree, event) and is_ordinary(event) })
       and place_after(tree, top(), result.events) is some(place)
@@ -93,8 +103,7 @@ pub fn whole_walk(tree: AnyTree) -> Progress<AnyTree> {
     }
 
     invariant if tree.node is some(node) and not node.path.is_empty() {
-      node.is_known(bookmark)
-        and entered_paths(events).count_of(node.path) + visits_left(bookmark, node.path) == 1
+      node.is_known(bookmark) and node.is_accounted_for(1, events, bookmark)
     }
 
     invariant if tree.sums is not none {
@@ -162,6 +171,6 @@ spec fn top() -> Place<Text> { Place { branch: [], after: none } }
 spec fn is_ordinary(event: EventOf<AnyTree>) -> Bool {
   match event {
     :enter(node) => not node.is_replacement
-    :leave(node) => node.ending is :finished
+    :leave(node) => node.ending is :finished | :unreadable | :skipped
   }
 }

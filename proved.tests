@@ -7,11 +7,15 @@ import ./treewalk { Child, Ending, From, Page }
 const folder = Child<Text, Int, Int> { key: "a", id: 1, info: 0, is_branch: true }
 const file = Child<Text, Int, Int> { key: "x", id: 2, info: 5, is_branch: false }
 
-data OneFile { slice_size: Limit }
+data OneFile { slice_size: Limit, cutoff: Ending? = none }
 
 OneFile is Answers {
   fn children(self, path: [Text], _from: From<Text>) -> Page<Text, Int, Int> {
-    Page { children: [if path.is_empty() { folder } else { file }] }
+    if path.is_empty() {
+      return Page { children: [Child { ..folder, is_skipped: @cutoff == :skipped }] }
+    }
+
+    if @cutoff == :unreadable { Page.unreadable() } else { Page { children: [file] } }
   }
 
   fn summarize(self, _path: [Text], _info: Int) -> Int { panic("the tree's tables answer") }
@@ -39,8 +43,10 @@ fn promising() -> AnyTree {
     node: Lasting { path: ["a", "x"], id: 2 },
     is_orderly: true,
     listed: Set.of([(top, folder), (inside, file)]),
+    cutoffs: Set(),
     sums,
     steady: nodes,
+    broken: Set(),
     top: SteadyTop { id: 7 },
   }
 }
@@ -51,5 +57,25 @@ test "a tree that makes every promise can be walked" {
     expect one_slice(tree, treewalk.start(tree, 0), 9).bookmark.is_finished
     (one, other) = two_walks(tree)
     expect one.events.size == 4 and other.bookmark.total == 5
+  }
+}
+
+test "a tree that makes every promise can cut off the branch above its lasting node" {
+  cutoff = each(Ending.unreadable, :skipped)
+  top = List<Text>()
+  inside: List<Text> = ["a"]
+  listed = Child { ..folder, is_skipped: cutoff is :skipped }
+  tree = AnyTree {
+    ..promising(),
+    listed: Set.of([(top, listed)]),
+    cutoffs: Set.of([(inside, cutoff)]),
+    steady: Map.of_pairs([((top, "a"), listed)]),
+    broken: if cutoff is :unreadable { Set.of([inside]) } else { Set() },
+  }
+
+  with Answers = OneFile { slice_size: each(1..=2), cutoff } {
+    expect one_slice(tree, treewalk.start(tree, 0), 9).bookmark.is_finished
+    (one, other) = two_walks(tree)
+    expect one.events.size == 2 and other.events[1] is :leave(node) and node.ending == cutoff
   }
 }

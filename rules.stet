@@ -72,6 +72,17 @@ pub spec fn is_below<K: Equal>(path: [K], branch: [K]) -> Bool {
   path.size > branch.size and path[..branch.size] == branch
 }
 
+// Whether this ending says that the walk didn't look at the rest of a branch which may still be
+// there.
+pub spec fn is_cutoff(ending: Ending) -> Bool { ending is :unreadable | :skipped }
+
+// Whether these events leave a path above this one as `unreadable` or `skipped`.
+pub spec fn is_below_cutoff<K: Equal, I, N, S>(path: [K], events: [Event<K, I, N, S>]) -> Bool {
+  event = events.last() else return false
+  is_below_cutoff(path, events[..events.size - 1])
+    or (event is :leave(node) and is_cutoff(node.ending) and is_below(path, node.path))
+}
+
 pub spec fn is_beyond<K: Ordered>(key: K, after: K?) -> Bool {
   if after is some(passed) { key > passed } else { true }
 }
@@ -103,7 +114,8 @@ pub spec fn is_elsewhere<K, I: Equal, S>(bookmark: Bookmark<K, I, S>, top_id: I?
   bookmark.top_id is some(expected) and top_id is some(found) and found != expected
 }
 
-// A node that keeps its path and its id throughout a walk. The branches above it may be replaced.
+// A node that keeps its path and its id throughout a walk. The branches above it may be replaced,
+// marked or unreadable.
 pub data Lasting<K, I> { path: List<K>, id: I }
 
 // Whether the child of `branch` that has the right key is this node, or a branch above it.
@@ -126,6 +138,18 @@ pub spec fn Lasting.is_offered<K: Ordered, I: Equal, N>(
       or (has_more and every child in children { child.key < key }))
 }
 
+// Whether these events, and a walk on from the bookmark after them, enter this node as often as was
+// `due`. If they don't, they never enter it, and they report a cutoff above it.
+pub spec fn Lasting.is_accounted_for<K: Ordered, I, N, S>(
+  self,
+  due: Int,
+  events: [Event<K, I, N, S>],
+  bookmark: Bookmark<K, I, S>,
+) -> Bool {
+  visits = entered_paths(events).count_of(@path) + visits_left(bookmark, @path)
+  visits == due or (visits == 0 and is_below_cutoff(@path, events))
+}
+
 // Whether the bookmark has this node's id, if it has its path open. A new bookmark does.
 pub spec fn Lasting.is_known<K: Equal, I: Equal, S>(self, bookmark: Bookmark<K, I, S>) -> Bool {
   open = open_in(bookmark)
@@ -141,8 +165,11 @@ pub spec fn is_in_order<K: Ordered, I, N>(children: [Child<K, I, N>]) -> Bool {
   every at in 1..children.size { children[at - 1].key < children[at].key }
 }
 
-// Whether a page is in order, and either has a child that was asked for or is the last.
+// Whether a page says unreadable, or else is in order, and either has a child that was asked for or
+// is the last.
 pub spec fn is_good_page<K: Ordered, I, N>(page: Page<K, I, N>, from: From<K>) -> Bool {
+  if page.is_unreadable { return true }
+
   is_in_order(page.children)
     and (not page.has_more or any child in page.children { is_wanted(child.key, from) })
 }
@@ -165,17 +192,45 @@ pub spec fn open_id<K: Equal, I, S>(bookmark: Bookmark<K, I, S>, path: [K]) -> I
   }
 }
 
-// The child that an enter describes.
-pub spec fn child_in<K, I, N>(node: Enter<K, I, N>) -> Child<K, I, N>? {
-  Child { key: try node.path.last(), id: node.id, info: node.info, is_branch: node.is_branch }
+// The child that an enter describes. An enter doesn't say whether it was marked.
+pub spec fn child_in<K, I, N>(node: Enter<K, I, N>, is_skipped: Bool) -> Child<K, I, N>? {
+  key = try node.path.last()
+  Child { key, id: node.id, info: node.info, is_branch: node.is_branch, is_skipped }
+}
+
+// Whether the tree may give a child of `path` the mark that this one has.
+pub spec fn may_mark<T: Tree>(tree: T, path: [T.Key], child: ChildOf<T>) -> Bool {
+  not (child.is_branch and child.is_skipped) or tree.may_cut_off(path + [child.key], :skipped)
+}
+
+// Whether the tree may cut off the branches that this page of `path` does.
+pub spec fn has_allowed_cutoffs<T: Tree>(
+  tree: T,
+  path: [T.Key],
+  page: Page<T.Key, T.Id, T.Info>,
+) -> Bool {
+  if page.is_unreadable { return tree.may_cut_off(path, :unreadable) }
+  every child in page.children { may_mark(tree, path, child) }
+}
+
+// Whether this ending is no cutoff, or else the tree may give it to this path or one above it.
+pub spec fn is_allowed_ending<T: Tree>(tree: T, path: [T.Key], ending: Ending) -> Bool {
+  not is_cutoff(ending) or any depth in 1..=path.size { tree.may_cut_off(path[..depth], ending) }
 }
 
 // Whether the tree gave grounds for an event, in a slice that began at `bookmark`.
 pub spec fn is_founded<T: Tree>(tree: T, bookmark: BookmarkOf<T>, event: EventOf<T>) -> Bool {
-  :enter(node) = event else return true
-  child = child_in(node) else return false
-  tree.may_list(node.path[..node.path.size - 1], child)
-    and (not node.is_replacement or (open_id(bookmark, node.path) is some(id) and id != node.id))
+  match event {
+    :enter(node) => {
+      plain = child_in(node, is_skipped: false) else return false
+      marked = child_in(node, is_skipped: true) else return false
+      parent = node.path[..node.path.size - 1]
+      (tree.may_list(parent, plain) or tree.may_list(parent, marked))
+        and (not node.is_replacement
+          or (open_id(bookmark, node.path) is some(id) and id != node.id))
+    }
+    :leave(node) => is_allowed_ending(tree, node.path, node.ending)
+  }
 }
 
 // The total, and then the partial summary of each open node.
@@ -204,14 +259,18 @@ pub spec fn summaries_after<T: Tree>(
   }
 }
 
-// Whether this path is the top of a steady tree, or leads down from there through branches alone.
+// Whether this path is the top of a steady tree, or leads down from there through unmarked branches
+// alone.
 pub spec fn is_branch_at<T: Tree>(tree: T, path: [T.Key]) -> Bool {
   key = path.last() else return true
   parent = path[..path.size - 1]
-  is_branch_at(tree, parent) and tree.child_at(parent, key) is some(child) and child.is_branch
+  is_branch_at(tree, parent)
+    and tree.child_at(parent, key) is some(child)
+    and child.is_branch
+    and not child.is_skipped
 }
 
-// A steady tree has nothing below a leaf, or below a path that's missing.
+// A steady tree shows nothing below a leaf, a marked branch or a path that's missing.
 pub spec fn child_of<T: Tree>(tree: T, path: [T.Key], key: T.Key) -> ChildOf<T>? {
   if is_branch_at(tree, path) { tree.child_at(path, key) } else { none }
 }
@@ -227,14 +286,22 @@ pub spec fn reaches<K: Ordered, I, N>(children: [Child<K, I, N>], has_more: Bool
     or (has_more and every child in children { child.key < key })
 }
 
-// Whether a page has only a steady tree's children, and skips none that was asked for.
+// Whether a page has only a steady tree's children, and passes over none that was asked for. A
+// branch that breaks off has no last page, and answers unreadable once it has no more to give.
 pub spec fn is_true_page<T: Tree>(
   tree: T,
   path: [T.Key],
   from: From<T.Key>,
   page: Page<T.Key, T.Id, T.Info>,
 ) -> Bool {
-  (every child in page.children { identical(tree.child_at(path, child.key), child) })
+  if page.is_unreadable {
+    return tree.breaks_off(path) and every key: T.Key {
+      if is_wanted(key, from) { tree.child_at(path, key) is none }
+    }
+  }
+
+  (page.has_more or not tree.breaks_off(path))
+    and (every child in page.children { identical(tree.child_at(path, child.key), child) })
     and every key: T.Key {
       if tree.child_at(path, key) is not none and is_wanted(key, from) {
         reaches(page.children, page.has_more, key)
@@ -242,25 +309,45 @@ pub spec fn is_true_page<T: Tree>(
     }
 }
 
+// How a steady tree cuts off the branch at this path, if it does.
+pub spec fn cutoff_at<T: Tree>(tree: T, path: [T.Key]) -> Ending? {
+  node = try node_at(tree, path)
+  if not node.is_branch { return none }
+  if node.is_skipped { return :skipped }
+  if tree.breaks_off(path) { :unreadable } else { none }
+}
+
+// The ending for a path at which a steady tree shows nothing. It has vanished, unless the last
+// branch on the way to it is cut off before it.
+pub spec fn ending_of_missing<T: Tree>(tree: T, path: [T.Key]) -> Ending {
+  key = path.last() else return :vanished
+  parent = path[..path.size - 1]
+  if node_at(tree, parent) is none { return ending_of_missing(tree, parent) }
+  if not is_passed(tree, Place { branch: parent, after: key }) { return :vanished }
+  cutoff_at(tree, parent) else :vanished
+}
+
 // Whether a node with this id may be left with this ending, given what's now at its path.
-pub spec fn is_ending_for<K, I: Equal, N>(now: Child<K, I, N>?, id: I, ending: Ending) -> Bool {
-  match now {
-    none => ending is :vanished
-    some(other) if other.id != id => ending is :replaced
-    else => ending is :finished | :remainder
-  }
+pub spec fn is_ending_for<T: Tree>(tree: T, path: [T.Key], id: T.Id, ending: Ending) -> Bool {
+  now = node_at(tree, path) else return ending == ending_of_missing(tree, path)
+  if now.id != id { return ending is :replaced }
+  if cutoff_at(tree, path) is some(cutoff) { return ending == cutoff }
+  ending is :finished | :remainder
 }
 
 // Whether an event agrees with what a steady tree has at its path.
 pub spec fn is_true_of<T: Tree>(tree: T, event: EventOf<T>) -> Bool {
   match event {
-    :enter(node) => child_in(node) is some(child) and identical(node_at(tree, node.path), child)
-    :leave(node) => is_ending_for(node_at(tree, node.path), node.id, node.ending)
+    :enter(node) => {
+      now = node_at(tree, node.path) else return false
+      identical(child_in(node, now.is_skipped), now)
+    }
+    :leave(node) => is_ending_for(tree, node.path, node.id, node.ending)
   }
 }
 
-// Whether a bookmark's path leads through a steady tree's branches alone, and the innermost of them
-// is the very node that's open there.
+// Whether a bookmark's path leads through a steady tree's unmarked branches alone, and the
+// innermost of them is the very node that's open there.
 pub spec fn is_current<T: Tree>(tree: T, bookmark: BookmarkOf<T>) -> Bool {
   level = bookmark.levels.last() else return true
   path = open_in(bookmark).keys

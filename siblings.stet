@@ -1,8 +1,8 @@
 // Reads the children of one branch during a slice, asking the tree for a page only when needed.
 
 import ./rules {
-  Lasting, Place, child_of, is_below, is_beyond, is_branch_at, is_next, is_passed, keeps_top,
-  reaches,
+  Lasting, Place, child_of, cutoff_at, is_below, is_beyond, is_branch_at, is_cutoff, is_next,
+  is_passed, keeps_top, may_mark, reaches,
 }
 import ./treewalk {
   ChildOf, EmptyPage, Ending, From, OutOfOrder, Page, Tree, UnreadableTop, WrongTop,
@@ -15,6 +15,7 @@ pub type Siblings<T: Tree> {
   // The branch's ending, once the tree has said that the rest of its children won't be listed.
   pub readonly cutoff: Ending? = none,
 }
+  claim if @cutoff is some(ending) { is_cutoff(ending) and @waiting.is_empty() and not @has_more }
 
 pub spec fn Siblings.is_sorted(self) -> Bool {
   every at in 0..@waiting.size {
@@ -22,20 +23,24 @@ pub spec fn Siblings.is_sorted(self) -> Bool {
   }
 }
 
-// Whether the node is below `path`, and reading on will lead to it.
+// Whether the node is below `path`, and reading on will lead to it or to a cutoff.
 pub spec fn Siblings.leads_to(self, node: Lasting<T.Key, T.Id>, path: [T.Key]) -> Bool {
-  is_below(node.path, path) and @is_sorted() and node.is_offered(path, @waiting, @has_more)
+  is_below(node.path, path)
+    and @is_sorted()
+    and (@cutoff is not none or node.is_offered(path, @waiting, @has_more))
 }
 
-// Whether every waiting child came from a page of `path` that was in order.
+// Whether every waiting child came from a page of `path` that was in order, and any cutoff came
+// from the tree.
 pub spec fn Siblings.are_listed(self, tree: T, path: [T.Key]) -> Bool {
-  every child in @waiting { tree.may_list(path, child) }
+  (every child in @waiting { tree.may_list(path, child) and may_mark(tree, path, child) })
+    and if @cutoff is some(ending) { not path.is_empty() and tree.may_cut_off(path, ending) }
 }
 
 // Whether these are a steady tree's children, and the tree will only be asked about a branch.
 pub spec fn Siblings.are_true(self, tree: T, path: [T.Key]) -> Bool {
   @is_sorted()
-    and (not @has_more or is_branch_at(tree, path))
+    and (if @has_more { is_branch_at(tree, path) } else { @cutoff == cutoff_at(tree, path) })
     and every child in @waiting { identical(child_of(tree, path, child.key), child) }
 }
 
@@ -63,26 +68,41 @@ pub fn Siblings.below(node: ChildOf<T>) -> Siblings<T> {
 
 // Removes and returns the child that has this key, if there is one, and passes those before it.
 pub fn Siblings.find(edit self, tree: T, top_id: T.Id?, path: [T.Key], key: T.Key) -> ChildOf<T>? {
-  claim if succeeds and result is some(child) { child.key == key }
+  claim if succeeds and result is some(child) { child.key == key and @cutoff is none }
   claim if succeeds and tree.lasting() is some(node) and (old self).leads_to(node, path) {
     wanted = node.path[path.size]
     if key == wanted {
-      result is some(child) and node.fits(path, child)
+      if result is some(child) {
+        node.fits(path, child)
+      } else {
+        @cutoff is not none and @leads_to(node, path)
+      }
     } else {
       key > wanted or @leads_to(node, path)
     }
   }
 
   claim if succeeds and (old self).are_listed(tree, path) {
-    @are_listed(tree, path) and if result is some(child) { tree.may_list(path, child) }
+    @are_listed(tree, path)
+      and if result is some(child) { tree.may_list(path, child) and may_mark(tree, path, child) }
   }
 
   claim if succeeds and tree.is_steady() and (old self).hold_rest(tree, path, none) {
-    identical(result, child_of(tree, path, key)) and @hold_rest(tree, path, key)
+    identical(result, child_of(tree, path, key))
+      and @hold_rest(tree, path, key)
+      and if result is none {
+        @cutoff
+          == if is_passed(tree, Place { branch: path, after: key }) {
+            cutoff_at(tree, path)
+          } else {
+            none
+          }
+      }
   }
 
   claim if tree.is_orderly() { never fails OutOfOrder { .. } | EmptyPage { .. } }
   claim if keeps_top(tree, top_id) { never fails WrongTop {} }
+  claim if not tree.may_cut_off([], :unreadable) { never fails UnreadableTop {} }
 
   @seek(tree, top_id, path, :at(key))
   if @waiting.last() is some(child) and child.key == key { @waiting.pop() } else { none }
@@ -102,16 +122,16 @@ pub fn Siblings.next_after(
       and (old self).leads_to(node, path)
       and is_beyond(node.path[path.size], after) {
     wanted = node.path[path.size]
-    result is some(child)
-      and if child.key == wanted {
-        node.fits(path, child)
-      } else {
-        child.key < wanted and @leads_to(node, path)
-      }
+    match result {
+      none => @cutoff is not none
+      some(child) if child.key == wanted => node.fits(path, child)
+      some(child) => child.key < wanted and @leads_to(node, path)
+    }
   }
 
   claim if succeeds and (old self).are_listed(tree, path) {
-    @are_listed(tree, path) and if result is some(child) { tree.may_list(path, child) }
+    @are_listed(tree, path)
+      and if result is some(child) { tree.may_list(path, child) and may_mark(tree, path, child) }
   }
 
   claim if succeeds and tree.is_steady() and (old self).hold_rest(tree, path, after) {
@@ -120,12 +140,15 @@ pub fn Siblings.next_after(
         and @hold_rest(tree, path, child.key)
         and is_next(tree, Place { branch: path, after }, child.key)
     } else {
-      @hold_rest(tree, path, after) and is_passed(tree, Place { branch: path, after })
+      @hold_rest(tree, path, after)
+        and is_passed(tree, Place { branch: path, after })
+        and @cutoff == cutoff_at(tree, path)
     }
   }
 
   claim if tree.is_orderly() { never fails OutOfOrder { .. } | EmptyPage { .. } }
   claim if keeps_top(tree, top_id) { never fails WrongTop {} }
+  claim if not tree.may_cut_off([], :unreadable) { never fails UnreadableTop {} }
 
   @seek(tree, top_id, path, if after is some(key) { :after(key) } else { :first })
   @waiting.pop()
@@ -150,6 +173,7 @@ fn Siblings.seek(edit self, tree: T, top_id: T.Id?, path: [T.Key], from: From<T.
 
   claim if tree.is_orderly() { never fails OutOfOrder { .. } | EmptyPage { .. } }
   claim if keeps_top(tree, top_id) { never fails WrongTop {} }
+  claim if not tree.may_cut_off([], :unreadable) { never fails UnreadableTop {} }
 
   @skip_to(from)
   if not @waiting.is_empty() or not @has_more { return }

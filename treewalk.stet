@@ -8,9 +8,9 @@ pub module
 import bytes { Bytes }
 import json { Json }
 import ./rules {
-  Lasting, entered_paths, is_below, is_current, is_elsewhere, is_founded, is_good_page, is_in_order,
-  is_passed, is_true_of, is_true_page, is_wanted, new_paths, open_after, open_in, place_after,
-  place_in, summaries_after, summaries_in, visits_left,
+  Lasting, has_allowed_cutoffs, is_below, is_current, is_elsewhere, is_founded, is_good_page,
+  is_in_order, is_passed, is_true_of, is_true_page, is_wanted, new_paths, open_after, open_in,
+  place_after, place_in, summaries_after, summaries_in, visits_left,
 }
 import ./siblings { check_top }
 import ./walker
@@ -40,14 +40,15 @@ pub trait Tree {
   children(self, path: [Self.Key], from: From<Self.Key>) -> Page<Self.Key, Self.Id, Self.Info>
     fails Self.Failure
     claim if succeeds and @lasting() is some(node) and is_below(node.path, path) {
-      if from.includes(node.path[path.size]) {
+      if from.includes(node.path[path.size]) and not result.is_unreadable {
         node.is_offered(path, result.children, result.has_more)
       }
     }
     claim if succeeds and @is_orderly() { is_good_page(result, from) }
-    claim if succeeds and is_in_order(result.children) {
+    claim if succeeds and not result.is_unreadable and is_in_order(result.children) {
       every child in result.children { @may_list(path, child) }
     }
+    claim if succeeds { has_allowed_cutoffs(self, path, result) }
     claim if succeeds and @is_steady() { is_true_page(self, path, from, result) }
 
   // Returns the summary of a node by itself. It's called when the node is entered.
@@ -68,7 +69,7 @@ pub trait Tree {
 
   // The rest is only for proofs, and you can leave it out. Each is a promise that a tree may make.
 
-  // Names a node that's always listed.
+  // Names a node that no page leaves out, unless it says unreadable.
   spec lasting(self) -> Lasting<Self.Key, Self.Id>? { none }
 
   // Whether every page is in order, and gets further unless it's the last.
@@ -79,6 +80,9 @@ pub trait Tree {
     true
   }
 
+  // Whether the tree may say that this branch is `unreadable`, or mark it as `skipped`.
+  spec may_cut_off(self, _path: [Self.Key], _ending: Ending) -> Bool { true }
+
   // Whether the tree stays as it is while it's being walked, with the children that `child_at`
   // gives. It may still be another tree in the next slice.
   spec is_steady(self) -> Bool { false }
@@ -86,6 +90,9 @@ pub trait Tree {
   spec child_at(self, _path: [Self.Key], _key: Self.Key) -> Child<Self.Key, Self.Id, Self.Info>? {
     none
   }
+
+  // Whether a steady tree's branch is unreadable beyond the children that `child_at` gives.
+  spec breaks_off(self, _path: [Self.Key]) -> Bool { false }
 
   // Whether `top_id` gives what the next member does, throughout a slice.
   spec has_steady_top(self) -> Bool { false }
@@ -255,14 +262,15 @@ pub fn walk<T: Tree>(tree: T, bookmark: BookmarkOf<T>, limit: Limit) -> Progress
     }
   }
 
-  // A node that keeps its path is entered once as the walk passes it, and at no other time.
+  // A node that keeps its path is entered once as the walk passes it, and at no other time. It's
+  // missed only below a branch that the slice leaves as `unreadable` or `skipped`.
   claim if succeeds and tree.lasting() is some(node) and node.is_known(bookmark) {
     node.is_known(result.bookmark)
-      and entered_paths(result.events).count_of(node.path) + visits_left(result.bookmark, node.path)
-        == visits_left(bookmark, node.path)
+      and node.is_accounted_for(visits_left(bookmark, node.path), result.events, result.bookmark)
   }
 
   // A node is entered only as it was listed, and as a replacement only if its path's id changed.
+  // It's left as `unreadable` or `skipped` only if the tree said so, of its path or one above it.
   claim if succeeds {
     every event in result.events { is_founded(tree, bookmark, event) }
   }
@@ -272,10 +280,11 @@ pub fn walk<T: Tree>(tree: T, bookmark: BookmarkOf<T>, limit: Limit) -> Progress
     every event in result.events { is_true_of(tree, event) }
   }
 
-  // No slice ends inside a leaf or a vanished branch, or directly in one that was replaced.
+  // No slice ends inside a leaf, a marked or vanished branch, or directly in a replaced one.
   claim if succeeds and tree.is_steady() { is_current(tree, result.bookmark) }
 
-  // The walk takes the nodes that are ahead of it in order, skips none, and doesn't finish early.
+  // The walk takes the nodes that are ahead of it in order, misses none that the tree shows, and
+  // doesn't finish early.
   claim if succeeds and tree.is_steady() and not bookmark.is_finished {
     place_after(tree, place_in(bookmark), result.events) == place_in(result.bookmark)
       and if result.bookmark.is_finished { is_passed(tree, place_in(result.bookmark)) }
@@ -308,6 +317,7 @@ pub fn walk<T: Tree>(tree: T, bookmark: BookmarkOf<T>, limit: Limit) -> Progress
 
   // Good listings are never refused.
   claim if tree.is_orderly() { never fails OutOfOrder { .. } | EmptyPage { .. } }
+  claim if not tree.may_cut_off([], :unreadable) { never fails UnreadableTop {} }
 
   if bookmark.is_finished { return Progress { events: [], bookmark } }
 

@@ -3,14 +3,15 @@
 part proofs/walker
 
 import ./rules {
-  Lasting, Place, Visit, entered_paths, is_below, is_beyond, is_branch_at, is_current,
-  is_ending_for, is_founded, is_next, is_passed, is_true_of, keeps_top, new_paths, node_at,
-  open_after, open_id, open_in, place_after, place_in, summaries_after, summaries_in, visits_left,
+  Lasting, Place, Visit, ending_of_missing, entered_paths, is_allowed_ending, is_below,
+  is_below_cutoff, is_beyond, is_branch_at, is_current, is_cutoff, is_ending_for, is_founded,
+  is_next, is_passed, is_true_of, keeps_top, may_mark, new_paths, node_at, open_after, open_id,
+  open_in, place_after, place_in, summaries_after, summaries_in, visits_left,
 }
 import ./siblings { Siblings }
 import ./treewalk {
-  BookmarkOf, ChildOf, EmptyPage, Ending, Enter, EventOf, Leave, Level, Limit, OutOfOrder, Progress,
-  Tree, WrongTop,
+  BookmarkOf, ChildOf, EmptyPage, Ending, Enter, Event, EventOf, Leave, Level, Limit, OutOfOrder,
+  Progress, Tree, UnreadableTop, WrongTop,
 }
 
 pub fn run<T: Tree>(tree: T, top_id: T.Id?, bookmark: BookmarkOf<T>, limit: Limit) -> Progress<T> {
@@ -33,8 +34,7 @@ pub fn run<T: Tree>(tree: T, top_id: T.Id?, bookmark: BookmarkOf<T>, limit: Limi
 
   claim if succeeds and tree.lasting() is some(node) and node.is_known(bookmark) {
     node.is_known(result.bookmark)
-      and entered_paths(result.events).count_of(node.path) + visits_left(result.bookmark, node.path)
-        == visits_left(bookmark, node.path)
+      and node.is_accounted_for(visits_left(bookmark, node.path), result.events, result.bookmark)
   }
 
   claim if succeeds {
@@ -60,6 +60,7 @@ pub fn run<T: Tree>(tree: T, top_id: T.Id?, bookmark: BookmarkOf<T>, limit: Limi
   claim if succeeds and tree.is_steady() { is_current(tree, result.bookmark) }
   claim if tree.is_orderly() { never fails OutOfOrder { .. } | EmptyPage { .. } }
   claim if keeps_top(tree, top_id) { never fails WrongTop {} }
+  claim if not tree.may_cut_off([], :unreadable) { never fails UnreadableTop {} }
 
   var walker = Walker<T> {
     bookmark,
@@ -81,7 +82,7 @@ pub fn run<T: Tree>(tree: T, top_id: T.Id?, bookmark: BookmarkOf<T>, limit: Limi
     // No path that's been passed is ahead again.
     invariant every path: List<T.Key> { walker.visits(path) <= visits_left(bookmark, path) }
 
-    // A node that's always listed is never passed without being entered.
+    // A node that's always listed is never passed without being entered, except by a cutoff.
     invariant walker.follows(tree)
 
     // The events, the summaries and the frames all agree with the tree.
@@ -131,6 +132,7 @@ fn Walker.check_path(edit self, tree: T) {
   claim if succeeds { @is_faithful(tree) }
   claim if tree.is_orderly() { never fails OutOfOrder { .. } | EmptyPage { .. } }
   claim if keeps_top(tree, @top_id) { never fails WrongTop {} }
+  claim if not tree.may_cut_off([], :unreadable) { never fails UnreadableTop {} }
 
   for depth, level in @bookmark.levels {
     invariant @frames.size == depth + 1 and frames_fit(@frames, @path)
@@ -155,10 +157,13 @@ fn Walker.check_path(edit self, tree: T) {
     invariant @is_faithful(tree)
     invariant if tree.is_steady() and @path.size >= @frames.size {
       node_at(tree, @path[..@frames.size]) is none
+        and ending_of_missing(tree, @path[..@frames.size]) == ending
     }
 
     invariant @follows(tree) and not @bookmark.is_finished
-    invariant if @watched(tree) is some(node) and @path.size >= @frames.size {
+    invariant if @watched(tree) is some(node)
+        and @path.size >= @frames.size
+        and ending is :vanished {
       node.path.size < @frames.size or node.path[..@frames.size] != @path[..@frames.size]
     }
 
@@ -202,6 +207,7 @@ fn Walker.switch_to_replacements(edit self, tree: T) {
     invariant new_paths(@events) == new_paths(old @events)
     invariant entered_paths(@events) == entered_paths(old @events)
     invariant if @watched(tree) is some(lasting) { lasting.is_known(@bookmark) }
+    invariant has_same_cutoffs(@events, old @events)
 
     @leave(tree, :replaced)
   }
@@ -226,6 +232,7 @@ fn Walker.switch_to_replacements(edit self, tree: T) {
           == entered_paths(old @events).count_of(lasting.path)
     }
 
+    invariant has_same_cutoffs(@events, old @events)
     invariant every depth, frame in @frames {
       identical(frame.children, (old @frames)[depth].children)
         and (frame.replacement is none or (old @frames)[depth].replacement is not none)
@@ -263,6 +270,7 @@ fn Walker.step(edit self, tree: T) -> Bool {
   claim if succeeds and result and tree.is_steady() { is_current(tree, @bookmark) }
   claim if tree.is_orderly() { never fails OutOfOrder { .. } | EmptyPage { .. } }
   claim if keeps_top(tree, @top_id) { never fails WrongTop {} }
+  claim if not tree.may_cut_off([], :unreadable) { never fails UnreadableTop {} }
 
   if @frames[@path.size].children.next_after(tree, @top_id, @path, @bookmark.after) is some(child) {
     @enter(tree, child, is_replacement: false)
@@ -303,6 +311,7 @@ fn Walker.enter(edit self, tree: T, child: ChildOf<T>, is_replacement: Bool) {
     and not @bookmark.is_finished
   claim if succeeds {
     entered_paths(@events) == entered_paths(old @events) + [@path]
+      and has_same_cutoffs(@events, old @events)
   }
 
   claim if succeeds {
@@ -349,15 +358,20 @@ fn Walker.leave(edit self, tree: T, ending: Ending) {
   claim @is_nested() and @path == (old @path)[..old @path.size - 1]
   claim @bookmark.after == (old @path).last()
   claim entered_paths(@events) == entered_paths(old @events)
+  claim every path: List<T.Key> {
+    is_below_cutoff(path, @events)
+      == (is_below_cutoff(path, old @events) or (is_cutoff(ending) and is_below(path, old @path)))
+  }
+
   claim open_in(@bookmark).visits == open_in(old @bookmark).visits[..@path.size]
   claim new_paths(@events) == new_paths(old @events)
   claim identical(@origin, old @origin)
     and identical(@frames, old @frames)
     and not @bookmark.is_finished
 
-  proved require @has_faithful_events(tree)
+  proved require @has_faithful_events(tree) and is_allowed_ending(tree, @path, ending)
   proved require if tree.is_steady() {
-    is_ending_for(node_at(tree, @path), @bookmark.levels[@path.size - 1].id, ending)
+    is_ending_for(tree, @path, @bookmark.levels[@path.size - 1].id, ending)
   }
 
   claim @has_faithful_events(tree)

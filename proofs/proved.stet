@@ -9,6 +9,11 @@ proof fn slices_join(
 ) {
   claim entered_paths(earlier + later) == entered_paths(earlier) + entered_paths(later)
   claim new_paths(earlier + later) == new_paths(earlier) + new_paths(later)
+  claim every path: List<Text> {
+    is_below_cutoff(path, earlier + later)
+      == (is_below_cutoff(path, earlier) or is_below_cutoff(path, later))
+  }
+
   claim if open_after(first, earlier) is some(open) {
     open_after(first, earlier + later) == open_after(open, later)
   }
@@ -56,7 +61,7 @@ proof fn open_nodes_are_present(tree: AnyTree, events: [EventOf<AnyTree>]) {
   if events.size > 0 { open_nodes_are_present(tree, events[..events.size - 1]) }
 }
 
-// So if there's no replacement, every leave is `finished`.
+// So if there's no replacement, every leave is `finished` or a cutoff.
 proof fn leaves_are_ordinary(tree: AnyTree, events: [EventOf<AnyTree>]) {
   require open_after(nothing(), events) is not none
   require every event in events { is_true_of(tree, event) }
