@@ -85,8 +85,47 @@ The walk is depth first, in key order, and never goes back.
 | An open branch is removed | Leaves it as `vanished`, with its partial summary. |
 | A node is renamed or moved | Treats that as a removal and an addition, so it may be seen under both paths, or neither. |
 | An open branch's path has another id | Leaves it as `replaced`, enters the new node with `is_replacement`, and carries on from the same place in it. That one ends as `remainder`. |
+| An open branch becomes unreadable, or is marked as skipped | Leaves it and all that are open inside it as `unreadable` or `skipped`, with their partial summaries. The outermost such branch decides. If that one also has another id, it's left as `replaced`, and its replacement gets the new ending. |
 
 Every summary goes to `merge` with its ending, so you decide whether a partial one counts.
+
+## Branches that can't be read, or aren't wanted
+
+Don't list such a branch as empty, or hide it. It would pass for `finished` or `vanished`, and a job
+that keeps an index would delete the records of files that still exist. Say what's the matter:
+
+| In `children` | What the walk does |
+|-|-|
+| Return `Page.unreadable()` in place of any page | Leaves the branch as `unreadable`, with its summary so far. |
+| List a child branch with `is_skipped: true` | Enters it, and leaves it as `skipped` in the same slice, without asking for its children. It counts toward the limit. On a leaf, the mark means nothing. |
+
+The walk goes on with the next sibling, and never comes back, even if the branch becomes readable or
+loses its mark. Keep your records of what's below a path that was left in either way.
+
+**Answer unreadable** if the trouble is with that branch, and trying again won't help, as when
+access to it is denied. **Fail** if it may pass, or isn't the branch's own: a timeout, a lost
+connection, too many open files or a disk that's away. The slice can then be tried again, and
+nothing is given up. If the top answers unreadable, the slice fails with `UnreadableTop`.
+
+If only a branch's later children can't be read, list those before them with `has_more`, and answer
+unreadable when only the others are wanted. If the place where it breaks off depends on where a page
+began, the events depend on where slices end.
+
+**To tell that a total is incomplete,** count these endings in your summary. The branches above
+still end as usual, and a bookmark doesn't record them, so nothing else will say so afterward:
+
+    fn merge(self, edit parent: Usage, child: Usage, ending: Ending) {
+      parent.files += child.files
+      parent.gaps += child.gaps + if ending is :unreadable | :skipped { 1 } else { 0 }
+    }
+
+A summary with any `gaps` is incomplete, and so is one whose own leave has either ending.
+
+The demo takes a folder below the top as unreadable if access to it is denied. `--skip NAME`, which
+may be repeated, skips every folder with exactly that name, in that run only. If the scan left any
+folder in either way, it still exits with 0, and its last line counts them:
+
+    done: 5 files, 50 bytes; 1 unreadable, 1 skipped
 
 ## When the top is swapped
 
@@ -121,8 +160,7 @@ The walk can't notice:
   A job that stops between the two runs that slice again. Bookmarks and events can be written as
   JSON or bytes. Run one slice of a walk at a time.
 - **A slice that fails changes nothing.** `walk` passes on your tree's failure, and refuses children
-  that are unsorted or repeated (`OutOfOrder`) and a page that gets no further (`EmptyPage`). To get
-  past a folder that can't be read, have `children` list it as empty.
+  that are unsorted or repeated (`OutOfOrder`) and a page that gets no further (`EmptyPage`).
 - **Page a very wide branch.** Each slice lists every branch on its path again. To keep that cheap,
   return a few children starting at `from`, and set `has_more`. `from.includes(key)` tests a key.
 - **An id has to stay the same when a branch's contents change.** If you have none, use `()`. A new
@@ -135,7 +173,7 @@ The walk can't notice:
 - **Each event has its own copy of its path, and the limit counts only enters.** One slice may
   leave every open branch, so its memory grows with (limit + depth) × depth. With integer keys and a
   limit of 1, that's about 100 MB at a depth of 5,000, and 1.5 GB at 20,000. If others choose the
-  depth, list a branch that's too deep as a leaf. bench/main.stet walks 11 million nodes, seven
+  depth, mark a branch that's too deep as skipped. bench/main.stet walks 11 million nodes, seven
   levels deep, in about half a second.
 - **A program that says `must not panic` can't be released with this package.** Use
   `must only panic explicitly`, and put `claim never panics` on the function that calls `walk`.
@@ -150,8 +188,12 @@ benchmark, which make none of the promises that those claims need.
 **However the tree changes, even during a slice:**
 
 - In a walk that finishes, a node that keeps its path and its id throughout is entered exactly once,
-  even if branches above it are replaced. This needs `children` never to leave it out, or any branch
-  above it.
+  even if branches above it are replaced. Or else it's never entered, and a path above it is left as
+  `unreadable` or `skipped`. This needs `children` never to leave it out, or any branch above it,
+  except by answering unreadable.
+- A node is left as `unreadable` or `skipped` only if the tree said just that in the same slice, of
+  the branch at its path or one above it.
+- No slice succeeds in which the top answered unreadable, and no other fails with `UnreadableTop`.
 - No path is entered twice, except by a replacement.
 - A node is entered only if a page that was in order listed it, and its event has the id, info and
   `is_branch` that were listed.
@@ -162,8 +204,8 @@ benchmark, which make none of the promises that those claims need.
 - A leave's summary is its node's own, merged in order with each child's and that child's ending.
   The total is made in the same way, and the bookmark carries all that's been merged so far. This
   needs `summarize` and `merge` to give the same result whenever they get the same arguments.
-- If every page is in order, and either has a child that was asked for or is the last, a slice fails
-  only when your tree does, or with `WrongTop`.
+- If every page of children is in order, and either has a child that was asked for or is the last, a
+  slice fails only when your tree does, or with `WrongTop` or `UnreadableTop`.
 - A bookmark that has an id for the top keeps it.
 - If a slice of an unfinished walk succeeds, `top_id` was called after its last page, and its first
   and last answers were the same. If that's an id, it's the bookmark's, or the bookmark had none and
@@ -175,14 +217,20 @@ benchmark, which make none of the promises that those claims need.
 **If `top_id` gives one answer throughout a slice** of an unfinished walk, the slice fails with
 `WrongTop` exactly when that answer and the bookmark both have an id, and they differ.
 
-**If the tree changes only between slices:**
+**If the tree changes only between slices,** and an unreadable branch breaks off at the same child
+wherever its pages begin:
 
-- A leave's ending is `vanished` exactly when nothing has its path during that slice, and `replaced`
-  exactly when a node with another id has it.
-- A slice enters the nodes that are ahead of the bookmark in order, including any that were added,
-  and skips none. It doesn't finish the walk while one is left.
-- When a slice ends, the tree has a branch at every path that's open, and the innermost has the id
-  in the bookmark. So no leaf or vanished branch stays open. A replaced one further out may.
+- A node that's hidden by a marked or unreadable branch above it is left with the ending of the
+  outermost such branch. Any other is left as `vanished` exactly when nothing has its path during
+  that slice, and as `replaced` exactly when a node with another id has it. If it's still there,
+  it's `skipped` exactly when it's a marked branch, and `unreadable` exactly when it's an unmarked
+  one that breaks off.
+- A slice enters the nodes that are ahead of the bookmark and aren't hidden in order, including any
+  that were added, and misses none. It enters no hidden one, and doesn't finish the walk while
+  another is left.
+- When a slice ends, the tree has an unmarked branch at every path that's open, and the innermost
+  has the id in the bookmark. So no leaf, and no marked or vanished branch, stays open. A replaced
+  one further out may.
 
 **If the tree doesn't change at all,** and `summarize` and `merge` are as above, any two walks that
 finish have the same events and the same total, wherever their slices ended.
@@ -194,12 +242,15 @@ build.
 
 - That a bad page is refused with `OutOfOrder` or `EmptyPage`, and that your tree's failure is
   passed on as it was.
-- That a change of top during a slice is reported as `WrongTop`, and is noticed after each page.
+- That a change of top during a slice is reported as `WrongTop`, and is noticed after each page,
+  even one that says unreadable. That an unreadable top is otherwise reported as `UnreadableTop`.
+- That a marked branch is never asked for its children.
 - That a walk whose top went and came back has the events and total of one whose top never went, and
   that `forget_top_id` lets it carry on in a new top.
 - That a whole walk comes to an end. Only each slice is proved to.
 - That a replaced branch is left before any more children are entered directly under its path.
-- That a node which stays put is left as `finished`, if the rest of the tree changes during a slice.
+- That a node which stays put is left as `finished`, `unreadable` or `skipped`, if the rest of the
+  tree changes during a slice.
 - That a later build reads what this one saved. tests/layouts.tests pins bookmarks and events in
   both formats, and `stet check` compares the bookmark's type with its record in saved/.
 - How often each of the tree's methods is called, and the demo.
