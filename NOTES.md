@@ -1,9 +1,9 @@
 # Notes
 
 ## Open questions
-- Is a tree "unchanged" if where a branch becomes unreadable depends on where its page began? A slice
-  begins its pages at the bookmark, so the events would then depend on where slices end, against
-  rule 4. For now such a tree counts as changing, and README.md says how to avoid being one.
+- Is a tree "unchanged" if where a branch becomes unreadable depends on where its page began? A
+  slice begins its pages at the bookmark, so the events would then depend on where slices end,
+  against rule 4. For now such a tree counts as changing, and README.md says how to avoid that.
 
 ## Rules that must always hold
 1. Nothing is missed silently. In a finished walk, a node that kept its path throughout was entered
@@ -18,8 +18,8 @@
 8. A walk never moves on, or finishes, in a top whose id differs from its bookmark's.
 9. If the top goes away and comes back unchanged, the events and the total are those of a walk in
    which it never went. README.md lists the swaps that a walk can't notice.
-10. A branch is left as `unreadable` or `skipped` only if the tree said so in that slice, of its path
-    or one above it.
+10. A branch is left as `unreadable` or `skipped` only if the tree said so in that slice, of its
+    path or one above it.
 
 ## Other rules
 - The top of the tree has no events and no level. To get them for a root, list it as the top's only
