@@ -1,9 +1,12 @@
 # Notes
 
 ## Open questions
-- Is a tree "unchanged" if where a branch becomes unreadable depends on where its page began? A
-  slice begins its pages at the bookmark, so the events would then depend on where slices end,
-  against rule 4. For now such a tree counts as changing, and README.md says how to avoid that.
+- What should a slice do at a node that costs more than its whole budget? Stopping before it, as the
+  ticket says, would stop every later slice there too, against rule 5. For now a slice that hasn't
+  yet moved the walk forward enters its next node whatever that costs, and then enters no other.
+- What should a slice do at a replacement that doesn't fit? A bookmark can't hold a place between a
+  replaced branch's leave and its replacement's enter, so stopping there would miss nodes, against
+  rule 1. For now a replacement is charged, but is entered even if it doesn't fit.
 
 ## Rules that must always hold
 1. Nothing is missed silently. In a finished walk, a node that kept its path throughout was entered
@@ -11,7 +14,8 @@
 2. Every enter gets one leave, innermost first, even when the branch has since vanished.
 3. The bookmark holds only one entry for each level of the current path.
 4. Stopping, saving the bookmark and starting again loses nothing: if the tree hasn't changed, the
-   events and summaries are those of one long walk.
+   events and summaries are those of one long walk. A tree counts as changing if the place where a
+   branch becomes unreadable depends on where its page began.
 5. Every slice moves the walk forward, however often a branch is replaced.
 6. A slice that fails changes nothing, and children that are out of order are never walked.
 7. Bookmarks and events that one version saved, as JSON or bytes, can be read by every later one.
@@ -20,6 +24,9 @@
    which it never went. README.md lists the swaps that a walk can't notice.
 10. A branch is left as `unreadable` or `skipped` only if the tree said so in that slice, of its
     path or one above it.
+11. A slice never stops for its budget when the next node would still fit.
+12. Without a budget, no cost is asked for, and a walk has the events, bookmarks and speed that it
+    had before there were budgets.
 
 ## Other rules
 - The top of the tree has no events and no level. To get them for a root, list it as the top's only
@@ -44,6 +51,12 @@
 - `summarize` is called once for each enter, and `merge` once for each leave. A slice that's tried
   again repeats its calls.
 - A slice stops as soon as it reaches its limit, so the last slice of a walk may enter nothing.
+- Any leave but `replaced` moves the walk forward, so a slice with a budget may have only leaves.
+  Swapping a branch for its replacement doesn't.
+- Nothing fits in a slice that's over its budget, not even a node that costs nothing.
+- A node's cost is asked for before it's entered, and again in the next slice if it didn't fit. A
+  slice that's over its budget asks for no more costs.
+- A slice that stops for its budget has already listed the next node, so it can fail on that page.
 - Walking from a finished bookmark gives no events, and doesn't ask the tree anything.
 - The cases of `Ending` keep their order, so `Int(ending)` is safe to save.
 - The demo counts every leave with a new ending, so a folder that was open inside an unreadable or
