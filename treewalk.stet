@@ -67,6 +67,10 @@ pub trait Tree {
     none
   }
 
+  // Returns what a slice that has a budget is charged for entering a node. It's called before the
+  // node is entered, and the slice may then stop short of it.
+  node_cost(self, _path: [Self.Key], _info: Self.Info) -> Cost fails Self.Failure { 0 }
+
   // The rest is only for proofs, and you can leave it out. Each is a promise that a tree may make.
 
   // Names a node that no page leaves out, unless it says unreadable.
@@ -232,6 +236,10 @@ pub UnreadableTop is Shown {
 // How many nodes a slice may enter.
 pub type Limit = Int where it >= 1
 
+// How much work a node is, in any unit, and how much of it a slice may take on.
+pub type Cost = Int where it >= 0
+pub type Budget = Int where it >= 1
+
 // Returns the bookmark of a walk that hasn't begun. `empty` is the summary of no nodes.
 pub fn start<T: Tree>(_tree: T, take empty: T.Summary) -> BookmarkOf<T> {
   Bookmark { levels: [], after: none, total: empty, is_finished: false }
@@ -240,18 +248,24 @@ pub fn start<T: Tree>(_tree: T, take empty: T.Summary) -> BookmarkOf<T> {
 // Walks on from a bookmark until `limit` nodes have been entered, or the tree ends. Replacements
 // aren't counted, so a branch that's replaced before every slice can't hold the walk up. If this
 // fails, no event has happened, and the same bookmark can be tried again.
-pub fn walk<T: Tree>(tree: T, bookmark: BookmarkOf<T>, limit: Limit) -> Progress<T>
-    fails T.Failure | OutOfOrder<T.Key> | EmptyPage<T.Key> | WrongTop | UnreadableTop {
+//
+// With a budget, it also stops just before the first node that would take it over that.
+pub fn walk<T: Tree>(
+  tree: T,
+  bookmark: BookmarkOf<T>,
+  limit: Limit,
+  budget: Budget? = none,
+) -> Progress<T> fails T.Failure | OutOfOrder<T.Key> | EmptyPage<T.Key> | WrongTop | UnreadableTop {
   // Enters and leaves pair up, and the bookmark has one level for each enter that has no leave yet.
   // A replacement is never left as `finished`, and nothing else is left as a `remainder`.
   claim if succeeds {
     open_after(open_in(bookmark), result.events) == open_in(result.bookmark)
   }
 
-  // A slice moves on by its whole limit, unless it finishes the walk.
+  // A slice moves on by its whole limit, unless it finishes the walk or has a budget.
   claim if succeeds {
     entered = new_paths(result.events).size
-    entered == limit or (entered < limit and result.bookmark.is_finished)
+    entered == limit or (entered < limit and (result.bookmark.is_finished or budget is not none))
   }
 
   // Only a path that's ahead is entered, and then it's behind for good.
@@ -326,7 +340,7 @@ pub fn walk<T: Tree>(tree: T, bookmark: BookmarkOf<T>, limit: Limit) -> Progress
     fail WrongTop {}
   }
 
-  var progress = walker.run(tree, top_id, bookmark, limit)
+  var progress = walker.run(tree, top_id, bookmark, limit, budget)
   check_top(tree, top_id)
   progress.bookmark.top_id = bookmark.top_id else top_id
   progress

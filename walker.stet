@@ -10,11 +10,17 @@ import ./rules {
 }
 import ./siblings { Siblings }
 import ./treewalk {
-  BookmarkOf, ChildOf, EmptyPage, Ending, Enter, Event, EventOf, Leave, Level, Limit, OutOfOrder,
-  Progress, Tree, UnreadableTop, WrongTop,
+  BookmarkOf, Budget, ChildOf, EmptyPage, Ending, Enter, Event, EventOf, Leave, Level, Limit,
+  OutOfOrder, Progress, Tree, UnreadableTop, WrongTop,
 }
 
-pub fn run<T: Tree>(tree: T, top_id: T.Id?, bookmark: BookmarkOf<T>, limit: Limit) -> Progress<T> {
+pub fn run<T: Tree>(
+  tree: T,
+  top_id: T.Id?,
+  bookmark: BookmarkOf<T>,
+  limit: Limit,
+  budget: Budget?,
+) -> Progress<T> {
   proved require not bookmark.is_finished
   claim if succeeds {
     open_after(open_in(bookmark), result.events) == open_in(result.bookmark)
@@ -22,7 +28,7 @@ pub fn run<T: Tree>(tree: T, top_id: T.Id?, bookmark: BookmarkOf<T>, limit: Limi
 
   claim if succeeds {
     entered = new_paths(result.events).size
-    entered == limit or (entered < limit and result.bookmark.is_finished)
+    entered == limit or (entered < limit and (result.bookmark.is_finished or budget is not none))
   }
 
   claim if succeeds {
@@ -68,6 +74,7 @@ pub fn run<T: Tree>(tree: T, top_id: T.Id?, bookmark: BookmarkOf<T>, limit: Limi
     frames: [Frame { children: Siblings<T>.unread() }],
     events: [],
     top_id,
+    budget_left: budget,
     origin: proof_only(bookmark),
   }
 
@@ -90,7 +97,11 @@ pub fn run<T: Tree>(tree: T, top_id: T.Id?, bookmark: BookmarkOf<T>, limit: Limi
     decreases (limit - entered, walker.path.size, if walker.bookmark.is_finished { 0 } else { 1 })
 
     walker.switch_to_replacements(tree)
-    if walker.step(tree) { entered += 1 }
+    match walker.step(tree) {
+      :entered => entered += 1
+      :left => {}
+      :stopped => break
+    }
   }
 
   Progress { events: take walker.events, bookmark: take walker.bookmark }
@@ -106,9 +117,13 @@ type Walker<T: Tree> {
   events: List<EventOf<T>>,
   // What the tree gave as the top's id when the slice began.
   top_id: T.Id?,
+  // What's left of the slice's budget, if it has one. It's negative once a node hasn't fitted.
+  budget_left: Int?,
   // The bookmark that the slice began with.
   origin: ProofOnly<BookmarkOf<T>>,
 }
+
+type Step = entered | left | stopped
 
 // What's now at the path of an open branch. `replacement` is set if it's another node.
 type Frame<T: Tree> { children: Siblings<T>, replacement: ChildOf<T>? = none }
@@ -245,16 +260,16 @@ fn Walker.switch_to_replacements(edit self, tree: T) {
   @bookmark.after = after
 }
 
-// Goes to the next child of the innermost branch, or out of that branch if it has no more. Returns
-// true if it entered a node.
-fn Walker.step(edit self, tree: T) -> Bool {
+// Goes to the next child of the innermost branch, or out of that branch if it has no more. It stops
+// short of a child that doesn't fit the budget, and the slice then has to end.
+fn Walker.step(edit self, tree: T) -> Step {
   proved require @is_nested() and @has_frames() and not @bookmark.is_finished
   claim if succeeds { @is_nested() and @has_frames() }
   claim if succeeds {
-    new_paths(@events).size == new_paths(old @events).size + if result { 1 } else { 0 }
+    new_paths(@events).size == new_paths(old @events).size + if result is :entered { 1 } else { 0 }
   }
 
-  claim if succeeds and not result {
+  claim if succeeds and result is :left {
     @path.size < old @path.size or (@path.size == 0 and @bookmark.is_finished)
   }
 
@@ -267,12 +282,14 @@ fn Walker.step(edit self, tree: T) -> Bool {
   claim if succeeds { @follows(tree) }
   proved require @is_faithful(tree) and @frames[@path.size].replacement is none
   claim if succeeds { @is_faithful(tree) }
-  claim if succeeds and result and tree.is_steady() { is_current(tree, @bookmark) }
+  claim if succeeds and result is not :left and tree.is_steady() { is_current(tree, @bookmark) }
   claim if tree.is_orderly() { never fails OutOfOrder { .. } | EmptyPage { .. } }
   claim if keeps_top(tree, @top_id) { never fails WrongTop {} }
   claim if not tree.may_cut_off([], :unreadable) { never fails UnreadableTop {} }
 
   if @frames[@path.size].children.next_after(tree, @top_id, @path, @bookmark.after) is some(child) {
+    if not @charge(tree, child) { return :stopped }
+
     @enter(tree, child, is_replacement: false)
     if not child.is_branch {
       @leave(tree, :finished)
@@ -282,7 +299,7 @@ fn Walker.step(edit self, tree: T) -> Bool {
       @frames.push(Frame { children: Siblings<T>.unread() })
     }
 
-    return true
+    return :entered
   }
 
   if @bookmark.levels.last() is some(level) {
@@ -293,7 +310,17 @@ fn Walker.step(edit self, tree: T) -> Bool {
     @bookmark.is_finished = true
   }
 
-  false
+  :left
+}
+
+// Takes the cost of a child of the innermost branch from the budget. Returns whether it fitted.
+fn Walker.charge(edit self, tree: T, child: ChildOf<T>) -> Bool {
+  left = @budget_left else return true
+  if left < 0 { return false }
+
+  cost = tree.node_cost(copy @path + [child.key], child.info)
+  @budget_left = left - cost
+  cost <= left
 }
 
 fn Walker.enter(edit self, tree: T, child: ChildOf<T>, is_replacement: Bool) {

@@ -1,0 +1,140 @@
+// Slices that have a budget for the costs of the nodes that they enter.
+
+import treewalk { BookmarkOf, Budget, Child, Cost, Ending, From, Limit, Page, Tree, start, walk }
+import ./outline { Outline, outline, shown }
+
+data NoPrice {}
+
+port Prices {
+  quote(path: Str, listed: Int) -> Cost fails NoPrice
+}
+
+data AsListed {}
+
+AsListed is Prices {
+  fn quote(self, _path: Str, listed: Int) -> Cost fails NoPrice {
+    Cost.of(listed) else fail NoPrice {}
+  }
+}
+
+with Prices = AsListed {}
+
+// A summary counts leaves. A node's info is its cost, which is zero unless it's given here.
+data Priced { tree: Outline, costs: Map<Text, Int>, marked: List<Text> = [], page_size: Int = 9 }
+
+Priced is Tree {
+  fn children(self, path: [Text], from: From<Text>) -> Page<Text, Int, Int> {
+    wanted = @tree.children(path, from).children
+      .filter(child => from.includes(child.key))
+      .map(child => {
+        name = (copy path + [child.key]).join("/")
+        Child { ..child, info: @costs.get(name) else 0, is_skipped: @marked.has(name) }
+      })
+
+    Page { children: copy wanted.first_items(@page_size), has_more: wanted.size > @page_size }
+  }
+
+  fn node_cost(self, path: [Text], listed: Int) -> Cost fails NoPrice {
+    Prices.quote(path.join("/"), listed)
+  }
+
+  fn summarize(self, path: [Text], _cost: Int) -> Int {
+    @tree.nodes.count(node => node.path == path and not node.is_branch)
+  }
+
+  fn merge(self, edit parent: Int, child: Int, _ending: Ending) { parent += child }
+}
+
+fn sample() -> Priced {
+  Priced {
+    tree: outline("a/ a/1 a/2 b/ b/1 b/2 b/3 c"),
+    costs: Map.of_pairs([("a/1", 4), ("a/2", 4), ("b/1", 3), ("b/2", 0), ("b/3", 5), ("c", 1)]),
+  }
+}
+
+data Walk { tree: Priced, bookmark: BookmarkOf<Priced> }
+
+fn Walk.new(take tree: Priced) -> Walk { Walk { bookmark: start(tree, 0), tree } }
+
+// Runs one slice, and shows its events, followed by the total if it finished the walk.
+fn Walk.slice(edit self, budget: Budget?, limit: Limit = 100) -> Text {
+  progress = walk(@tree, @bookmark, limit, budget)
+  @bookmark = progress.bookmark
+  events = shown(progress.events)
+  if @bookmark.is_finished { "{events} total={@bookmark.total}" } else { events }
+}
+
+fn quoted() -> List<Text> { Prices.quote.calls.map(call => copy call.args.path) }
+
+const all_of_a = "+a +a/1 -a/1=1 +a/2 -a/2=1 -a=2"
+const all_of_b = "+b +b/1 -b/1=1 +b/2 -b/2=1 +b/3 -b/3=1 -b=3"
+
+test "a slice that uses up its budget goes on through leaves and nodes that cost nothing" {
+  var scan = Walk(sample())
+  expect scan.slice(8) == "{all_of_a} +b"
+  expect scan.slice(8) == "+b/1 -b/1=1 +b/2 -b/2=1 +b/3 -b/3=1 -b=3"
+  expect scan.bookmark.levels.is_empty() and not scan.bookmark.is_finished
+  expect scan.slice(8) == "+c -c=1 total=6"
+}
+
+test "a slice stops at the first node that doesn't fit, and carries nothing over" {
+  var scan = Walk(Priced { ..sample(), page_size: each(1, 9) })
+  expect scan.slice(7) == "+a +a/1 -a/1=1"
+  expect scan.slice(7) == "+a/2 -a/2=1 -a=2 +b +b/1 -b/1=1 +b/2 -b/2=1"
+  expect scan.slice(7) == "+b/3 -b/3=1 -b=3 +c -c=1 total=6"
+}
+
+test "a budget that's just enough finishes the walk" {
+  var enough = Walk(sample()), short = Walk(sample())
+  expect enough.slice(17) == "{all_of_a} {all_of_b} +c -c=1 total=6"
+  expect short.slice(16) == "{all_of_a} {all_of_b}"
+}
+
+test "the limit stops a slice if it's reached first" {
+  var scan = Walk(sample())
+  expect scan.slice(17, limit: 3) == "+a +a/1 -a/1=1 +a/2 -a/2=1"
+  expect scan.bookmark.levels.map(level => level.key) == ["a"]
+  expect quoted() == ["a", "a/1", "a/2"]
+}
+
+test "the node that a slice stopped before may be removed" {
+  var scan = Walk(sample())
+  _ = scan.slice(7)
+  scan.tree.tree = outline("a/ a/1 b/ b/1 b/2 b/3 c")
+  expect scan.slice(7) == "-a=1 +b +b/1 -b/1=1 +b/2 -b/2=1"
+  expect scan.slice(7) == "+b/3 -b/3=1 -b=3 +c -c=1 total=5"
+}
+
+test "a skipped branch is charged" {
+  var scan = Walk(Priced { ..sample(), marked: ["b"] })
+  scan.tree.costs["b"] = 2
+  expect scan.slice(9) == all_of_a
+  expect scan.slice(9) == "+b -b=0(skipped) +c -c=1 total=3"
+}
+
+test "a branch is charged only in the slice that enters it" {
+  var scan = Walk(sample())
+  scan.tree.costs["a"] = 5
+  expect scan.slice(8) == "+a"
+  expect scan.slice(8) == "+a/1 -a/1=1 +a/2 -a/2=1 -a=2 +b"
+}
+
+test "a slice with no budget asks for no cost" {
+  var scan = Walk(sample())
+  _ = scan.slice(7)
+  expect scan.slice(none) == "+a/2 -a/2=1 -a=2 {all_of_b} +c -c=1 total=6"
+  expect quoted() == ["a", "a/1", "a/2"]
+}
+
+test "the nodes of a tree that gives no costs are free" {
+  tree = outline("a/ a/x b")
+  expect shown(walk(tree, start(tree, 0), 9, budget: 1).events) == "+a +a/x -a/x=1 -a=2 +b -b=1"
+}
+
+test "a slice fails if a cost does, and can be tried again" {
+  var scan = Walk(sample())
+  scan.tree.costs["a/2"] = -1
+  expect scan.slice(7) fails NoPrice {}
+  scan.tree = sample()
+  expect scan.slice(7) == "+a +a/1 -a/1=1"
+}
