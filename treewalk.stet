@@ -249,7 +249,8 @@ pub fn start<T: Tree>(_tree: T, take empty: T.Summary) -> BookmarkOf<T> {
 // aren't counted, so a branch that's replaced before every slice can't hold the walk up. If this
 // fails, no event has happened, and the same bookmark can be tried again.
 //
-// With a budget, it also stops just before the first node that would take it over that.
+// With a budget, it also stops just before the first node that would take it over that. But a
+// slice that hasn't yet moved the walk forward enters its next node whatever that costs.
 pub fn walk<T: Tree>(
   tree: T,
   bookmark: BookmarkOf<T>,

@@ -97,7 +97,8 @@ pub fn run<T: Tree>(
     decreases (limit - entered, walker.path.size, if walker.bookmark.is_finished { 0 } else { 1 })
 
     walker.switch_to_replacements(tree)
-    match walker.step(tree) {
+    has_moved = entered > 0 or walker.path.size < bookmark.levels.size
+    match walker.step(tree, may_stop: has_moved) {
       :entered => entered += 1
       :left => {}
       :stopped => break
@@ -260,9 +261,9 @@ fn Walker.switch_to_replacements(edit self, tree: T) {
   @bookmark.after = after
 }
 
-// Goes to the next child of the innermost branch, or out of that branch if it has no more. It stops
-// short of a child that doesn't fit the budget, and the slice then has to end.
-fn Walker.step(edit self, tree: T) -> Step {
+// Goes to the next child of the innermost branch, or out of that branch if it has no more. If it
+// may, it stops short of a child that doesn't fit the budget, and the slice then has to end.
+fn Walker.step(edit self, tree: T, may_stop: Bool) -> Step {
   proved require @is_nested() and @has_frames() and not @bookmark.is_finished
   claim if succeeds { @is_nested() and @has_frames() }
   claim if succeeds {
@@ -288,7 +289,8 @@ fn Walker.step(edit self, tree: T) -> Step {
   claim if not tree.may_cut_off([], :unreadable) { never fails UnreadableTop {} }
 
   if @frames[@path.size].children.next_after(tree, @top_id, @path, @bookmark.after) is some(child) {
-    if not @charge(tree, child) { return :stopped }
+    fits = @charge(tree, child)
+    if may_stop and not fits { return :stopped }
 
     @enter(tree, child, is_replacement: false)
     if not child.is_branch {

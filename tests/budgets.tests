@@ -138,3 +138,35 @@ test "a slice fails if a cost does, and can be tried again" {
   scan.tree = sample()
   expect scan.slice(7) == "+a +a/1 -a/1=1"
 }
+
+test "a node that costs more than the whole budget gets a slice to itself" {
+  var scan = Walk(sample())
+  expect scan.slice(2) == "+a"
+  expect scan.slice(2) == "+a/1 -a/1=1"
+  expect scan.slice(2) == "+a/2 -a/2=1 -a=2"
+  expect scan.slice(2) == "+b"
+  expect scan.slice(2) == "+b/1 -b/1=1"
+  expect scan.slice(2) == "+b/2 -b/2=1"
+  expect scan.slice(2) == "+b/3 -b/3=1 -b=3"
+  expect scan.slice(2) == "+c -c=1 total=6"
+}
+
+test "a slice that has got out of a branch has moved, so it keeps to its budget" {
+  var scan = Walk(sample())
+  scan.tree.costs["b"] = 9
+  _ = scan.slice(none, limit: 3)
+  has_vanished = each(false, true)
+  if has_vanished { scan.tree.tree = outline("b/ b/1") }
+  expect scan.slice(8) == if has_vanished { "-a=2(vanished)" } else { "-a=2" }
+  expect scan.slice(8) == "+b"
+}
+
+test "the largest costs and budgets don't overflow" {
+  most = Int.max_value()
+  costs = Map<Text, Int>.of_pairs([("a", most), ("b", most), ("c", 1)])
+  var scan = Walk(Priced { tree: outline("a b c"), costs })
+  budget = each(1, most)
+  expect scan.slice(budget) == "+a -a=1"
+  expect scan.slice(budget) == "+b -b=1"
+  expect scan.slice(budget) == "+c -c=1 total=3"
+}
