@@ -250,7 +250,8 @@ pub fn start<T: Tree>(_tree: T, take empty: T.Summary) -> BookmarkOf<T> {
 // fails, no event has happened, and the same bookmark can be tried again.
 //
 // With a budget, it also stops just before the first node that would take it over that. But a
-// slice that hasn't yet moved the walk forward enters its next node whatever that costs.
+// slice that hasn't yet moved the walk forward enters its next node whatever that costs. A
+// replacement is charged too, and is entered even if it doesn't fit.
 pub fn walk<T: Tree>(
   tree: T,
   bookmark: BookmarkOf<T>,

@@ -255,6 +255,9 @@ fn Walker.switch_to_replacements(edit self, tree: T) {
     }
 
     node = @frames[@path.size + 1].replacement.take() else panic("each level that was left has one")
+
+    // It's entered even if it doesn't fit, since a bookmark saved here would have passed its path.
+    _ = @charge(tree, node)
     @enter(tree, node, is_replacement: true)
   }
 

@@ -170,3 +170,40 @@ test "the largest costs and budgets don't overflow" {
   expect scan.slice(budget) == "+b -b=1"
   expect scan.slice(budget) == "+c -c=1 total=3"
 }
+
+test "a replacement is charged" {
+  var scan = Walk(sample())
+  _ = scan.slice(7)
+  scan.tree.tree = outline("a/#2 a/1 a/2 b/ b/1")
+  scan.tree.costs["a"] = 1
+  expect scan.slice(7) == "-a=1(replaced) *a +a/2 -a/2=1 -a=1(remainder) +b"
+}
+
+test "a branch that's replaced before every slice can't hold the walk up, whatever it costs" {
+  var scan = Walk(sample())
+  scan.tree.costs["a"] = each(4, 7, 8)
+  expect scan.slice(7) == "+a"
+  scan.tree.tree = outline("a/#2 a/1 a/2 c")
+  expect scan.slice(7) == "-a=0(replaced) *a +a/1 -a/1=1"
+  scan.tree.tree = outline("a/#3 a/1 a/2 c")
+  expect scan.slice(7) == "-a=1(replaced) *a +a/2 -a/2=1 -a=1(remainder)"
+}
+
+test "a leaf that replaces a branch is left in the same slice, and nothing fits after it" {
+  var scan = Walk(sample())
+  _ = scan.slice(7)
+  scan.tree.tree = outline("a#2 b/ b/1")
+  scan.tree.costs["a"] = 100
+  expect scan.slice(7) == "-a=1(replaced) *a -a=1(remainder)"
+}
+
+test "replacements that don't fit are entered, so that nothing below them is missed" {
+  costs = Map<Text, Int>.of_pairs([("a/b/c/x", 1)])
+  var scan = Walk(Priced { tree: outline("a/ a/b/ a/b/c/ a/b/c/x a/b/y"), costs })
+  _ = scan.slice(none, limit: 3)
+  scan.tree.tree = outline("a/#2 a/b/#2 a/b/c/ a/b/c/x a/b/y")
+  for name in ["a", "a/b"] { scan.tree.costs[name] = Int.max_value() }
+  expect scan.slice(7) == "+a/b/c/x -a/b/c/x=1 -a/b/c=1 -a/b=1(replaced) -a=1(replaced) *a *a/b"
+  expect scan.slice(7) == "+a/b/y -a/b/y=1 -a/b=1(remainder) -a=1(remainder) total=2"
+  expect quoted() == ["a/b/c/x", "a", "a/b/y"]
+}
