@@ -2,7 +2,10 @@
 
 import bytes
 import random
-import treewalk { BookmarkOf, Child, Ending, EventOf, From, Page, Tree, WrongTop, start, walk }
+import treewalk {
+  BookmarkOf, Budget, Child, Cost, Ending, EventOf, From, Page, Progress, Tree, WrongTop, start,
+  walk,
+}
 
 type Route = List<Int>
 data Node { path: Route, id: Int, is_branch: Bool }
@@ -41,10 +44,21 @@ Snapshot is Tree {
     Page { children: copy wanted.first_items(@page_size), has_more }
   }
 
+  fn node_cost(self, _path: [Int], info: Node) -> Cost { info.cost() }
   fn summarize(self, path: [Int], info: Node) -> List<Covered> { [Covered { path, info }] }
   fn merge(self, edit parent: List<Covered>, child: List<Covered>, ending: Ending) {
     parent += with_ending(child, ending)
   }
+}
+
+// A cost changes with the node's id or name, and many are zero.
+fn Node.cost(self) -> Cost {
+  [0, 1, 0, 2, 5, 3, 1][(@path.sum() * 2 + @path.size + @id * 3) % 7]
+}
+
+// A quarter of the slices have none, even in a walk that has budgets.
+fn random_budget(has_budgets: Bool, edit rng: random.Rng) -> Budget? {
+  if has_budgets and rng.below(4) > 0 { 1 + rng.below(6) } else { none }
 }
 
 fn with_ending(summary: [Covered], ending: Ending) -> List<Covered> {
@@ -244,6 +258,26 @@ fn check_endings(events: [EventOf<Snapshot>], tree: Snapshot) {
   }
 }
 
+// Checks that a slice entered a new node that didn't fit only if it hadn't yet moved, and that it
+// did move. Returns the cost of all that it entered.
+fn check_charges(progress: Progress<Snapshot>, budget: Budget) -> Int {
+  var spent = 0, has_moved = false
+  for event in progress.events {
+    match event {
+      :enter(node) => {
+        spent += node.info.cost()
+        if node.is_replacement { continue }
+        expect spent <= budget or not has_moved
+        has_moved = true
+      }
+      :leave(node) => if node.ending is not :replaced { has_moved = true }
+    }
+  }
+
+  expect has_moved or progress.bookmark.is_finished
+  spent
+}
+
 fn restarted(bookmark: BookmarkOf<Snapshot>) -> BookmarkOf<Snapshot> {
   bytes.try_decode<BookmarkOf<Snapshot>>(bytes.encode(bookmark)) else panic("it didn't read back")
 }
@@ -252,12 +286,14 @@ test "the rules hold whatever changes between slices" (seed: u32) {
   var rng = random.new(seed)
   var tree = random_tree(edit rng), observer = Observer {}
   var bookmark = start(tree, []), lasting = copy tree.nodes
+  has_budgets = each(false, true)
   while not bookmark.is_finished {
     limit = 1 + rng.below(4)
+    budget = random_budget(has_budgets, edit rng)
     before = observer.new_paths()
     was_open = observer.open_path()
     seen = observer.entered.size
-    progress = walk(tree, bookmark, limit)
+    progress = walk(tree, bookmark, limit, budget)
     bookmark = restarted(progress.bookmark)
     observer.see(progress.events, bookmark)
     check_endings(progress.events, tree)
@@ -265,12 +301,25 @@ test "the rules hold whatever changes between slices" (seed: u32) {
     // The model: a slice enters the next few paths, in order, that the tree now has. It can't go
     // back into a node that it has left.
     reached = before.last() else []
+    left = reached.first_items(was_open.size + 1)
     ahead = tree.nodes
-      .map(node => node.path)
-      .filter(path => tree.is_in_reach(path))
-      .filter(path => path > reached and (was_open == reached or not is_within(path, reached)))
-    expect observer.new_paths()[before.size..] == ahead.first_items(limit)
-    expect bookmark.is_finished == (ahead.size < limit)
+      .filter(node => tree.is_in_reach(node.path) and node.path > reached)
+      .filter(node => was_open == reached or not is_within(node.path, left))
+    entered = copy observer.new_paths()[before.size..]
+    due = ahead.first_items(limit)
+    expect entered == due.first_items(entered.size).map(node => node.path)
+    expect bookmark.is_finished == (entered.size == ahead.size and ahead.size < limit)
+
+    // It stops early only for a node that doesn't fit, and after the leaves that come before that.
+    if budget is some(most) {
+      spent = check_charges(progress, most)
+      if due.get(entered.size) is some(next) {
+        expect spent + next.cost() > most
+        expect observer.open_path() == next.path[..next.path.size - 1]
+      }
+    } else {
+      expect entered.size == due.size
+    }
 
     // A replaced branch is closed before any more children are entered under its path.
     for visit in observer.entered[seen..] {
@@ -294,9 +343,11 @@ test "slices of a tree that doesn't change add up to one long walk" (seed: u32) 
   whole = walk(tree, start(tree, []), Int.max_value())
 
   var bookmark = start(tree, []), events = List<EventOf<Snapshot>>()
+  has_budgets = each(false, true)
   while not bookmark.is_finished {
     tree.page_size = 1 + rng.below(4)
-    progress = walk(tree, bookmark, 1 + rng.below(4))
+    limit = 1 + rng.below(4)
+    progress = walk(tree, bookmark, limit, random_budget(has_budgets, edit rng))
     events += progress.events
     bookmark = restarted(progress.bookmark)
   }
@@ -315,6 +366,7 @@ Live is Tree {
     Storage.list(path, from)
   }
 
+  fn node_cost(self, _path: [Int], info: Node) -> Cost { info.cost() }
   fn summarize(self, path: [Int], info: Node) -> List<Covered> { [Covered { path, info }] }
   fn merge(self, edit parent: List<Covered>, child: List<Covered>, ending: Ending) {
     parent += with_ending(child, ending)
@@ -351,10 +403,11 @@ test "the rules hold when the tree changes in the middle of a slice" (seed: u32)
   var rng = random.new(seed)
   tree = random_tree(edit rng)
   limit = 1 + rng.below(8)
+  budget = random_budget(each(false, true), edit rng)
   var storage = Restless { tree, lasting: tree.nodes, rng }
   var bookmark = start(Live {}, []), observer = Observer {}
   while not bookmark.is_finished {
-    progress = with Storage = edit storage { walk(Live {}, bookmark, limit) }
+    progress = with Storage = edit storage { walk(Live {}, bookmark, limit, budget) }
     bookmark = progress.bookmark
     observer.see(progress.events, bookmark)
     for event in progress.events {
@@ -395,6 +448,7 @@ data Mounted {}
 Mounted is Tree {
   fn children(self, path: [Int], from: From<Int>) -> Page<Int, Int, Node> { Mount.list(path, from) }
   fn top_id(self) -> Int? { Mount.top_id() }
+  fn node_cost(self, _path: [Int], info: Node) -> Cost { info.cost() }
   fn summarize(self, path: [Int], info: Node) -> List<Covered> { [Covered { path, info }] }
   fn merge(self, edit parent: List<Covered>, child: List<Covered>, ending: Ending) {
     parent += with_ending(child, ending)
@@ -431,12 +485,15 @@ test "a top that goes and comes back, even within a slice, leaves no mark on the
   other = if rng.below(2) == 0 { random_tree(edit rng) } else { Snapshot { ..real, nodes: [] } }
   var mount = Unsteady { real, other, rng: random.new(seed), is_away: false, has_gone: false }
   var bookmark = start(Mounted {}, []), events = List<EventOf<Mounted>>()
+  budget = random_budget(each(false, true), edit rng)
   while not bookmark.is_finished {
     // A walk can't tell that it began in the wrong top.
     mount.is_away = bookmark.top_id is not none and rng.below(3) == 0
     mount.has_gone = mount.is_away
     limit = 1 + rng.below(4)
-    progress = with Mount = edit mount { walk(Mounted {}, bookmark, limit) } catch WrongTop {} {
+    progress = with Mount = edit mount {
+      walk(Mounted {}, bookmark, limit, budget)
+    } catch WrongTop {} {
       expect mount.has_gone
       continue
     }
