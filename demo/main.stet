@@ -5,13 +5,14 @@ import cli
 import error
 import io
 import json { Json }
-import treewalk { BookmarkOf, Child, Ending, EventOf, From, Page, Tree, WrongTop }
+import treewalk { BookmarkOf, Child, Cost, Ending, EventOf, From, Page, Tree, WrongTop }
 
 // Scans a little more of a folder, and prints what it found.
 data Options {
   folder: cli.File,              // the folder to scan
   bookmark: cli.File,            // a file outside it, where the place is kept between runs
   limit: treewalk.Limit = 1000,  // how many files and folders to look at
+  bytes: treewalk.Budget?,       // stop before the file that would take this run over N bytes
   accept_top: Bool,              // carry on even if FOLDER isn't the folder that the scan was in
   skip: List<cli.AnyText>,       // in this run, don't look inside any folder with this name
 }
@@ -61,6 +62,10 @@ Folders is Tree {
     stat.inode
   }
 
+  fn node_cost(self, _path: [Text], stat: io.Stat) -> Cost {
+    if stat.kind is :file { stat.size } else { 0 }
+  }
+
   fn summarize(self, _path: [Text], stat: io.Stat) -> Usage {
     if stat.kind is :file { Usage { files: 1, bytes: stat.size } } else { Usage {} }
   }
@@ -105,7 +110,7 @@ fn main() -> u8 {
   var bookmark = load_bookmark(tree, options.bookmark.path())
   if options.accept_top { bookmark.forget_top_id() }
 
-  progress = treewalk.walk(tree, bookmark, options.limit) catch WrongTop {} {
+  progress = treewalk.walk(tree, bookmark, options.limit, options.bytes) catch WrongTop {} {
     Log.line("{options.folder} isn't the folder that the scan was in; is its disk mounted?")
     Log.line("to carry on in {options.folder} as it is now, pass --accept-top")
     return 1

@@ -127,3 +127,37 @@ test "a name is skipped only in the run that gives it, even if its folder is ope
     expect lines.last() == "done: 4 files, 40 bytes; 0 unreadable, 3 skipped"
   })
 }
+
+fn make_three_files() {
+  for name in ["a/1", "a/2", "z"] { scenarios.write_file("top/{name}", "0123456789") }
+}
+
+test "a run stops before the file that would take it over its bytes" with scenarios {
+  scenarios.run(main, autostart: false, () => {
+    make_three_files()
+    lines = scan("--bytes 25")
+    expect lines.size == 6 and lines.last() == "leave a (finished): 2 files, 20 bytes"
+    expect scan("--bytes 25")
+      == ["enter z", "leave z (finished): 1 file, 10 bytes", "done: 3 files, 30 bytes"]
+  })
+}
+
+test "a file that's larger than the budget has a run to itself" with scenarios {
+  scenarios.run(main, autostart: false, () => {
+    make_three_files()
+    expect scan("--bytes 9") == ["enter a"]
+    expect scan("--bytes 9") == ["enter a/1", "leave a/1 (finished): 1 file, 10 bytes"]
+    expect scan("").last() == "done: 3 files, 30 bytes"
+  })
+}
+
+test "a budget of no bytes is refused, as a limit of none is" with scenarios {
+  scenarios.run(main, autostart: false, () => {
+    make_three_files()
+    option = each("--bytes", "-n")
+    ran = run_command("top bookmark.json {option} 0")
+    expect ran.exit_code == 2 and ran.stdout == ""
+    expect ran.stderr == "scan: {option} must be at least 1 (see --help)\n"
+    scenarios.main_host().run_function(() => { expect not io.exists("bookmark.json") })
+  })
+}

@@ -51,3 +51,11 @@ leave music/two (finished): 1 file, 5 bytes
 leave music (remainder): 1 file, 5 bytes
 done: 4 files, 13 bytes
 END
+
+# On a real disk, folders and links have sizes too. Only files are charged.
+mkdir -p sized/a
+printf 12 > sized/a/file
+ln -s a/file sized/link
+printf 1 > sized/z
+./scan sized sized.json --bytes 2 > actual
+test "$(tail -n 1 actual)" = "leave link (finished): 0 files, 0 bytes"
