@@ -97,8 +97,7 @@ pub fn run<T: Tree>(
     decreases (limit - entered, walker.path.size, if walker.bookmark.is_finished { 0 } else { 1 })
 
     walker.switch_to_replacements(tree)
-    has_moved = entered > 0 or walker.path.size < bookmark.levels.size
-    match walker.step(tree, may_stop: has_moved) {
+    match walker.step(tree) {
       :entered => entered += 1
       :left => {}
       :stopped => break
@@ -264,9 +263,9 @@ fn Walker.switch_to_replacements(edit self, tree: T) {
   @bookmark.after = after
 }
 
-// Goes to the next child of the innermost branch, or out of that branch if it has no more. If it
-// may, it stops short of a child that doesn't fit the budget, and the slice then has to end.
-fn Walker.step(edit self, tree: T, may_stop: Bool) -> Step {
+// Goes to the next child of the innermost branch, or out of that branch if it has no more. Once the
+// slice has moved, it stops short of a child that doesn't fit, and the slice then has to end.
+fn Walker.step(edit self, tree: T) -> Step {
   proved require @is_nested() and @has_frames() and not @bookmark.is_finished
   claim if succeeds { @is_nested() and @has_frames() }
   claim if succeeds {
@@ -292,8 +291,7 @@ fn Walker.step(edit self, tree: T, may_stop: Bool) -> Step {
   claim if not tree.may_cut_off([], :unreadable) { never fails UnreadableTop {} }
 
   if @frames[@path.size].children.next_after(tree, @top_id, @path, @bookmark.after) is some(child) {
-    fits = @charge(tree, child)
-    if may_stop and not fits { return :stopped }
+    if not @charge(tree, child) and @has_moved() { return :stopped }
 
     @enter(tree, child, is_replacement: false)
     if not child.is_branch {
@@ -323,9 +321,20 @@ fn Walker.charge(edit self, tree: T, child: ChildOf<T>) -> Bool {
   left = @budget_left else return true
   if left < 0 { return false }
 
-  cost = tree.node_cost(copy @path + [child.key], child.info)
+  @path.push(child.key)
+  cost = tree.node_cost(@path, child.info)
+  _ = @path.pop()
   @budget_left = left - cost
   cost <= left
+}
+
+// Whether the slice has done more than swap branches for their replacements. Until it has, stopping
+// would leave the next slice in the same place.
+fn Walker.has_moved(self) -> Bool {
+  @events.any(event => match event {
+    :enter(node) => not node.is_replacement
+    :leave(node) => node.ending is not :replaced
+  })
 }
 
 fn Walker.enter(edit self, tree: T, child: ChildOf<T>, is_replacement: Bool) {
