@@ -3,7 +3,7 @@
 import ./rules {
   Lasting, has_allowed_cutoffs, is_below, is_good_page, is_in_order, is_true_page, is_wanted,
 }
-import ./treewalk { Child, ChildOf, Ending, From, Limit, Page, Tree }
+import ./treewalk { Budget, Child, ChildOf, Cost, Ending, From, Limit, Page, Tree }
 
 pub data Failed {}
 
@@ -12,7 +12,9 @@ pub port Answers {
   summarize(path: [Text], info: Int) -> Int fails Failed
   merge(parent: Int, child: Int, ending: Ending) -> Int
   top_id() -> Int? fails Failed
+  node_cost(path: [Text], info: Int) -> Cost fails Failed
   limit() -> Limit
+  budget() -> Budget?
 }
 
 // Its fields say which promises it makes, and it may make none. It fails in place of giving an
@@ -30,6 +32,8 @@ pub data AnyTree {
   // If it's steady, the branches that are unreadable beyond those children.
   broken: Set<List<Text>>,
   top: SteadyTop?,
+  // Its costs by path and info, if they're steady. Any other is zero.
+  costs: Map<(List<Text>, Int), Cost>? = none,
 }
 
 // The top has this id, or none, throughout.
@@ -63,6 +67,13 @@ pub AnyTree is Tree {
   spec fn has_steady_top(self) -> Bool { @top is not none }
   spec fn steady_top_id(self) -> Int? { (try @top).id }
 
+  spec fn has_steady_costs(self) -> Bool { @costs is not none }
+
+  spec fn steady_cost(self, path: [Text], info: Int) -> Cost {
+    costs = @costs else return 0
+    costs.get((path, info)) else 0
+  }
+
   spec fn has_pure_summaries(self) -> Bool { @sums is not none }
   spec fn summary_of(self, path: [Text], info: Int) -> Int? { (try @sums).own.get((path, info)) }
 
@@ -94,6 +105,11 @@ pub AnyTree is Tree {
 
   fn top_id(self) -> Int? fails Failed {
     if @top is some(top) { top.id } else { Answers.top_id() }
+  }
+
+  fn node_cost(self, path: [Text], info: Int) -> Cost fails Failed {
+    costs = @costs else return Answers.node_cost(path, info)
+    costs.get((copy path, info)) else 0
   }
 }
 

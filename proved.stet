@@ -11,9 +11,14 @@ import ./rules {
   is_passed, is_true_of, new_paths, node_at, open_after, open_in, place_after, place_in,
   summaries_after, summaries_in, visits_left,
 }
-import ./treewalk { BookmarkOf, EventOf, Limit, Progress, UnreadableTop, WrongTop }
+import ./treewalk { BookmarkOf, Budget, EventOf, Limit, Progress, UnreadableTop, WrongTop }
 
-pub fn one_slice(tree: AnyTree, bookmark: BookmarkOf<AnyTree>, limit: Limit) -> Progress<AnyTree> {
+pub fn one_slice(
+  tree: AnyTree,
+  bookmark: BookmarkOf<AnyTree>,
+  limit: Limit,
+  budget: Budget?,
+) -> Progress<AnyTree> {
   claim never panics
   claim terminates
 
@@ -23,27 +28,9 @@ pub fn one_slice(tree: AnyTree, bookmark: BookmarkOf<AnyTree>, limit: Limit) -> 
   claim if not tree.may_cut_off([], :unreadable) { never fails UnreadableTop {} }
   claim if tree.top is some(top) and not is_elsewhere(bookmark, top.id) { never fails WrongTop {} }
 
-  // No slice succeeds once the top has answered unreadable.
-  claim if succeeds {
-    every Answers.children(path, _) returned page { not (path.is_empty() and page.is_unreadable) }
-  }
-
   // In the wrong top, a slice says so.
   claim if tree.top is some(top) and is_elsewhere(bookmark, top.id) and not bookmark.is_finished {
     fails WrongTop {}
-  }
-
-  // If the top may change during a slice, one that succeeds asked for its id once all was listed,
-  // and got the first answer again, which agrees with the bookmark.
-  claim if succeeds and tree.top is none {
-    after Answers.children(_, _) returned _ { Answers.top_id called }
-  }
-
-  claim if succeeds and tree.top is none and not bookmark.is_finished {
-    last Answers.top_id() returned id
-      and Answers.top_id.calls[0].result == some(id)
-      and not is_elsewhere(bookmark, id)
-      and result.bookmark.top_id == (bookmark.top_id else id)
   }
 
   // These are four of the claims of `walk`, which explains them.
@@ -61,11 +48,84 @@ pub fn one_slice(tree: AnyTree, bookmark: BookmarkOf<AnyTree>, limit: Limit) -> 
       and if result.bookmark.is_finished { is_passed(tree, place_in(result.bookmark)) }
   }
 
-  treewalk.walk(tree, bookmark, limit)
+  treewalk.walk(tree, bookmark, limit, budget)
 }
 
-// Returns the events and the last bookmark of a whole walk, in slices of any sizes. A slice that
-// fails is tried again.
+// The next five functions are each one slice too, with a claim about its calls of the tree. The
+// prover has to read all of the walker for such a claim, and gives up if they share a function.
+
+// No slice succeeds once the top has answered unreadable.
+pub fn top_was_readable(
+  tree: AnyTree,
+  bookmark: BookmarkOf<AnyTree>,
+  limit: Limit,
+  budget: Budget?,
+) -> Progress<AnyTree> {
+  claim if succeeds {
+    every Answers.children(path, _) returned page { not (path.is_empty() and page.is_unreadable) }
+  }
+
+  treewalk.walk(tree, bookmark, limit, budget)
+}
+
+// If the top may change during a slice, one that succeeds asked for its id once all was listed.
+pub fn top_was_checked_last(
+  tree: AnyTree,
+  bookmark: BookmarkOf<AnyTree>,
+  limit: Limit,
+  budget: Budget?,
+) -> Progress<AnyTree> {
+  claim if succeeds and tree.top is none {
+    after Answers.children(_, _) returned _ { Answers.top_id called }
+  }
+
+  treewalk.walk(tree, bookmark, limit, budget)
+}
+
+// It got the same answer every time.
+pub fn top_was_unchanged(
+  tree: AnyTree,
+  bookmark: BookmarkOf<AnyTree>,
+  limit: Limit,
+  budget: Budget?,
+) -> Progress<AnyTree> {
+  claim if succeeds and tree.top is none and not bookmark.is_finished {
+    last Answers.top_id() returned id and every Answers.top_id() returned other { other == id }
+  }
+
+  treewalk.walk(tree, bookmark, limit, budget)
+}
+
+// That answer agrees with the bookmark.
+pub fn top_was_the_bookmarks(
+  tree: AnyTree,
+  bookmark: BookmarkOf<AnyTree>,
+  limit: Limit,
+  budget: Budget?,
+) -> Progress<AnyTree> {
+  claim if succeeds and tree.top is none and not bookmark.is_finished {
+    last Answers.top_id() returned id
+      and not is_elsewhere(bookmark, id)
+      and result.bookmark.top_id == (bookmark.top_id else id)
+  }
+
+  treewalk.walk(tree, bookmark, limit, budget)
+}
+
+// Without a budget, no cost is asked for.
+pub fn costs_need_a_budget(
+  tree: AnyTree,
+  bookmark: BookmarkOf<AnyTree>,
+  limit: Limit,
+  budget: Budget?,
+) -> Progress<AnyTree> {
+  claim if budget is none { Answers.node_cost never called }
+
+  treewalk.walk(tree, bookmark, limit, budget)
+}
+
+// Returns the events and the last bookmark of a whole walk, in slices with any limits and
+// budgets. A slice that fails is tried again.
 pub fn whole_walk(tree: AnyTree) -> Progress<AnyTree> {
   // Every enter gets one leave.
   claim open_after(nothing(), result.events) == nothing()
@@ -116,7 +176,7 @@ pub fn whole_walk(tree: AnyTree) -> Progress<AnyTree> {
         and if bookmark.is_finished { is_passed(tree, place_in(bookmark)) }
     }
 
-    progress = treewalk.walk(tree, bookmark, Answers.limit()) catch _ { continue }
+    progress = treewalk.walk(tree, bookmark, Answers.limit(), Answers.budget()) catch _ { continue }
     proof slices_join(nothing(), events, progress.events)
     proof summaries_join(tree, zero(), events, progress.events)
     proof places_join(tree, top(), events, progress.events)

@@ -2,12 +2,12 @@
 
 import ./any_tree { SteadyTop, Sums }
 import ./rules { Lasting }
-import ./treewalk { Child, Ending, From, Page }
+import ./treewalk { Child, Cost, Ending, From, Page }
 
 const folder = Child<Text, Int, Int> { key: "a", id: 1, info: 0, is_branch: true }
 const file = Child<Text, Int, Int> { key: "x", id: 2, info: 5, is_branch: false }
 
-data OneFile { slice_size: Limit, cutoff: Ending? = none }
+data OneFile { slice_size: Limit, cutoff: Ending? = none, slice_budget: Budget? = none }
 
 OneFile is Answers {
   fn children(self, path: [Text], _from: From<Text>) -> Page<Text, Int, Int> {
@@ -25,7 +25,9 @@ OneFile is Answers {
   }
 
   fn top_id(self) -> Int? { panic("the tree's top is steady") }
+  fn node_cost(self, _path: [Text], _info: Int) -> Cost { panic("the tree's costs are steady") }
   fn limit(self) -> Limit { @slice_size }
+  fn budget(self) -> Budget? { @slice_budget }
 }
 
 fn promising() -> AnyTree {
@@ -48,13 +50,15 @@ fn promising() -> AnyTree {
     steady: nodes,
     broken: Set(),
     top: SteadyTop { id: 7 },
+    costs: Map.of_pairs([((inside + ["x"], 5), 5)]),
   }
 }
 
 test "a tree that makes every promise can be walked" {
   tree = promising()
-  with Answers = OneFile { slice_size: each(1..=3) } {
-    expect one_slice(tree, treewalk.start(tree, 0), 9).bookmark.is_finished
+  with Answers = OneFile { slice_size: each(1..=3), slice_budget: each(none, some(4)) } {
+    expect one_slice(tree, treewalk.start(tree, 0), 9, none).bookmark.is_finished
+    expect one_slice(tree, treewalk.start(tree, 0), 9, 4).events.size == 1
     (one, other) = two_walks(tree)
     expect one.events.size == 4 and other.bookmark.total == 5
   }
@@ -74,7 +78,7 @@ test "a tree that makes every promise can cut off the branch above its lasting n
   }
 
   with Answers = OneFile { slice_size: each(1..=2), cutoff } {
-    expect one_slice(tree, treewalk.start(tree, 0), 9).bookmark.is_finished
+    expect one_slice(tree, treewalk.start(tree, 0), 9, none).bookmark.is_finished
     (one, other) = two_walks(tree)
     expect one.events.size == 2 and other.events[1] is :leave(node) and node.ending == cutoff
   }

@@ -8,9 +8,9 @@ pub module
 import bytes { Bytes }
 import json { Json }
 import ./rules {
-  Lasting, has_allowed_cutoffs, is_below, is_current, is_elsewhere, is_founded, is_good_page,
-  is_in_order, is_passed, is_true_of, is_true_page, is_wanted, new_paths, open_after, open_in,
-  place_after, place_in, summaries_after, summaries_in, visits_left,
+  Lasting, charged, has_allowed_cutoffs, is_below, is_blocked, is_current, is_elsewhere, is_founded,
+  is_good_page, is_in_order, is_passed, is_true_of, is_true_page, is_wanted, keeps_budget,
+  new_paths, open_after, open_in, place_after, place_in, summaries_after, summaries_in, visits_left,
 }
 import ./siblings { check_top }
 import ./walker
@@ -69,7 +69,11 @@ pub trait Tree {
 
   // Returns what a slice that has a budget is charged for entering a node. It's called before the
   // node is entered, and the slice may then stop short of it.
-  node_cost(self, _path: [Self.Key], _info: Self.Info) -> Cost fails Self.Failure { 0 }
+  node_cost(self, path: [Self.Key], info: Self.Info) -> Cost fails Self.Failure {
+    claim if succeeds and @has_steady_costs() { result == @steady_cost(path, info) }
+
+    0
+  }
 
   // The rest is only for proofs, and you can leave it out. Each is a promise that a tree may make.
 
@@ -101,6 +105,10 @@ pub trait Tree {
   // Whether `top_id` gives what the next member does, throughout a slice.
   spec has_steady_top(self) -> Bool { false }
   spec steady_top_id(self) -> Self.Id? { none }
+
+  // Whether `node_cost` gives what the next member does, throughout a slice.
+  spec has_steady_costs(self) -> Bool { false }
+  spec steady_cost(self, _path: [Self.Key], _info: Self.Info) -> Cost { 0 }
 
   // Whether `summarize` and `merge` always give what the next two members do.
   spec has_pure_summaries(self) -> Bool { false }
@@ -268,6 +276,25 @@ pub fn walk<T: Tree>(
   claim if succeeds {
     entered = new_paths(result.events).size
     entered == limit or (entered < limit and (result.bookmark.is_finished or budget is not none))
+  }
+
+  // No budget holds a walk up. A slice enters a new node, gets out of a branch or finishes.
+  claim if succeeds {
+    new_paths(result.events).size > 0
+      or result.bookmark.levels.size < bookmark.levels.size
+      or result.bookmark.is_finished
+  }
+
+  // Once a slice has moved, each new node that it enters fits its budget.
+  claim if succeeds and budget is some(most) and tree.has_steady_costs() {
+    keeps_budget(tree, result.events, most)
+  }
+
+  // It stops for its budget only where the very next event would enter a node that doesn't fit.
+  claim if succeeds and budget is some(most) and tree.has_steady_costs() and tree.is_steady() {
+    new_paths(result.events).size == limit
+      or result.bookmark.is_finished
+      or is_blocked(tree, place_in(result.bookmark), most - charged(tree, result.events))
   }
 
   // Only a path that's ahead is entered, and then it's behind for good.

@@ -3,10 +3,11 @@
 part proofs/walker
 
 import ./rules {
-  Lasting, Place, Visit, ending_of_missing, entered_paths, is_allowed_ending, is_below,
-  is_below_cutoff, is_beyond, is_branch_at, is_current, is_cutoff, is_ending_for, is_founded,
-  is_next, is_passed, is_true_of, keeps_top, may_mark, new_paths, node_at, open_after, open_id,
-  open_in, place_after, place_in, summaries_after, summaries_in, visits_left,
+  Lasting, Place, Visit, charged, ending_of_missing, entered_paths, has_move, is_allowed_ending,
+  is_below, is_below_cutoff, is_beyond, is_blocked, is_branch_at, is_current, is_cutoff,
+  is_ending_for, is_founded, is_next, is_passed, is_true_of, keeps_budget, keeps_top, may_mark,
+  new_paths, node_at, open_after, open_id, open_in, place_after, place_in, summaries_after,
+  summaries_in, visits_left,
 }
 import ./siblings { Siblings }
 import ./treewalk {
@@ -29,6 +30,22 @@ pub fn run<T: Tree>(
   claim if succeeds {
     entered = new_paths(result.events).size
     entered == limit or (entered < limit and (result.bookmark.is_finished or budget is not none))
+  }
+
+  claim if succeeds {
+    new_paths(result.events).size > 0
+      or result.bookmark.levels.size < bookmark.levels.size
+      or result.bookmark.is_finished
+  }
+
+  claim if succeeds and budget is some(most) and tree.has_steady_costs() {
+    keeps_budget(tree, result.events, most)
+  }
+
+  claim if succeeds and budget is some(most) and tree.has_steady_costs() and tree.is_steady() {
+    new_paths(result.events).size == limit
+      or result.bookmark.is_finished
+      or is_blocked(tree, place_in(result.bookmark), most - charged(tree, result.events))
   }
 
   claim if succeeds {
@@ -76,6 +93,7 @@ pub fn run<T: Tree>(
     top_id,
     budget_left: budget,
     origin: proof_only(bookmark),
+    budget: proof_only(budget),
   }
 
   walker.check_path(tree)
@@ -94,6 +112,14 @@ pub fn run<T: Tree>(
 
     // The events, the summaries and the frames all agree with the tree.
     invariant walker.is_faithful(tree)
+
+    // Every enter has been charged, and a move that entered nothing got out of a branch.
+    invariant walker.budget == budget and walker.is_paid_up(tree, 0)
+    invariant if entered == 0 {
+      walker.path.size + (if has_move(walker.events) { 1 } else { 0 }) <= bookmark.levels.size
+        or walker.bookmark.is_finished
+    }
+
     decreases (limit - entered, walker.path.size, if walker.bookmark.is_finished { 0 } else { 1 })
 
     walker.switch_to_replacements(tree)
@@ -119,8 +145,9 @@ type Walker<T: Tree> {
   top_id: T.Id?,
   // What's left of the slice's budget, if it has one. It's negative once a node hasn't fitted.
   budget_left: Int?,
-  // The bookmark that the slice began with.
+  // The bookmark and the budget that the slice began with.
   origin: ProofOnly<BookmarkOf<T>>,
+  budget: ProofOnly<Budget?>,
 }
 
 type Step = entered | left | stopped
@@ -145,6 +172,11 @@ fn Walker.check_path(edit self, tree: T) {
   }
 
   claim if succeeds { @is_faithful(tree) }
+  claim if succeeds and (old self).is_paid_up(tree, 0) { @is_paid_up(tree, 0) }
+  claim if succeeds {
+    @path.size + (if has_move(@events) { 1 } else { 0 }) <= old @path.size
+  }
+
   claim if tree.is_orderly() { never fails OutOfOrder { .. } | EmptyPage { .. } }
   claim if keeps_top(tree, @top_id) { never fails WrongTop {} }
   claim if not tree.may_cut_off([], :unreadable) { never fails UnreadableTop {} }
@@ -184,6 +216,8 @@ fn Walker.check_path(edit self, tree: T) {
 
     invariant every path: List<T.Key> { @visits(path) <= (old self).visits(path) }
     invariant identical(@origin, old @origin)
+    invariant if (old self).is_paid_up(tree, 0) { @is_paid_up(tree, 0) }
+    invariant @path.size + (if has_move(@events) { 1 } else { 0 }) <= old @path.size
 
     proof if tree.is_steady() { nothing_is_below_a_gap(tree, @path, @frames.size) }
     @leave(tree, ending)
@@ -210,6 +244,9 @@ fn Walker.switch_to_replacements(edit self, tree: T) {
     @is_faithful(tree) and @frames[@path.size].replacement is none
   }
 
+  claim if succeeds and (old self).is_paid_up(tree, 0) { @is_paid_up(tree, 0) }
+  claim if succeeds { has_move(@events) == has_move(old @events) }
+
   if @frames[@path.size].replacement is none { return }
 
   after = @bookmark.after
@@ -223,6 +260,8 @@ fn Walker.switch_to_replacements(edit self, tree: T) {
     invariant entered_paths(@events) == entered_paths(old @events)
     invariant if @watched(tree) is some(lasting) { lasting.is_known(@bookmark) }
     invariant has_same_cutoffs(@events, old @events)
+    invariant if (old self).is_paid_up(tree, 0) { @is_paid_up(tree, 0) }
+    invariant has_move(@events) == has_move(old @events)
 
     @leave(tree, :replaced)
   }
@@ -248,6 +287,8 @@ fn Walker.switch_to_replacements(edit self, tree: T) {
     }
 
     invariant has_same_cutoffs(@events, old @events)
+    invariant if (old self).is_paid_up(tree, 0) { @is_paid_up(tree, 0) }
+    invariant has_move(@events) == has_move(old @events)
     invariant every depth, frame in @frames {
       identical(frame.children, (old @frames)[depth].children)
         and (frame.replacement is none or (old @frames)[depth].replacement is not none)
@@ -281,10 +322,28 @@ fn Walker.step(edit self, tree: T) -> Step {
     every path: List<T.Key> { @visits(path) <= (old self).visits(path) }
   }
 
+  // A step that stops has used up its child, so only its events and bookmark can be relied on.
+  claim if succeeds and result is :stopped {
+    identical(@events, old @events)
+      and identical(@bookmark, old @bookmark)
+      and has_move(@events)
+      and old @budget_left is not none
+  }
+
+  claim if succeeds and result is not :stopped and (old self).is_paid_up(tree, 0) {
+    @is_paid_up(tree, 0)
+  }
+
+  claim if succeeds and result is :stopped and (old self).is_paid_up(tree, 0) {
+    if @budget is some(most) and tree.has_steady_costs() and tree.is_steady() {
+      is_blocked(tree, place_in(@bookmark), most - charged(tree, @events))
+    }
+  }
+
   proved require @follows(tree)
-  claim if succeeds { @follows(tree) }
+  claim if succeeds and result is not :stopped { @follows(tree) }
   proved require @is_faithful(tree) and @frames[@path.size].replacement is none
-  claim if succeeds { @is_faithful(tree) }
+  claim if succeeds and result is not :stopped { @is_faithful(tree) }
   claim if succeeds and result is not :left and tree.is_steady() { is_current(tree, @bookmark) }
   claim if tree.is_orderly() { never fails OutOfOrder { .. } | EmptyPage { .. } }
   claim if keeps_top(tree, @top_id) { never fails WrongTop {} }
@@ -318,6 +377,18 @@ fn Walker.step(edit self, tree: T) -> Step {
 
 // Takes the cost of a child of the innermost branch from the budget. Returns whether it fitted.
 fn Walker.charge(edit self, tree: T, child: ChildOf<T>) -> Bool {
+  claim if succeeds {
+    identical(self, Walker { ..old self, budget_left: @budget_left })
+  }
+
+  claim if succeeds {
+    result == @is_within_budget() and (@budget_left is none) == (old @budget_left is none)
+  }
+
+  claim if succeeds and (old self).is_paid_up(tree, 0) {
+    @is_paid_up(tree, tree.steady_cost(@path + [child.key], child.info))
+  }
+
   left = @budget_left else return true
   if left < 0 { return false }
 
@@ -331,6 +402,8 @@ fn Walker.charge(edit self, tree: T, child: ChildOf<T>) -> Bool {
 // Whether the slice has done more than swap branches for their replacements. Until it has, stopping
 // would leave the next slice in the same place.
 fn Walker.has_moved(self) -> Bool {
+  claim result == has_move(@events)
+
   @events.any(event => match event {
     :enter(node) => not node.is_replacement
     :leave(node) => node.ending is not :replaced
@@ -376,6 +449,10 @@ fn Walker.enter(edit self, tree: T, child: ChildOf<T>, is_replacement: Bool) {
   }
 
   claim if succeeds { @bookmark.levels.last()?.is_replacement == is_replacement }
+  claim if succeeds and is_replacement { has_move(@events) == has_move(old @events) }
+  claim if succeeds and (old self).is_paid_up(tree, tree.steady_cost(@path, child.info)) {
+    if is_replacement or not has_move(old @events) or @is_within_budget() { @is_paid_up(tree, 0) }
+  }
 
   @path.push(child.key)
   summary = tree.summarize(@path, child.info)
@@ -422,6 +499,9 @@ fn Walker.leave(edit self, tree: T, ending: Ending) {
       and is_passed(tree, place_in(old @bookmark)) {
     @has_skipped_nothing(tree)
   }
+
+  claim if ending is :replaced { has_move(@events) == has_move(old @events) }
+  claim if (old self).is_paid_up(tree, 0) { @is_paid_up(tree, 0) }
 
   level = @bookmark.levels.pop() else panic("only an open node is left")
   if edit @bookmark.levels.last() is some(parent) {

@@ -151,6 +151,21 @@ spec fn Walker.is_faithful(self, tree: T) -> Bool {
     and @has_skipped_nothing(tree)
 }
 
+// The events so far keep to the budget, and what's left of it is what they and `prepaid` leave.
+spec fn Walker.is_paid_up(self, tree: T, prepaid: Int) -> Bool {
+  budget = @budget else return @budget_left is none
+  left = @budget_left else return false
+  if not tree.has_steady_costs() { return true }
+
+  room = budget - charged(tree, @events) - prepaid
+  keeps_budget(tree, @events, budget) and if left < 0 { room < 0 } else { room == left }
+}
+
+// Whether every node that has been charged has fitted.
+spec fn Walker.is_within_budget(self) -> Bool {
+  if @budget_left is some(left) { left >= 0 } else { true }
+}
+
 proof fn nothing_is_below_a_gap<T: Tree>(tree: T, path: [T.Key], depth: Int) {
   require 0 < depth <= path.size, node_at(tree, path[..depth]) is none
   claim node_at(tree, path) is none and not is_branch_at(tree, path)
