@@ -5,6 +5,7 @@ set -eu
 . test/user_program.sh
 
 for has_top_id in no yes; do
+  has_budget=$has_top_id
   releases 'Int = 0' '() = ()' 'Int = 0' 'Int = 0'
   releases 'Int = 0' 'Int = 0' '() = ()' 'Int = 0'
   releases 'Int = 0' 'Int = 0' 'Int = 0' '() = ()'

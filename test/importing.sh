@@ -6,6 +6,9 @@ set -eu
 # A tree may have no ids, no info and nothing to sum up.
 releases 'Text = "a"' '() = ()' '() = ()' '() = ()'
 
+# It may still have costs.
+(has_budget=yes; releases 'Text = "a"' '() = ()' '() = ()' '() = ()')
+
 refuses() {
   part=$1
   shift
