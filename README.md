@@ -75,6 +75,32 @@ demo/main.stet does the same for a real folder. Run it until it prints "done":
     stet build demo/main.stet -o tmp/scan
     tmp/scan tests tmp/bookmark.json -n 5
 
+## Slices of about equal work
+
+The limit only counts nodes, and 1,000 files may be a megabyte or a terabyte. To even that out, give
+each node a cost in your `Tree`, from its path and its info. Without this method, all are zero:
+
+    fn node_cost(self, _path: [Text], size: Int) -> treewalk.Cost { size }
+
+Then give a slice a budget of at least 1, in the same unit, beside its limit:
+
+    progress = treewalk.walk(tree, bookmark, 1000, budget: 50_000_000)
+
+Each node that the slice enters is charged, whether it's a leaf, a branch or a skipped branch.
+Leaving is free. The slice stops just before the first node that would take it over its budget, or
+at its limit if that comes first. If it uses up its budget exactly, it goes on through nodes that
+cost nothing. Nothing is carried over to the next slice. Without a budget, no cost is asked for.
+
+**A slice can go over its budget** in two ways:
+
+- If it hasn't yet moved the walk forward, it enters its next node whatever that costs. So a file
+  that's larger than the whole budget gets a slice to itself, and the walk never stalls.
+- A replacement is charged, but is entered even if it doesn't fit, since a bookmark can't hold a
+  place just before one. That doesn't count as moving forward, so the next node may be entered too.
+
+The demo takes `--bytes N` as the budget for that run. A file costs its size, and anything else
+costs nothing.
+
 ## When the tree changes
 
 The walk is depth first, in key order, and never goes back.
@@ -109,7 +135,7 @@ nothing is given up. If the top answers unreadable, the slice fails with `Unread
 
 If only a branch's later children can't be read, list those before them with `has_more`, and answer
 unreadable when only the others are wanted. If the place where it breaks off depends on where a page
-began, the events depend on where slices end.
+began, the tree counts as changing, and the events depend on where slices end.
 
 **To tell that a total is incomplete,** count these endings in your summary. The branches above
 still end as usual, and a bookmark doesn't record them, so nothing else will say so afterward:
@@ -180,10 +206,10 @@ The walk can't notice:
 
 ## What's proved
 
-The proofs are for text keys, with integers for ids, info and summaries, and for slices and pages of
-any size. proved.stet and the claims on `walk` state them, in the terms of rules.stet, about the
-tree in any_tree.stet. `stet prove` calls some claims "empty" for the trees of the demo and the
-benchmark, which make none of the promises that those claims need.
+The proofs are for text keys, with integers for ids, info and summaries, and for any limits, budgets
+and sizes of page. proved.stet and the claims on `walk` state them, in the terms of rules.stet,
+about the tree in any_tree.stet. `stet prove` calls some claims "empty" for the trees of the demo
+and the benchmark, which make none of the promises that those claims need.
 
 **However the tree changes, even during a slice:**
 
@@ -207,12 +233,18 @@ benchmark, which make none of the promises that those claims need.
 - If every page of children is in order, and either has a child that was asked for or is the last, a
   slice fails only when your tree does, or with `WrongTop` or `UnreadableTop`.
 - A bookmark that has an id for the top keeps it.
-- If a slice of an unfinished walk succeeds, `top_id` was called after its last page, and its first
-  and last answers were the same. If that's an id, it's the bookmark's, or the bookmark had none and
-  takes it.
-- A slice that succeeds enters exactly its limit of nodes, not counting replacements, or enters
-  fewer and finishes the walk. A slice always ends, and doesn't panic, if your tree's methods do
-  likewise. A finished bookmark gives no events, and stays as it is.
+- If a slice of an unfinished walk succeeds, `top_id` was called after its last page, and all its
+  answers were the same. If that's an id, it's the bookmark's, or the bookmark had none and takes
+  it.
+- A slice that succeeds enters at most its limit of nodes, not counting replacements. Without a
+  budget, it enters fewer only if it finishes the walk, and it asks for no cost.
+- Whatever its budget, a slice that succeeds enters a node that isn't a replacement, ends with fewer
+  branches open, or finishes the walk.
+- Once a slice has an event other than a `replaced` leave or a replacement's enter, each further
+  node that it enters fits its budget, unless it's a replacement. This needs `node_cost` to give the
+  same result for the same arguments throughout the slice.
+- A slice always ends, and doesn't panic, if your tree's methods do likewise. A finished bookmark
+  gives no events, and stays as it is.
 
 **If `top_id` gives one answer throughout a slice** of an unfinished walk, the slice fails with
 `WrongTop` exactly when that answer and the bookmark both have an id, and they differ.
@@ -231,6 +263,8 @@ wherever its pages begin:
 - When a slice ends, the tree has an unmarked branch at every path that's open, and the innermost
   has the id in the bookmark. So no leaf, and no marked or vanished branch, stays open. A replaced
   one further out may.
+- If `node_cost` is as above, a slice stops short of its limit and of the walk's end only where the
+  innermost open branch, or the top, has a next child, and that one doesn't fit its budget.
 
 **If the tree doesn't change at all,** and `summarize` and `merge` are as above, any two walks that
 finish have the same events and the same total, wherever their slices ended.
@@ -244,6 +278,7 @@ build.
   passed on as it was.
 - That a change of top during a slice is reported as `WrongTop`, and is noticed after each page,
   even one that says unreadable. That an unreadable top is otherwise reported as `UnreadableTop`.
+- That a walk without a budget has the events and bookmarks that it had before there were budgets.
 - That a marked branch is never asked for its children.
 - That a walk whose top went and came back has the events and total of one whose top never went, and
   that `forget_top_id` lets it carry on in a new top.
@@ -253,7 +288,7 @@ build.
   tree changes during a slice.
 - That a later build reads what this one saved. tests/layouts.tests pins bookmarks and events in
   both formats, and `stet check` compares the bookmark's type with its record in saved/.
-- How often each of the tree's methods is called, and the demo.
+- How often each of the tree's methods is called, apart from the above, and the demo.
 - Other types of key, id, info and summary. Your program's release proves part of the walker again
   for its own types, and slow/types.sh tries that with a range of them.
 
