@@ -196,11 +196,11 @@ The walk can't notice:
   can.
 - **A walk ends only if it catches up with the tree.** It goes on while nodes are added or renamed
   ahead of it as fast as it enters them. It doesn't look for cycles, so list a link as a leaf.
-- **Each event has its own copy of its path, and the limit counts only enters.** One slice may
-  leave every open branch, so its memory grows with (limit + depth) × depth. With integer keys and a
-  limit of 1, that's about 100 MB at a depth of 5,000, and 1.5 GB at 20,000. If others choose the
-  depth, mark a branch that's too deep as skipped. bench/main.stet walks 11 million nodes, seven
-  levels deep, in about half a second.
+- **Each event has its own copy of its path, and the limit counts only enters.** One slice may leave
+  every open branch, so its memory grows with (limit + depth) × depth. With integer keys and a limit
+  of 1, that's about 100 MB at a depth of 5,000, and 1.5 GB at 20,000. If others choose the depth,
+  mark a branch that's too deep as skipped. bench/main.stet walks 11 million nodes, seven levels
+  deep, in about half a second.
 - **A program that says `must not panic` can't be released with this package.** Use
   `must only panic explicitly`, and put `claim never panics` on the function that calls `walk`.
 
