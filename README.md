@@ -207,11 +207,14 @@ The walk can't notice:
 ## What's proved
 
 The proofs are for text keys, with integers for ids, info and summaries, and for any limits, budgets
-and sizes of page. proved.stet and the claims on `walk` state them, in the terms of rules.stet,
-about the tree in any_tree.stet. `stet prove` calls some claims "empty" for the trees of the demo
-and the benchmark, which make none of the promises that those claims need.
+and sizes of page. The rules about summaries need `summarize` and `merge` always to give the same
+result for the same arguments. Those about what fits a budget need that of `node_cost`, within a
+slice. A node *fits* if its cost and those of all the slice's earlier enters, replacements included,
+add up to no more than the budget.
 
-**However the tree changes, even during a slice:**
+### However the tree changes, even during a slice
+
+Nodes:
 
 - In a walk that finishes, a node that keeps its path and its id throughout is entered exactly once,
   even if branches above it are replaced. Or else it's never entered, and a path above it is left as
@@ -219,58 +222,80 @@ and the benchmark, which make none of the promises that those claims need.
   except by answering unreadable.
 - A node is left as `unreadable` or `skipped` only if the tree said just that in the same slice, of
   the branch at its path or one above it.
-- No slice succeeds in which the top answered unreadable, and no other fails with `UnreadableTop`.
-- No path is entered twice, except by a replacement.
+- No path is entered twice, except by a replacement. A replacement is entered only at a path that
+  the bookmark had open with another id.
 - A node is entered only if a page that was in order listed it, and its event has the id, info and
   `is_branch` that were listed.
-- A replacement is entered only at a path that the bookmark had open with another id.
 - Every enter gets one leave, with the same path and id, innermost first. A replacement is never
   left as `finished`, and nothing else is left as a `remainder`.
+
+Bookmarks and summaries:
+
 - The bookmark has exactly one level for each node that has been entered and not left.
 - A leave's summary is its node's own, merged in order with each child's and that child's ending.
-  The total is made in the same way, and the bookmark carries all that's been merged so far. This
-  needs `summarize` and `merge` to give the same result whenever they get the same arguments.
+  The total is made in the same way, and the bookmark carries all that's been merged so far.
+- A bookmark or a list of events reads back as it was saved, in JSON and in bytes, in the same
+  build.
+- A finished bookmark gives no events, and stays as it is.
+
+Limits and budgets, in a slice that succeeds:
+
+- It enters at most its limit of nodes, not counting replacements.
+- Without a budget, it enters fewer only if it finishes the walk, and it asks for no cost.
+- It moves the walk forward, whatever its budget. That is, it enters a node that isn't a
+  replacement, ends with fewer branches open, or finishes the walk.
+- Every node that it enters fits, with two exceptions: a replacement, and a node before which the
+  slice has done nothing, or has only swapped branches for their replacements. There's no bound on
+  how far those go over the budget.
+
+The top, in a slice of an unfinished walk:
+
+- A bookmark that has an id for the top keeps it.
+- If the slice succeeds, `top_id` gave the same answer every time, and was asked after the last
+  page. If that answer is an id, it's the bookmark's, or the bookmark had none and takes it.
+- If `top_id` gives one answer throughout, the slice fails with `WrongTop` exactly when that answer
+  and the bookmark both have an id, and they differ.
+- The slice fails if the top answers unreadable. It fails with `UnreadableTop` only then.
+
+Failures:
+
 - If every page of children is in order, and either has a child that was asked for or is the last, a
   slice fails only when your tree does, or with `WrongTop` or `UnreadableTop`.
-- A bookmark that has an id for the top keeps it.
-- If a slice of an unfinished walk succeeds, `top_id` was called after its last page, and all its
-  answers were the same. If that's an id, it's the bookmark's, or the bookmark had none and takes
-  it.
-- A slice that succeeds enters at most its limit of nodes, not counting replacements. Without a
-  budget, it enters fewer only if it finishes the walk, and it asks for no cost.
-- Whatever its budget, a slice that succeeds enters a node that isn't a replacement, ends with fewer
-  branches open, or finishes the walk.
-- Once a slice has an event other than a `replaced` leave or a replacement's enter, each further
-  node that it enters fits its budget, unless it's a replacement. This needs `node_cost` to give the
-  same result for the same arguments throughout the slice.
-- A slice always ends, and doesn't panic, if your tree's methods do likewise. A finished bookmark
-  gives no events, and stays as it is.
+- A slice always ends, and doesn't panic, if your tree's methods do likewise.
 
-**If `top_id` gives one answer throughout a slice** of an unfinished walk, the slice fails with
-`WrongTop` exactly when that answer and the bookmark both have an id, and they differ.
+### If the tree changes only between slices
 
-**If the tree changes only between slices,** and an unreadable branch breaks off at the same child
-wherever its pages begin:
+These rules also need an unreadable branch to break off at the same child wherever its pages begin.
+A path is *hidden* if it's below a marked branch, or past the place where an unreadable one breaks
+off.
 
-- A node that's hidden by a marked or unreadable branch above it is left with the ending of the
-  outermost such branch. Any other is left as `vanished` exactly when nothing has its path during
-  that slice, and as `replaced` exactly when a node with another id has it. If it's still there,
-  it's `skipped` exactly when it's a marked branch, and `unreadable` exactly when it's an unmarked
-  one that breaks off.
-- A slice enters the nodes that are ahead of the bookmark and aren't hidden in order, including any
-  that were added, and misses none. It enters no hidden one, and doesn't finish the walk while
-  another is left.
-- When a slice ends, the tree has an unmarked branch at every path that's open, and the innermost
-  has the id in the bookmark. So no leaf, and no marked or vanished branch, stays open. A replaced
-  one further out may.
-- If `node_cost` is as above, a slice stops short of its limit and of the walk's end only where the
-  innermost open branch, or the top, has a next child, and that one doesn't fit its budget.
+- A slice enters the nodes that are ahead of the bookmark in order, including any that were added.
+  It passes over only the hidden ones, and doesn't finish the walk while any other is left.
+- When a node is left, its ending is the first of these that's true of its path in that slice:
 
-**If the tree doesn't change at all,** and `summarize` and `merge` are as above, any two walks that
-finish have the same events and the same total, wherever their slices ended.
+  | At its path | Ending |
+  |-|-|
+  | The path is hidden | `skipped` or `unreadable`, as for the outermost branch that hides it |
+  | There's nothing | `vanished` |
+  | There's a node with another id | `replaced` |
+  | There's a marked branch | `skipped` |
+  | There's a branch that breaks off | `unreadable` |
+  | Anything else | `finished`, or `remainder` for a replacement |
 
-**A bookmark or a list of events** reads back as it was saved, in JSON and in bytes, in the same
-build.
+- When a slice ends, no leaf, and no marked or vanished branch, is open. The innermost open branch
+  hasn't been replaced, though one further out may have been.
+- A slice stops for its budget only when its very next event would enter a node that doesn't fit. If
+  the tree or its costs change during the slice, that's neither proved nor tested.
+
+### If the tree doesn't change at all
+
+Any two walks that finish have the same events and the same total, wherever their slices ended.
+
+### Where the proofs are
+
+proved.stet and the claims on `walk` state these rules, in the terms of rules.stet, about the tree
+in any_tree.stet. `stet prove` calls some claims "empty" for the trees of the demo and the
+benchmark, which make none of the promises that those claims need.
 
 ## What's only tested
 
@@ -279,6 +304,7 @@ build.
 - That a change of top during a slice is reported as `WrongTop`, and is noticed after each page,
   even one that says unreadable. That an unreadable top is otherwise reported as `UnreadableTop`.
 - That a walk without a budget has the events and bookmarks that it had before there were budgets.
+- That every node is free in a tree that has no `node_cost`.
 - That a marked branch is never asked for its children.
 - That a walk whose top went and came back has the events and total of one whose top never went, and
   that `forget_top_id` lets it carry on in a new top.
