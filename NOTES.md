@@ -1,12 +1,7 @@
 # Notes
 
 ## Open questions
-- What should a slice do at a node that costs more than its whole budget? Stopping before it, as the
-  ticket says, would stop every later slice there too, against rule 5. For now a slice that hasn't
-  yet moved the walk forward enters its next node whatever that costs, and then enters no other.
-- What should a slice do at a replacement that doesn't fit? A bookmark can't hold a place between a
-  replaced branch's leave and its replacement's enter, so stopping there would miss nodes, against
-  rule 1. For now a replacement is charged, but is entered even if it doesn't fit.
+None.
 
 ## Rules that must always hold
 1. Nothing is missed silently. In a finished walk, a node that kept its path throughout was entered
