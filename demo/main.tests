@@ -161,3 +161,68 @@ test "a budget of no bytes is refused, as a limit of none is" with scenarios {
     scenarios.main_host().run_function(() => { expect not io.exists("bookmark.json") })
   })
 }
+
+fn make_files(names: Str) {
+  for name in names.words() { scenarios.write_file("top/{name}", "0123456789") }
+}
+
+// Makes a copy of a folder, whose files are hard links.
+fn link_copy(from: Path, to: Path) {
+  io.make_folders(to)
+  for entry in io.list(from) {
+    if entry.stat.kind is :folder {
+      link_copy("{from}/{entry.name}", "{to}/{entry.name}")
+    } else {
+      file_details.make_hard_link("{from}/{entry.name}", "{to}/{entry.name}")
+    }
+  }
+}
+
+// Puts a copy in a folder's place, in one step, and removes the old one. Every file keeps its path.
+fn exchange(folder: Path) {
+  link_copy(folder, "spare")
+  expect io.swap(folder, "spare")
+  io.remove_tree("spare")
+}
+
+test "the last line counts the folders that vanished or were replaced" with scenarios {
+  scenarios.run(main, autostart: false, () => {
+    make_files("m/1 m/2")
+    _ = scan("-n 2")
+    expected = scenarios.main_host().run_function(() => match each(0..3) {
+      0 => {
+        io.rename("top/m", "top/z")
+        "done: 3 files, 30 bytes; 1 vanished, 0 replaced"
+      }
+      1 => {
+        exchange("top/m")
+        "done: 2 files, 20 bytes; 0 vanished, 1 replaced"
+      }
+      else => "done: 2 files, 20 bytes"
+    })
+
+    expect scan("").last() == expected
+    expect scan("") == [expected]
+  })
+}
+
+test "those counts come last, and include a folder that was open inside another" with scenarios {
+  scenarios.run(main, autostart: false, () => {
+    make_files("m/d/1 m/d/2 s/1")
+    _ = scan("-n 3")
+    scenarios.main_host().run_function(() => io.remove_tree("top/m"))
+    expect scan("--skip s").last()
+      == "done: 1 file, 10 bytes; 0 unreadable, 1 skipped; 2 vanished, 0 replaced"
+  })
+}
+
+test "a bookmark from before those counts carries on, counting from zero" with scenarios {
+  scenarios.run(main, autostart: false, () => {
+    make_files("z")
+    usage = `{"files":1,"bytes":10,"unreadable":0,"skipped":0}`
+    level = `{"key":"m","id":7,"summary":` + usage + `,"is_replacement":false}`
+    saved = `{"levels":[` + level + `],"after":"1","total":` + usage + `,"is_finished":false}`
+    scenarios.write_file("bookmark.json", saved)
+    expect scan("").last() == "done: 3 files, 30 bytes; 1 vanished, 0 replaced"
+  })
+}
