@@ -226,3 +226,45 @@ test "a bookmark from before those counts carries on, counting from zero" with s
     expect scan("").last() == "done: 3 files, 30 bytes; 1 vanished, 0 replaced"
   })
 }
+
+type Name = a | m | z
+type Change = rename(Name, Name) | remove(Name) | exchange(Name) | lock(Name) | skip(Name)
+type Changes = List<Change> where it.size <= 6
+
+fn Change.apply(self) {
+  match self {
+    :rename(from, to) => if is_open_folder(from) and not io.exists("top/{to.name}") {
+      io.rename("top/{from.name}", "top/{to.name}")
+    }
+    :remove(folder) => if is_open_folder(folder) { io.remove_tree("top/{folder.name}") }
+    :exchange(folder) => if is_open_folder(folder) { exchange("top/{folder.name}") }
+    :lock(folder) => if is_open_folder(folder) { file_details.chmod("top/{folder.name}", 0o000) }
+    :skip(_) => {}
+  }
+}
+
+fn is_open_folder(folder: Name) -> Bool {
+  file_details.metadata("top/{folder.name}", follow: false) is some(found) and found.mode != 0
+}
+
+test "the last line counts every leave that had a partial summary" (changes: Changes)
+    with scenarios {
+  scenarios.run(main, autostart: false, () => {
+    make_files("a/d/1 a/d/2 a/e m/1 m/d/1 m/d/2")
+    var lines = scan("-n 2")
+    for change in changes {
+      scenarios.main_host().run_function(() => change.apply())
+      lines += scan(if change is :skip(folder) { "-n 2 --skip {folder.name}" } else { "-n 2" })
+    }
+
+    lines += scan("")
+    words = lines[lines.size - 1].words().map(word => word.trim_chars(ascii_set(",;")))
+    for ending in Ending.all {
+      // Each remainder follows a `replaced` leave, which is counted.
+      if ending is :finished | :remainder { continue }
+
+      said = if words.find(ending.name) is some(at) { words[at - 1] } else { "0" }
+      expect said.to_int() == lines.count(line => line.contains("({ending.name})"))
+    }
+  })
+}
