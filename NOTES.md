@@ -54,7 +54,7 @@ None.
 - A slice that stops for its budget has already listed the next node, so it can fail on that page.
 - Walking from a finished bookmark gives no events, and doesn't ask the tree anything.
 - The cases of `Ending` keep their order, so `Int(ending)` is safe to save.
-- The demo counts every leave with a new ending, so a folder that was open inside an unreadable or
-  skipped one counts too.
+- The demo's last line counts leaves, so a folder that was open inside an unreadable, skipped or
+  vanished one counts too. A count that an older bookmark lacks starts from zero.
 - To the demo, a folder is also unreadable if it can be listed, but looking up one of its entries is
   denied. A top to which access is denied fails the run with the system's error.

@@ -113,7 +113,11 @@ The walk is depth first, in key order, and never goes back.
 | An open branch's path has another id | Leaves it as `replaced`, enters the new node with `is_replacement`, and carries on from the same place in it. That one ends as `remainder`. |
 | An open branch becomes unreadable, or is marked as skipped | Leaves it and all that are open inside it as `unreadable` or `skipped`, with their partial summaries. The outermost such branch decides. If that one also has another id, it's left as `replaced`, and its replacement gets the new ending. |
 
-Every summary goes to `merge` with its ending, so you decide whether a partial one counts.
+Every summary goes to `merge` with its ending, so you decide whether a partial one counts. The demo
+counts them all. If it left any folder as `vanished` or `replaced`, it still exits with 0, and its
+last line ends with both counts:
+
+    done: 3 files, 30 bytes; 1 vanished, 0 replaced
 
 ## Branches that can't be read, or aren't wanted
 

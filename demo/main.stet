@@ -28,6 +28,8 @@ data Usage is Json {
   // How many folders further down were left with each of these endings.
   unreadable: Int = 0,
   skipped: Int = 0,
+  vanished: Int = 0,
+  replaced: Int = 0,
 }
 
 data Folders { top: Path, skipped_names: Set<Text> = Set() }
@@ -75,6 +77,8 @@ Folders is Tree {
     parent.bytes += child.bytes
     parent.unreadable += child.unreadable + if ending is :unreadable { 1 } else { 0 }
     parent.skipped += child.skipped + if ending is :skipped { 1 } else { 0 }
+    parent.vanished += child.vanished + if ending is :vanished { 1 } else { 0 }
+    parent.replaced += child.replaced + if ending is :replaced { 1 } else { 0 }
   }
 }
 
@@ -94,8 +98,16 @@ fn line_for(event: EventOf<Folders>) -> Text {
 }
 
 fn last_line(total: Usage) -> Text {
-  if total.unreadable == 0 and total.skipped == 0 { return "done: {describe(total)}" }
-  "done: {describe(total)}; {total.unreadable} unreadable, {total.skipped} skipped"
+  var line = "done: {describe(total)}"
+  if total.unreadable > 0 or total.skipped > 0 {
+    line += "; {total.unreadable} unreadable, {total.skipped} skipped"
+  }
+
+  if total.vanished > 0 or total.replaced > 0 {
+    line += "; {total.vanished} vanished, {total.replaced} replaced"
+  }
+
+  line
 }
 
 fn load_bookmark(tree: Folders, file: Path) -> BookmarkOf<Folders> {

@@ -49,7 +49,7 @@ enter music
 enter music/two
 leave music/two (finished): 1 file, 5 bytes
 leave music (remainder): 1 file, 5 bytes
-done: 4 files, 13 bytes
+done: 4 files, 13 bytes; 1 vanished, 1 replaced
 END
 
 # On a real disk, folders and links have sizes too. Only files are charged.

@@ -53,11 +53,11 @@ leave b/1 (finished): 1 file, 10 bytes
 enter b/2
 leave b/2 (finished): 1 file, 10 bytes
 leave b (finished): 2 files, 20 bytes
-done: 4 files, 40 bytes
+done: 4 files, 40 bytes; 0 vanished, 1 replaced
 END
 
 # A scan that's done doesn't look at its folder.
-test "$(./scan missing bookmark.json)" = "done: 4 files, 40 bytes"
+test "$(./scan missing bookmark.json)" = "done: 4 files, 40 bytes; 0 vanished, 1 replaced"
 
 # A link stands for the folder that it leads to.
 ln -s aside link
