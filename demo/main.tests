@@ -268,3 +268,44 @@ test "the last line counts every leave that had a partial summary" (changes: Cha
     }
   })
 }
+
+// Checks that a run fails, prints no events and leaves the bookmark alone.
+fn expect_refusal(folder: Str, options: Str) {
+  before = scenarios.read_file("bookmark.json")
+  ran = run_command("{folder} bookmark.json {options}")
+  expect ran.exit_code == 1 and ran.stdout == "" and ran.stderr.contains(folder)
+  expect scenarios.read_file("bookmark.json") == before
+}
+
+fn expect_saved_total(folder: Str, options: Str) {
+  ran = run_command("{folder} bookmark.json {options}")
+  expect ran.exit_code == 0 and ran.stdout == "done: 2 files, 20 bytes\n" and ran.stderr == ""
+}
+
+test "a finished bookmark answers only for its own folder" with scenarios {
+  scenarios.run(main, autostart: false, () => {
+    make_files("1 2")
+    scenarios.write_file("other/1", "0123456789")
+    _ = scan("")
+    expect_saved_total("top", "")
+    expect_refusal("other", "")
+    expect_refusal("missing", "")
+    expect_refusal("missing", "--accept-top")
+
+    expect_saved_total("other", "--accept-top")
+    expect_saved_total("other", "")
+    expect_refusal("top", "")
+  })
+}
+
+test "a finished bookmark with no id for the top accepts any folder that exists" with scenarios {
+  scenarios.run(main, autostart: false, () => {
+    make_files("1 2")
+    scenarios.write_file("other/1", "0123456789")
+    saved = `{"levels":[],"after":"2","total":{"files":2,"bytes":20},"is_finished":true}`
+    scenarios.write_file("bookmark.json", saved)
+    expect_refusal("missing", "")
+    expect_saved_total("other", "")
+    expect_saved_total("top", "")
+  })
+}
