@@ -309,3 +309,24 @@ test "a finished bookmark with no id for the top accepts any folder that exists"
     expect_saved_total("top", "")
   })
 }
+
+test "a run succeeds only in the scan's folder or an accepted one, at any stage" with scenarios {
+  scenarios.run(main, autostart: false, () => {
+    make_files("1 2")
+    scenarios.write_file("other/1", "0123456789")
+    scenarios.main_host().run_function(() => file_details.make_symlink("top", "link"))
+
+    // The third run finishes the scan.
+    for _ in 0..each(1..=4) { _ = scan("-n 1") }
+
+    folder = each("top", "link", "other", "other/1", "missing")
+    option = each("", "--accept-top")
+    if folder is "top" | "link" or (folder == "other" and option != "") {
+      expect run_command("{folder} bookmark.json {option}").exit_code == 0
+      expect run_command("{folder} bookmark.json").exit_code == 0
+      expect_refusal(if folder == "other" { "top" } else { "other" }, "")
+    } else {
+      expect_refusal(folder, option)
+    }
+  })
+}
