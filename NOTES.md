@@ -53,6 +53,8 @@ None.
   slice that's over its budget asks for no more costs.
 - A slice that stops for its budget has already listed the next node, so it can fail on that page.
 - Walking from a finished bookmark gives no events, and doesn't ask the tree anything.
+- To the demo, a finished bookmark with no id for the top answers for any folder that exists, and
+  takes an id only with `--accept-top`. A file is never accepted as the folder.
 - The cases of `Ending` keep their order, so `Int(ending)` is safe to save.
 - The demo's last line counts leaves, so a folder that was open inside an unreadable, skipped or
   vanished one counts too. A count that an older bookmark lacks starts from zero.

@@ -173,7 +173,11 @@ If the tree gives none, nothing is checked, and the bookmark keeps any id that i
 `top_id` can't find the id, have it fail.
 
 The demo's id is the folder's inode number. In another folder it prints no events, leaves its
-bookmark alone and exits with 1, unless you pass `--accept-top`.
+bookmark alone and exits with 1, unless you pass `--accept-top`. The bookmark then belongs to that
+folder. A missing folder always fails.
+
+`walk` asks the tree nothing for a finished bookmark. So before you report its total, compare its
+`top_id` with the tree's, as the demo does.
 
 The walk can't notice:
 

@@ -5,7 +5,7 @@ import cli
 import error
 import io
 import json { Json }
-import treewalk { BookmarkOf, Child, Cost, Ending, EventOf, From, Page, Tree, WrongTop }
+import treewalk { BookmarkOf, Child, Cost, Ending, EventOf, From, Page, Progress, Tree, WrongTop }
 
 // Scans a little more of a folder, and prints what it found.
 data Options {
@@ -61,6 +61,7 @@ Folders is Tree {
   // because the walk checks nothing if it's given none.
   fn top_id(self) -> Int? fails io.Error {
     stat = io.stat(@top) else fail io.Error { path: "{@top}", reason: :missing }
+    if stat.kind is not :folder { fail io.Error { path: "{@top}", reason: :not_folder } }
     stat.inode
   }
 
@@ -115,14 +116,24 @@ fn load_bookmark(tree: Folders, file: Path) -> BookmarkOf<Folders> {
   json.decode<BookmarkOf<Folders>>(io.read(file))
 }
 
+fn run_slice(tree: Folders, options: Options) -> Progress<Folders> {
+  var bookmark = load_bookmark(tree, options.bookmark.path())
+  if options.accept_top { bookmark.top_id = tree.top_id() }
+
+  // A finished walk asks the tree nothing, but its total mustn't pass for another folder's.
+  if bookmark.is_finished {
+    found = tree.top_id()
+    if bookmark.top_id is not none and bookmark.top_id != found { fail WrongTop {} }
+  }
+
+  treewalk.walk(tree, bookmark, options.limit, options.bytes)
+}
+
 fn main() -> u8 {
   options = cli.read<Options>("scan") catch e { return cli.report(e) }
   skipped_names = Set.of(options.skip.map(name => name.text()))
   tree = Folders { top: options.folder.path(), skipped_names }
-  var bookmark = load_bookmark(tree, options.bookmark.path())
-  if options.accept_top { bookmark.forget_top_id() }
-
-  progress = treewalk.walk(tree, bookmark, options.limit, options.bytes) catch WrongTop {} {
+  progress = run_slice(tree, options) catch WrongTop {} {
     Log.line("{options.folder} isn't the folder that the scan was in; is its disk mounted?")
     Log.line("to carry on in {options.folder} as it is now, pass --accept-top")
     return 1

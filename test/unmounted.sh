@@ -56,8 +56,10 @@ leave b (finished): 2 files, 20 bytes
 done: 4 files, 40 bytes; 0 vanished, 1 replaced
 END
 
-# A scan that's done doesn't look at its folder.
-test "$(./scan missing bookmark.json)" = "done: 4 files, 40 bytes; 0 vanished, 1 replaced"
+# A scan that's done answers only for its own folder, which is now the copy.
+test "$(./scan disk bookmark.json)" = "done: 4 files, 40 bytes; 0 vanished, 1 replaced"
+if ./scan aside bookmark.json 2> /dev/null; then exit 1; fi
+if ./scan missing bookmark.json 2> /dev/null; then exit 1; fi
 
 # A link stands for the folder that it leads to.
 ln -s aside link
