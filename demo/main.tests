@@ -1,6 +1,7 @@
 import file_details
 import system { FakeDisk }
 import server/scenarios { run_command }
+import ./meddling { Deed, Meddler, Moments, StepwiseDisk, StepwiseFs, When, exchange }
 
 test "a folder that goes during a slice is listed as empty, whatever takes its place"
     with Fs, Disk, FileInfo, FileControl = FakeDisk.new() {
@@ -166,25 +167,6 @@ fn make_files(names: Str) {
   for name in names.words() { scenarios.write_file("top/{name}", "0123456789") }
 }
 
-// Makes a copy of a folder, whose files are hard links.
-fn link_copy(from: Path, to: Path) {
-  io.make_folders(to)
-  for entry in io.list(from) {
-    if entry.stat.kind is :folder {
-      link_copy("{from}/{entry.name}", "{to}/{entry.name}")
-    } else {
-      file_details.make_hard_link("{from}/{entry.name}", "{to}/{entry.name}")
-    }
-  }
-}
-
-// Puts a copy in a folder's place, in one step, and removes the old one. Every file keeps its path.
-fn exchange(folder: Path) {
-  link_copy(folder, "spare")
-  expect io.swap(folder, "spare")
-  io.remove_tree("spare")
-}
-
 test "the last line counts the folders that vanished or were replaced" with scenarios {
   scenarios.run(main, autostart: false, () => {
     make_files("m/1 m/2")
@@ -329,4 +311,34 @@ test "a run succeeds only in the scan's folder or an accepted one, at any stage"
       expect_refusal(folder, option)
     }
   })
+}
+
+fn disk_with(names: Str) -> FakeDisk {
+  var disk = FakeDisk.new()
+  for name in names.words() { disk.write_file("top/{name}", "0123456789") }
+  disk
+}
+
+// Returns the lines of a whole scan, during which the disk changes as planned.
+fn scan_during(plan: List<(When, Deed)>, limit: treewalk.Limit = 1000) -> List<Text> {
+  tree = Folders { top: "top" }
+  var bookmark = treewalk.start(tree, Usage {}), lines = List<Text>()
+  with Moments = Meddler(plan), Disk = StepwiseDisk {}, Fs = StepwiseFs {} {
+    while not bookmark.is_finished {
+      progress = treewalk.walk(tree, bookmark, limit)
+      lines += progress.events.map(event => copy line_for(event).trim_end())
+      bookmark = progress.bookmark
+    }
+  }
+
+  lines + [last_line(bookmark.total)]
+}
+
+test "a folder that's renamed during a run, before it's listed, has vanished"
+    with Fs, Disk, FileInfo, FileControl = disk_with("a/1 m/1 m/2") {
+  expect scan_during([(:listing(2), :rename("top/m", "top/z"))]).last_items(3) == [
+    "enter m",
+    "leave m (vanished): 0 files, 0 bytes",
+    "done: 1 file, 10 bytes; 1 vanished, 0 replaced",
+  ]
 }
