@@ -319,26 +319,54 @@ fn disk_with(names: Str) -> FakeDisk {
   disk
 }
 
-// Returns the lines of a whole scan, during which the disk changes as planned.
-fn scan_during(plan: List<(When, Deed)>, limit: treewalk.Limit = 1000) -> List<Text> {
+// Returns the events and the last bookmark of a scan during which the disk changes as planned.
+fn scan_during(plan: List<(When, Deed)>, limit: treewalk.Limit = 1000) -> Progress<Folders> {
   tree = Folders { top: "top" }
-  var bookmark = treewalk.start(tree, Usage {}), lines = List<Text>()
+  var bookmark = treewalk.start(tree, Usage {}), events = List<EventOf<Folders>>()
   with Moments = Meddler(plan), Disk = StepwiseDisk {}, Fs = StepwiseFs {} {
     while not bookmark.is_finished {
       progress = treewalk.walk(tree, bookmark, limit)
-      lines += progress.events.map(event => copy line_for(event).trim_end())
+      events += progress.events
       bookmark = progress.bookmark
     }
   }
 
-  lines + [last_line(bookmark.total)]
+  Progress { events, bookmark }
+}
+
+fn lines_of(whole: Progress<Folders>) -> List<Text> {
+  whole.events.map(event => copy line_for(event).trim_end()) + [last_line(whole.bookmark.total)]
+}
+
+// Tries each moment of a scan of the disk as it is now.
+fn each_moment() -> Int {
+  _ = scan_during([])
+  each(1..=Moments.pass.calls.size)
 }
 
 test "a folder that's renamed during a run, before it's listed, has vanished"
     with Fs, Disk, FileInfo, FileControl = disk_with("a/1 m/1 m/2") {
-  expect scan_during([(:listing(2), :rename("top/m", "top/z"))]).last_items(3) == [
+  lines = lines_of(scan_during([(:listing(2), :rename("top/m", "top/z"))]))
+  expect lines.last_items(3) == [
     "enter m",
     "leave m (vanished): 0 files, 0 bytes",
     "done: 1 file, 10 bytes; 1 vanished, 0 replaced",
   ]
+}
+
+test "a folder is finished only with all its files, whenever it or one above it goes"
+    with Fs, Disk, FileInfo, FileControl = disk_with("a/1 m/d/1 m/d/2") {
+  io.save("file", "")
+  file_details.make_symlink("a", "link")
+  when = When.moment(each_moment())
+  folder: Path = each("top/m", "top/m/d")
+  var plan: List<(When, Deed)> = [(when, :rename(folder, "away"))]
+  if each(false, true) { plan.push((when, :rename(each("file", "link"), folder))) }
+
+  whole = scan_during(plan)
+  if whole.events.any(event => event is :enter(node) and node.path.size == 2 and node.is_branch) {
+    lines = lines_of(whole)
+    expect lines.has("leave m/d (finished): 2 files, 20 bytes")
+      or lines.has("leave m/d (vanished): 0 files, 0 bytes")
+  }
 }
