@@ -10,7 +10,7 @@ None.
 3. The bookmark holds only one entry for each level of the current path.
 4. Stopping, saving the bookmark and starting again loses nothing: if the tree hasn't changed, the
    events and summaries are those of one long walk. A tree counts as changing if the place where a
-   branch becomes unreadable depends on where its page began.
+   branch becomes unreadable, or says that it has gone, depends on where its page began.
 5. Every slice moves the walk forward, however often a branch is replaced.
 6. A slice that fails changes nothing, and children that are out of order are never walked.
 7. Bookmarks and events that one version saved, as JSON or bytes, can be read by every later one.
@@ -22,6 +22,7 @@ None.
 11. A slice never stops for its budget when the next node would still fit.
 12. Without a budget, no cost is asked for, and a walk has the events, bookmarks and speed that it
     had before there were budgets.
+13. A branch that the tree says has gone is never left as `finished` or `remainder`.
 
 ## Other rules
 - The top of the tree has no events and no level. To get them for a root, list it as the top's only
@@ -33,6 +34,8 @@ None.
 - A slice may end just after entering an unreadable branch, since it hasn't yet asked for its
   children. If the branch can be read by the next slice, it's walked as usual.
 - A branch that's both marked and unreadable is `skipped`, since it's never asked.
+- A page that says both unreadable and gone is taken as unreadable, so that records below it are
+  kept.
 - A replacement is walked on from the place already reached, so its children before that place wait
   for the next walk.
 - A replaced branch is closed after an open branch that survives inside it, however many slices that
@@ -41,8 +44,8 @@ None.
 - A node that has been left isn't entered again, even if it's replaced, gains children, becomes
   readable or loses its mark.
 - An open branch that becomes a leaf with the same id is the same node, and is left as `finished`.
-- A change made during a slice may go unseen until the next one. A branch that's removed then, and
-  listed as empty, is left as `finished`.
+- A change made during a slice may go unseen until the next one. A branch that's removed then is
+  left as `finished` if it's listed as empty, or if its last page had already been read.
 - `summarize` is called once for each enter, and `merge` once for each leave. A slice that's tried
   again repeats its calls.
 - A slice stops as soon as it reaches its limit, so the last slice of a walk may enter nothing.

@@ -113,6 +113,10 @@ The walk is depth first, in key order, and never goes back.
 | An open branch's path has another id | Leaves it as `replaced`, enters the new node with `is_replacement`, and carries on from the same place in it. That one ends as `remainder`. |
 | An open branch becomes unreadable, or is marked as skipped | Leaves it and all that are open inside it as `unreadable` or `skipped`, with their partial summaries. The outermost such branch decides. If that one also has another id, it's left as `replaced`, and its replacement gets the new ending. |
 
+A branch can also go during a slice, after its parent has listed it. Have `children` return
+`Page.gone()` then, in place of any page, since an empty page would pass for `finished`. The walk
+treats that as it does an unreadable answer (see below), but the ending is `vanished`.
+
 Every summary goes to `merge` with its ending, so you decide whether a partial one counts. The demo
 counts them all. If it left any folder as `vanished` or `replaced`, it still exits with 0, and its
 last line ends with both counts:
@@ -135,7 +139,8 @@ loses its mark. Keep your records of what's below a path that was left in either
 **Answer unreadable** if the trouble is with that branch, and trying again won't help, as when
 access to it is denied. **Fail** if it may pass, or isn't the branch's own: a timeout, a lost
 connection, too many open files or a disk that's away. The slice can then be tried again, and
-nothing is given up. If the top answers unreadable, the slice fails with `UnreadableTop`.
+nothing is given up. If the top answers unreadable, or that it has gone, the slice fails with
+`UnreadableTop`.
 
 If only a branch's later children can't be read, list those before them with `has_more`, and answer
 unreadable when only the others are wanted. If the place where it breaks off depends on where a page

@@ -15,7 +15,9 @@ pub type Siblings<T: Tree> {
   // The branch's ending, once the tree has said that the rest of its children won't be listed.
   pub readonly cutoff: Ending? = none,
 }
-  claim if @cutoff is some(ending) { is_cutoff(ending) and @waiting.is_empty() and not @has_more }
+  claim if @cutoff is some(ending) {
+    (is_cutoff(ending) or ending is :vanished) and @waiting.is_empty() and not @has_more
+  }
 
 pub spec fn Siblings.is_sorted(self) -> Bool {
   every at in 0..@waiting.size {
@@ -178,14 +180,14 @@ fn Siblings.seek(edit self, tree: T, top_id: T.Id?, path: [T.Key], from: From<T.
   @skip_to(from)
   if not @waiting.is_empty() or not @has_more { return }
 
-  Page { children, has_more, is_unreadable } = take tree.children(path, from)
+  Page { children, has_more, is_unreadable, is_gone } = take tree.children(path, from)
 
   // The end of the slice would be too late to ask, since the real top may be back by then.
   check_top(tree, top_id)
-  if is_unreadable {
+  if is_unreadable or is_gone {
     if path.is_empty() { fail UnreadableTop {} }
     @has_more = false
-    @cutoff = :unreadable
+    @cutoff = if is_unreadable { :unreadable } else { :vanished }
     return
   }
 

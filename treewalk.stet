@@ -35,7 +35,7 @@ pub trait Tree {
 
   // Lists the present children of a branch, or of the top, in ascending order of key. Those before
   // `from` aren't needed, and are passed over if you list them anyway. If the branch has just gone,
-  // list nothing. If it's there but can't be read, and trying again won't help, answer
+  // answer `Page.gone()`. If it's there but can't be read, and trying again won't help, answer
   // `Page.unreadable()`. The claims ask nothing of a tree that leaves out the spec members below.
   children(self, path: [Self.Key], from: From<Self.Key>) -> Page<Self.Key, Self.Id, Self.Info>
     fails Self.Failure
@@ -134,11 +134,17 @@ pub data Page<K, I, N> {
   has_more: Bool = false,
   // If this is set, the other fields are ignored.
   is_unreadable: Bool = false,
+  // If this is set, `children` and `has_more` are ignored.
+  is_gone: Bool = false,
 }
 
 // Says that the children which were asked for can't be read. The walk leaves their branch as
 // `unreadable`, and goes on with its next sibling.
 pub fn Page.unreadable() -> Page<K, I, N> { Page { children: [], is_unreadable: true } }
+
+// Says that the branch is no longer there. The walk leaves it as `vanished`, and goes on with its
+// next sibling.
+pub fn Page.gone() -> Page<K, I, N> { Page { children: [], is_gone: true } }
 
 // Where a listing has to begin. The key needn't be that of a child.
 pub type From<K> = first | at(K) | after(K)
@@ -233,8 +239,8 @@ pub WrongTop is Shown {
   fn text(self) -> Text { "the top isn't the one that the walk was in" }
 }
 
-// The tree answered that the top is unreadable. The top has no leave to say so with, and finishing
-// would miss the rest silently. The same bookmark carries on once it can be read.
+// The tree answered that the top is unreadable, or has gone. The top has no leave to say so with,
+// and finishing would miss the rest silently. The same bookmark carries on once it can be read.
 pub data UnreadableTop {}
 
 pub UnreadableTop is Shown {

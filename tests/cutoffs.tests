@@ -1,4 +1,4 @@
-// Branches that are cut off, because they can't be read or are marked as skipped.
+// Branches that are cut off, because they can't be read, have gone or are marked as skipped.
 
 import treewalk {
   BookmarkOf, Child, Ending, EventOf, From, Page, Tree, UnreadableTop, WrongTop, start, walk,
@@ -30,6 +30,8 @@ Stored is Tree {
 shared type Disk {
   tree: Outline = outline(sample),
   unreadable: List<Text> = [],
+  // Paths that answer that they've gone, though their parents still list them.
+  gone: List<Text> = [],
   marked: List<Text> = [],
   // A path that's unreadable only when it's asked for what comes after this key.
   breaks_after: (Text, Text)? = none,
@@ -39,6 +41,7 @@ shared type Disk {
 Disk is Storage {
   fn list(self, path: Str, from: From<Text>) -> Page<Text, Int, Int> {
     if @unreadable.has(path) { return Page.unreadable() }
+    if @gone.has(path) { return Page.gone() }
     if from is :after(key) and @breaks_after == (copy path, key) { return Page.unreadable() }
 
     keys = path.split('/').filter(key => not key.is_empty()).map(key => copy key)
@@ -175,6 +178,62 @@ test "an unreadable top that took the real one's place is a wrong top" {
   Storage.unreadable = [""]
   for id in [7, 8] { Storage.top_id.answer_next(id) }
   expect walk(Stored {}, fresh(), 100) fails WrongTop {}
+}
+
+test "a branch can say that it has gone in place of a later page" {
+  Storage.tree = outline("a/ a/1 a/2 a/3 b")
+  Storage.page_size = 2
+  disk = Disk { tree: Storage.tree, page_size: 2 }
+  (answer, leave) = each(
+    (Page<Text, Int, Int>.gone(), "-a=2(vanished)"),
+    (Page<Text, Int, Int> { children: [] }, "-a=2"),
+  )
+
+  for page in [disk.list("", :first), disk.list("a", :first), answer] {
+    Storage.list.answer_next(page)
+  }
+
+  progress = walk(Stored {}, fresh(), 100)
+  expect shown(progress.events) == "+a +a/1 -a/1=1 +a/2 -a/2=1 {leave} +b -b=1"
+  expect progress.bookmark.is_finished and progress.bookmark.total == 3
+}
+
+test "a branch that has gone is left as vanished, with all that's open in it" {
+  Storage.tree = outline("a/ a/d/ a/d/1 a/d/2 b")
+  bookmark = walk(Stored {}, fresh(), 3).bookmark
+  Storage.gone = ["a"]
+  expect_rest(bookmark, "-a/d=1(vanished) -a=1(vanished) +b -b=1", 2)
+}
+
+test "a top that has gone fails the slice as an unreadable one does" {
+  Storage.tree = outline("a/ a/d/ a/d/1 a/d/2 b")
+  bookmark = walk(Stored {}, fresh(), 3).bookmark
+  Storage.gone = [""]
+  expect walk(Stored {}, bookmark, 100) fails UnreadableTop {}
+
+  for id in [7, 8] { Storage.top_id.answer_next(id) }
+  expect walk(Stored {}, bookmark, 100) fails WrongTop {}
+
+  Storage.gone = []
+  expect_rest(bookmark, "+a/d/2 -a/d/2=1 -a/d=2 -a=2 +b -b=1", 3)
+}
+
+test "a replacement that has gone is left as vanished, and not as a remainder" {
+  bookmark = stopped_inside()
+  replace_branches(["b"])
+  Storage.gone = ["b"]
+  expect_rest(bookmark, "-b/d=1(vanished) -b=2(replaced) *b -b=0(vanished) {all_of_c}", 5)
+}
+
+test "a gone answer's children are ignored, and one that's also unreadable is unreadable" {
+  bookmark = walk(Stored {}, fresh(), 4).bookmark
+  child = Child<Text, Int, Int> { key: "x", id: 1, info: 1, is_branch: false }
+  children = List.filled(each(0..=2), child)
+  (is_unreadable, ending) = each((false, "vanished"), (true, "unreadable"))
+  page = Page { children, has_more: each(false, true), is_unreadable, is_gone: true }
+  Storage.list.answer_next(Disk {}.list("", :first))
+  Storage.list.answer_next(page)
+  expect shown(walk(Stored {}, bookmark, 100).events) == "-b=0({ending}) {all_of_c}"
 }
 
 test "a marked branch is entered and left in one slice, and a marked leaf is like any other" {
