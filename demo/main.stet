@@ -43,7 +43,7 @@ Folders is Tree {
       // A folder may go while a slice is running. But if the top is missing, its disk may only be
       // unmounted, and that mustn't end the walk.
       if path.is_empty() or e.reason is not :missing | :not_folder | :link { fail e }
-      []
+      return Page.gone()
     }
 
     children = entries.map(entry => Child {

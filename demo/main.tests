@@ -3,7 +3,7 @@ import system { FakeDisk }
 import server/scenarios { run_command }
 import ./meddling { Deed, Meddler, Moments, StepwiseDisk, StepwiseFs, When, exchange }
 
-test "a folder that goes during a slice is listed as empty, whatever takes its place"
+test "a folder that goes during a slice says so, whatever takes its place"
     with Fs, Disk, FileInfo, FileControl = FakeDisk.new() {
   io.make_folders("top/other")
   io.save("top/other/x", "1")
@@ -12,7 +12,7 @@ test "a folder that goes during a slice is listed as empty, whatever takes its p
 
   tree = Folders { top: "top" }
   expect tree.children(["other"], :first).children.size == 1
-  expect tree.children([each("missing", "file", "link")], :first).children.is_empty()
+  expect tree.children([each("missing", "file", "link")], :first).is_gone
 }
 
 test "a missing top is never taken for an empty one, or one with no id"

@@ -25,7 +25,8 @@ pub fn exchange(folder: Path) {
 
 pub type Deed = rename(Path, Path)
 
-// It calls the ports directly, since io's functions wait, and the calls that it comes between can't.
+// It calls the ports directly, since io's functions wait, and the calls that it comes between
+// can't.
 fn Deed.apply(self) {
   match self {
     :rename(from, to) => expect Fs.rename(:path(from), :path(to)) is :done
