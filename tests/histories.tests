@@ -18,6 +18,10 @@ data Snapshot {
   marked: Set<Route> = Set(),
   // For each path that answers unreadable, the first key that it can't list.
   unreadable_from: Map<Route, Int> = Map(),
+  // Those of them that answer that they've gone instead.
+  gone: Set<Route> = Set(),
+  // Whether a branch that isn't there answers that it has gone, or lists nothing.
+  reports_missing: Bool = false,
 }
 
 // A summary lists the nodes that it covers, so that one which is lost or added twice is noticed.
@@ -27,6 +31,8 @@ data Covered { path: Route, info: Node, ending: Ending? = none }
 // A child's info is the whole node, so that no other child's can pass for it.
 Snapshot is Tree {
   fn children(self, path: [Int], from: From<Int>) -> Page<Int, Int, Node> {
+    if @reports_missing and not path.is_empty() and not @has_branch(path) { return Page.gone() }
+
     wanted = @nodes
       .filter(node => node.path.size == path.size + 1 and is_within(node.path, path))
       .map(node => Child {
@@ -38,7 +44,9 @@ Snapshot is Tree {
       })
       .filter(child => from.includes(child.key) and @can_list(path, child.key))
     breaks_off = @unreadable_from.has(path)
-    if breaks_off and wanted.is_empty() { return Page.unreadable() }
+    if breaks_off and wanted.is_empty() {
+      return if @gone.has(path) { Page.gone() } else { Page.unreadable() }
+    }
 
     has_more = breaks_off or wanted.size > @page_size
     Page { children: copy wanted.first_items(@page_size), has_more }
@@ -69,6 +77,10 @@ fn is_within(path: [Int], branch: [Int]) -> Bool { path.first_items(branch.size)
 
 fn Snapshot.id_at(self, path: [Int]) -> Int? { @nodes.first_where(node => node.path == path)?.id }
 
+fn Snapshot.has_branch(self, path: [Int]) -> Bool {
+  @nodes.any(node => node.path == path and node.is_branch)
+}
+
 fn Snapshot.can_list(self, path: [Int], key: Int) -> Bool {
   first_lost = @unreadable_from.get(path) else return true
   key < first_lost
@@ -83,12 +95,23 @@ fn Snapshot.is_in_reach(self, path: [Int]) -> Bool {
   true
 }
 
+// Whether a node is still at its path. It isn't if a branch above it says that it has gone.
+fn Snapshot.keeps(self, node: Node) -> Bool {
+  for depth in 1..node.path.size {
+    above = node.path[..depth]
+    if @gone.has(above) and not @can_list(above, node.path[depth]) { return false }
+  }
+
+  @id_at(node.path) == node.id
+}
+
 // The ending that this path imposes, if it's a branch's and it's looked at from the key `lowest`
 // on.
 fn Snapshot.cutoff(self, path: [Int], lowest: Int) -> Ending? {
-  if not @nodes.any(node => node.path == path and node.is_branch) { return none }
+  if not @has_branch(path) { return none }
   if @marked.has(path) { return :skipped }
-  if @children(path, :at(lowest)).is_unreadable { :unreadable } else { none }
+  page = @children(path, :at(lowest))
+  if page.is_unreadable { :unreadable } else if page.is_gone { :vanished } else { none }
 }
 
 // Keys and ids have few values, so that a path or an id often comes back.
@@ -139,28 +162,32 @@ fn Snapshot.change(edit self, open: [Int], edit rng: random.Rng) {
         if node.path == path { node.is_branch = not node.is_branch }
       }
     }
-    else => if depth == 0 or @nodes.any(node => node.path == path[..depth] and node.is_branch) {
-      @grow(path[..depth], edit rng)
-    }
+    else => if depth == 0 or @has_branch(path[..depth]) { @grow(path[..depth], edit rng) }
   }
 
   @nodes.sort_by(node => node.path[..])
 }
 
 fn Snapshot.change_cutoff(edit self, path: Route, edit rng: random.Rng) {
-  match rng.below(4) {
+  match rng.below(5) {
     0 => @marked.add(path)
     1 => @unreadable_from[path] = 0
     2 => @unreadable_from[path] = rng.below(4)
+    3 => {
+      @unreadable_from[path] = rng.below(4)
+      @gone.add(path)
+    }
     else => {
       @marked.retain(other => not is_within(other, path))
       @unreadable_from.retain((other, _) => not is_within(other, path))
+      @gone.retain(other => not is_within(other, path))
     }
   }
 }
 
 fn random_tree(edit rng: random.Rng) -> Snapshot {
   var tree = Snapshot { nodes: [], page_size: 1 + rng.below(4), has_cutoffs: each(false, true) }
+  tree.reports_missing = rng.below(2) == 0
   tree.grow([], edit rng)
   for node in copy tree.nodes {
     if tree.has_cutoffs and rng.below(6) == 0 { tree.change_cutoff(node.path, edit rng) }
@@ -217,8 +244,9 @@ fn Observer.new_paths(self) -> List<Route> {
   @entered.filter(visit => not visit.is_replacement).map(visit => visit.path)
 }
 
-// `lasting` has the nodes that kept their path throughout.
-fn Observer.see_end(self, bookmark: BookmarkOf<Snapshot>, lasting: [Node]) {
+// `lasting` has the nodes that kept their path throughout. `gone` has each path that was said to
+// have gone, which still counts as kept while its parent lists it.
+fn Observer.see_end(self, bookmark: BookmarkOf<Snapshot>, lasting: [Node], gone: Set<Route>) {
   expect @open.is_empty()
   expect bookmark.total == @covered
   cut_off = @covered.filter(covered => covered.ending is some(:unreadable | :skipped))
@@ -230,6 +258,7 @@ fn Observer.see_end(self, bookmark: BookmarkOf<Snapshot>, lasting: [Node]) {
       expect visits.map(visit => visit.id) == [node.id]
       expect cut_off.any(covered => covered.path == node.path)
         or @covered.any(covered => covered.path == node.path and covered.ending == :finished)
+        or gone.has(node.path)
     }
   }
 }
@@ -285,7 +314,8 @@ fn restarted(bookmark: BookmarkOf<Snapshot>) -> BookmarkOf<Snapshot> {
 test "the rules hold whatever changes between slices" (seed: u32) {
   var rng = random.new(seed)
   var tree = random_tree(edit rng), observer = Observer {}
-  var bookmark = start(tree, []), lasting = copy tree.nodes
+  var bookmark = start(tree, []), lasting = tree.nodes.filter(node => tree.keeps(node))
+  var gone = copy tree.gone
   has_budgets = each(false, true)
   while not bookmark.is_finished {
     limit = 1 + rng.below(4)
@@ -331,10 +361,11 @@ test "the rules hold whatever changes between slices" (seed: u32) {
     expect observer.open.all(visit => not tree.marked.has(visit.path))
 
     for _ in 0..rng.below(4) { tree.change(observer.open_path(), edit rng) }
-    lasting.retain(node => tree.id_at(node.path) == node.id)
+    lasting.retain(node => tree.keeps(node))
+    gone.add_all(tree.gone)
   }
 
-  observer.see_end(bookmark, lasting)
+  observer.see_end(bookmark, lasting, gone)
 }
 
 test "slices of a tree that doesn't change add up to one long walk" (seed: u32) {
@@ -378,7 +409,7 @@ data Restless {
   tree: Snapshot,
   lasting: List<Node>,
   rng: random.Rng,
-  // The paths that it has said are unreadable or skipped, in this slice.
+  // The paths that it has said are unreadable, skipped or gone, in this slice.
   said: List<(Route, Ending)> = [],
 }
 
@@ -386,11 +417,12 @@ Restless is Storage {
   fn list(edit self, path: [Int], from: From<Int>) -> Page<Int, Int, Node> {
     if @rng.below(4) == 0 {
       @tree.change(path, edit @rng)
-      @lasting.retain(node => @tree.id_at(node.path) == node.id)
+      @lasting.retain(node => @tree.keeps(node))
     }
 
     page = @tree.children(path, from)
     if page.is_unreadable { @said.push((copy path, :unreadable)) }
+    if page.is_gone { @said.push((copy path, :vanished)) }
     for child in page.children {
       if child.is_branch and child.is_skipped { @said.push((child.info.path, :skipped)) }
     }
@@ -404,8 +436,8 @@ test "the rules hold when the tree changes in the middle of a slice" (seed: u32)
   tree = random_tree(edit rng)
   limit = 1 + rng.below(8)
   budget = random_budget(each(false, true), edit rng)
-  var storage = Restless { tree, lasting: tree.nodes, rng }
-  var bookmark = start(Live {}, []), observer = Observer {}
+  var storage = Restless { tree, lasting: tree.nodes.filter(node => tree.keeps(node)), rng }
+  var bookmark = start(Live {}, []), observer = Observer {}, gone = Set<Route>()
   while not bookmark.is_finished {
     progress = with Storage = edit storage { walk(Live {}, bookmark, limit, budget) }
     bookmark = progress.bookmark
@@ -418,10 +450,22 @@ test "the rules hold when the tree changes in the middle of a slice" (seed: u32)
       }
     }
 
+    // A branch that said it had gone is left in that slice, and never as finished or a remainder.
+    for (path, ending) in storage.said {
+      if ending is not :vanished { continue }
+
+      gone.add(path)
+      endings = progress.events.filter_map(event => {
+        if event is :leave(node) and node.path == path { node.ending } else { none }
+      })
+
+      expect endings == [:vanished] or endings == [:replaced, :vanished]
+    }
+
     storage.said.clear()
   }
 
-  observer.see_end(bookmark, storage.lasting)
+  observer.see_end(bookmark, storage.lasting, gone)
 }
 
 test "a branch that's removed during a slice, and listed as empty, is left as finished" {
