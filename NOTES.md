@@ -12,7 +12,7 @@ None.
    events and summaries are those of one long walk. A tree counts as changing if the place where a
    branch becomes unreadable, or says that it has gone, depends on where its page began.
 5. Every slice moves the walk forward, however often a branch is replaced.
-6. A slice that fails changes nothing, and children that are out of order are never walked.
+6. A slice that fails changes nothing, and a page whose children are out of order is never walked.
 7. Bookmarks and events that one version saved, as JSON or bytes, can be read by every later one.
 8. A walk never moves on, or finishes, in a top whose id differs from its bookmark's.
 9. If the top goes away and comes back unchanged, the events and the total are those of a walk in

@@ -199,8 +199,12 @@ The walk can't notice:
 - **Save the events' effects and the bookmark together,** or else make the effects safe to repeat.
   A job that stops between the two runs that slice again. Bookmarks and events can be written as
   JSON or bytes. Run one slice of a walk at a time.
-- **A slice that fails changes nothing.** `walk` passes on your tree's failure, and refuses children
-  that are unsorted or repeated (`OutOfOrder`) and a page that gets no further (`EmptyPage`).
+- **A slice that fails changes nothing.** `walk` passes on your tree's failure, and refuses a page
+  whose children are unsorted or repeated (`OutOfOrder`) or that gets no further (`EmptyPage`).
+- **Sort and page in the keys' own order,** which a database's may not be. Only the order within
+  each page is checked, so children in another order can be lost with no refusal. As text, `file10`
+  comes before `file9`. A store that lists `file1` to `file12` by their numbers, in pages of 3, has
+  only 9 of them walked.
 - **Page a very wide branch.** Each slice lists every branch on its path again. To keep that cheap,
   return a few children starting at `from`, and set `has_more`. `from.includes(key)` tests a key.
 - **An id has to stay the same when a branch's contents change.** If you have none, use `()`. A new

@@ -33,10 +33,11 @@ pub trait Tree {
 
   type Failure
 
-  // Lists the present children of a branch, or of the top, in ascending order of key. Those before
-  // `from` aren't needed, and are passed over if you list them anyway. If the branch has just gone,
-  // answer `Page.gone()`. If it's there but can't be read, and trying again won't help, answer
-  // `Page.unreadable()`. The claims ask nothing of a tree that leaves out the spec members below.
+  // Lists the present children of a branch, or of the top, in ascending order of key. That order is
+  // checked only within a page. Those before `from` aren't needed, and are passed over if you list
+  // them anyway. If the branch has just gone, answer `Page.gone()`. If it's there but can't be
+  // read, and trying again won't help, answer `Page.unreadable()`. The claims ask nothing of a tree
+  // that leaves out the spec members below.
   children(self, path: [Self.Key], from: From<Self.Key>) -> Page<Self.Key, Self.Id, Self.Info>
     fails Self.Failure
     claim if succeeds and @lasting() is some(node) and is_below(node.path, path) {

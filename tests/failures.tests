@@ -90,3 +90,31 @@ test "the tree's own failure is passed on, and the slice can be tried again" {
   retried = walk(Damaged { tree, path: "elsewhere" }, bookmark, 9)
   expect retried.events == walk(tree, bookmark, 9).events and retried.bookmark.total == 4
 }
+
+// Pages file1 to file12 in the order of their numbers, which isn't that of their keys.
+data Numbered { page_size: Int }
+
+Numbered is Tree {
+  fn children(self, _path: [Text], from: From<Text>) -> Page<Text, Int, Int> {
+    keys = List.filled_by(12, at => "file{at + 1}")
+    rest = keys[if from is :after(key) and keys.find(key) is some(at) { at + 1 } else { 0 }..]
+    Page {
+      children: rest.first_items(@page_size)
+        .map(key => Child { key, id: 0, info: 0, is_branch: false }),
+      has_more: rest.size > @page_size,
+    }
+  }
+
+  fn summarize(self, _path: [Text], _info: Int) -> Int { 1 }
+  fn merge(self, edit parent: Int, child: Int, _ending: Ending) { parent += child }
+}
+
+test "only the order within each page is checked" {
+  refused = Numbered { page_size: 5 }
+  expect walk(refused, start(refused, 0), 100) fails OutOfOrder { path: [], key: "file10" }
+
+  // Its last page is all before `from`, as an honest one may be.
+  unnoticed = Numbered { page_size: 3 }
+  bookmark = walk(unnoticed, start(unnoticed, 0), 100).bookmark
+  expect bookmark.is_finished and bookmark.total == 9
+}
