@@ -1,7 +1,8 @@
 // The tree that proved.stet walks. Its answers come from a port, so they may be anything.
 
 import ./rules {
-  Lasting, has_allowed_cutoffs, is_below, is_good_page, is_in_order, is_true_page, is_wanted,
+  Lasting, cutoff_in, has_allowed_cutoffs, is_below, is_good_page, is_in_order, is_true_page,
+  is_wanted,
 }
 import ./treewalk { Budget, Child, ChildOf, Cost, Ending, From, Limit, Page, Tree }
 
@@ -24,13 +25,15 @@ pub data AnyTree {
   is_orderly: Bool,
   // Each path and child that its pages may have, not counting pages that are out of order.
   listed: Set<(List<Text>, Child<Text, Int, Int>)>?,
-  // Each path that it may say is unreadable or skipped, with that ending.
+  // Each path that it may say is unreadable, vanished or skipped, with that ending.
   cutoffs: Set<(List<Text>, Ending)>?,
   sums: Sums?,
   // Its children by path and key, if it's steady.
   steady: Map<(List<Text>, Text), Child<Text, Int, Int>>?,
   // If it's steady, the branches that are unreadable beyond those children.
   broken: Set<List<Text>>,
+  // Those of them that answer that they've gone instead.
+  gone: Set<List<Text>> = Set(),
   top: SteadyTop?,
   // Its costs by path and info, if they're steady. Any other is zero.
   costs: Map<(List<Text>, Int), Cost>? = none,
@@ -59,6 +62,7 @@ pub AnyTree is Tree {
 
   spec fn is_steady(self) -> Bool { @steady is not none }
   spec fn breaks_off(self, path: [Text]) -> Bool { @broken.has(path) }
+  spec fn has_gone(self, path: [Text]) -> Bool { @gone.has(path) }
 
   spec fn child_at(self, path: [Text], key: Text) -> ChildOf<AnyTree>? {
     (try @steady).get((path, key))
@@ -118,7 +122,8 @@ fn AnyTree.may_give(self, path: [Text], from: From<Text>, page: Page<Text, Int, 
   spec keeps_node = if @node is some(node)
       and is_below(node.path, path)
       and not page.is_unreadable {
-    not is_wanted(node.path[path.size], from) or node.is_offered(path, page.children, page.has_more)
+    not is_wanted(node.path[path.size], from)
+      or (not page.is_gone and node.is_offered(path, page.children, page.has_more))
   } else {
     true
   }
@@ -128,7 +133,7 @@ fn AnyTree.may_give(self, path: [Text], from: From<Text>, page: Page<Text, Int, 
       and (not @is_orderly or is_good_page(page, from))
       and (@steady is none or is_true_page(self, path, from, page))
       and has_allowed_cutoffs(self, path, page)
-      and (page.is_unreadable
+      and (cutoff_in(page) is not none
         or not is_in_order(page.children)
         or every child in page.children { @may_list(path, child) }))
 
@@ -140,6 +145,7 @@ fn AnyTree.may_give(self, path: [Text], from: From<Text>, page: Page<Text, Int, 
   if @steady is not none and not @has_page(path, from, page) { return false }
   if not @allows_cutoffs(path, page) { return false }
   page.is_unreadable
+    or page.is_gone
     or not is_sorted(page.children)
     or page.children.all(child => @allows(path, child))
 }
@@ -155,6 +161,7 @@ fn AnyTree.allows_cutoffs(self, path: [Text], page: Page<Text, Int, Int>) -> Boo
 
   cutoffs = @cutoffs else return true
   if page.is_unreadable { return cutoffs.has((copy path, :unreadable)) }
+  if page.is_gone { return cutoffs.has((copy path, :vanished)) }
   page.children.all(child => {
     not (child.is_branch and child.is_skipped) or cutoffs.has((copy path + [child.key], :skipped))
   })
@@ -164,8 +171,9 @@ fn AnyTree.has_page(self, path: [Text], from: From<Text>, page: Page<Text, Int, 
   claim if @steady is not none { result == is_true_page(self, path, from, page) }
 
   nodes = @steady else return false
-  if page.is_unreadable {
+  if page.is_unreadable or page.is_gone {
     return @broken.has(path)
+      and @gone.has(path) != page.is_unreadable
       and nodes.all(((parent, key), _) => parent != path or not from.includes(key))
   }
 
@@ -189,10 +197,11 @@ fn drops(
   claim result
     == (is_below(node.path, path)
       and is_wanted(node.path[path.size], from)
-      and not node.is_offered(path, page.children, page.has_more))
+      and (page.is_gone or not node.is_offered(path, page.children, page.has_more)))
 
   key = node.path.get(path.size) else return false
   if node.path[..path.size] != path or not from.includes(key) { return false }
+  if page.is_gone { return true }
 
   if not page.children.any(child => child.key == key) {
     return not page.has_more or page.children.any(child => child.key > key)
@@ -217,7 +226,7 @@ fn is_sorted(children: [ChildOf<AnyTree>]) -> Bool {
 fn is_good(page: Page<Text, Int, Int>, from: From<Text>) -> Bool {
   claim result == is_good_page(page, from)
 
-  if page.is_unreadable { return true }
+  if page.is_unreadable or page.is_gone { return true }
 
   is_sorted(page.children)
     and (not page.has_more or page.children.any(child => from.includes(child.key)))

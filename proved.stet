@@ -7,9 +7,9 @@ import bytes
 import json
 import ./any_tree { Answers, AnyTree, Failed }
 import ./rules {
-  Open, Partial, Place, entered_paths, is_below_cutoff, is_current, is_elsewhere, is_founded,
-  is_passed, is_true_of, new_paths, node_at, open_after, open_in, place_after, place_in,
-  summaries_after, summaries_in, visits_left,
+  Open, Partial, Place, break_at, cutoff_in, entered_paths, is_below_cutoff, is_current,
+  is_elsewhere, is_founded, is_passed, is_true_of, may_cut_off_top, new_paths, node_at, open_after,
+  open_in, place_after, place_in, summaries_after, summaries_in, visits_left,
 }
 import ./treewalk { BookmarkOf, Budget, EventOf, Limit, Progress, UnreadableTop, WrongTop }
 
@@ -23,9 +23,9 @@ pub fn one_slice(
   claim terminates
 
   // With good listings in the right top, a slice fails only if the tree does, or its top is
-  // unreadable.
+  // unreadable or has gone.
   claim if tree.is_orderly and fails { fails Failed {} | WrongTop {} | UnreadableTop {} }
-  claim if not tree.may_cut_off([], :unreadable) { never fails UnreadableTop {} }
+  claim if not may_cut_off_top(tree) { never fails UnreadableTop {} }
   claim if tree.top is some(top) and not is_elsewhere(bookmark, top.id) { never fails WrongTop {} }
 
   // In the wrong top, a slice says so.
@@ -54,7 +54,7 @@ pub fn one_slice(
 // The next five functions are each one slice too, with a claim about its calls of the tree. The
 // prover has to read all of the walker for such a claim, and gives up if they share a function.
 
-// No slice succeeds once the top has answered unreadable.
+// No slice succeeds once the top has answered unreadable, or that it has gone.
 pub fn top_was_readable(
   tree: AnyTree,
   bookmark: BookmarkOf<AnyTree>,
@@ -62,7 +62,7 @@ pub fn top_was_readable(
   budget: Budget?,
 ) -> Progress<AnyTree> {
   claim if succeeds {
-    every Answers.children(path, _) returned page { not (path.is_empty() and page.is_unreadable) }
+    every Answers.children(path, _) returned page { not path.is_empty() or cutoff_in(page) is none }
   }
 
   treewalk.walk(tree, bookmark, limit, budget)
@@ -148,7 +148,7 @@ pub fn whole_walk(tree: AnyTree) -> Progress<AnyTree> {
   // If the tree never changes, the walk goes in order through all that it shows, and closes nothing
   // early.
   claim if tree.steady is not none {
-    (every event in result.events { is_true_of(tree, event) and is_ordinary(event) })
+    (every event in result.events { is_true_of(tree, event) and is_ordinary(tree, event) })
       and place_after(tree, top(), result.events) is some(place)
       and place.branch.is_empty()
       and is_passed(tree, place)
@@ -171,7 +171,7 @@ pub fn whole_walk(tree: AnyTree) -> Progress<AnyTree> {
     }
 
     invariant if tree.steady is not none {
-      (every event in events { is_true_of(tree, event) and is_ordinary(event) })
+      (every event in events { is_true_of(tree, event) and is_ordinary(tree, event) })
         and place_after(tree, top(), events) == place_in(bookmark)
         and if bookmark.is_finished { is_passed(tree, place_in(bookmark)) }
     }
@@ -228,9 +228,10 @@ spec fn zero() -> [Partial<Int>] { [Partial { summary: 0 }] }
 spec fn top() -> Place<Text> { Place { branch: [], after: none } }
 
 // Whether an event shows no sign that the tree has changed.
-spec fn is_ordinary(event: EventOf<AnyTree>) -> Bool {
+spec fn is_ordinary(tree: AnyTree, event: EventOf<AnyTree>) -> Bool {
   match event {
     :enter(node) => not node.is_replacement
-    :leave(node) => node.ending is :finished | :unreadable | :skipped
+    :leave(node) =>
+      node.ending is :finished | :unreadable | :skipped or node.ending == break_at(tree, node.path)
   }
 }

@@ -15,6 +15,7 @@ OneFile is Answers {
       return Page { children: [Child { ..folder, is_skipped: @cutoff == :skipped }] }
     }
 
+    if @cutoff == :vanished { return Page.gone() }
     if @cutoff == :unreadable { Page.unreadable() } else { Page { children: [file] } }
   }
 
@@ -81,5 +82,23 @@ test "a tree that makes every promise can cut off the branch above its lasting n
     expect one_slice(tree, treewalk.start(tree, 0), 9, none).bookmark.is_finished
     (one, other) = two_walks(tree)
     expect one.events.size == 2 and other.events[1] is :leave(node) and node.ending == cutoff
+  }
+}
+
+test "a tree that makes every promise can say that a branch has gone" {
+  top = List<Text>()
+  inside: List<Text> = ["a"]
+  tree = AnyTree {
+    ..promising(),
+    node: Lasting { path: inside, id: 1 },
+    cutoffs: Set.of([(inside, Ending.vanished)]),
+    steady: Map.of_pairs([((top, "a"), folder)]),
+    broken: Set.of([inside]),
+    gone: Set.of([inside]),
+  }
+
+  with Answers = OneFile { slice_size: each(1..=2), cutoff: :vanished } {
+    (one, other) = two_walks(tree)
+    expect one.events.size == 2 and other.events[1] is :leave(node) and node.ending is :vanished
   }
 }

@@ -165,10 +165,15 @@ pub spec fn is_in_order<K: Ordered, I, N>(children: [Child<K, I, N>]) -> Bool {
   every at in 1..children.size { children[at - 1].key < children[at].key }
 }
 
-// Whether a page says unreadable, or else is in order, and either has a child that was asked for or
-// is the last.
+// The ending that a page asks for, if it says that its branch is unreadable or has gone.
+pub spec fn cutoff_in<K, I, N>(page: Page<K, I, N>) -> Ending? {
+  if page.is_unreadable { :unreadable } else if page.is_gone { :vanished } else { none }
+}
+
+// Whether a page says unreadable or gone, or else is in order, and either has a child that was
+// asked for or is the last.
 pub spec fn is_good_page<K: Ordered, I, N>(page: Page<K, I, N>, from: From<K>) -> Bool {
-  if page.is_unreadable { return true }
+  if cutoff_in(page) is not none { return true }
 
   is_in_order(page.children)
     and (not page.has_more or any child in page.children { is_wanted(child.key, from) })
@@ -209,8 +214,13 @@ pub spec fn has_allowed_cutoffs<T: Tree>(
   path: [T.Key],
   page: Page<T.Key, T.Id, T.Info>,
 ) -> Bool {
-  if page.is_unreadable { return tree.may_cut_off(path, :unreadable) }
+  if cutoff_in(page) is some(ending) { return tree.may_cut_off(path, ending) }
   every child in page.children { may_mark(tree, path, child) }
+}
+
+// Whether the tree may say that its top is unreadable, or has gone.
+pub spec fn may_cut_off_top<T: Tree>(tree: T) -> Bool {
+  tree.may_cut_off([], :unreadable) or tree.may_cut_off([], :vanished)
 }
 
 // Whether this ending is no cutoff, or else the tree may give it to this path or one above it.
@@ -286,16 +296,27 @@ pub spec fn reaches<K: Ordered, I, N>(children: [Child<K, I, N>], has_more: Bool
     or (has_more and every child in children { child.key < key })
 }
 
+// The ending that a steady tree asks for once this branch has no more to give, if it breaks off.
+pub spec fn break_at<T: Tree>(tree: T, path: [T.Key]) -> Ending? {
+  if not tree.breaks_off(path) {
+    none
+  } else if tree.has_gone(path) {
+    :vanished
+  } else {
+    :unreadable
+  }
+}
+
 // Whether a page has only a steady tree's children, and passes over none that was asked for. A
-// branch that breaks off has no last page, and answers unreadable once it has no more to give.
+// branch that breaks off has no last page, and says why once it has no more to give.
 pub spec fn is_true_page<T: Tree>(
   tree: T,
   path: [T.Key],
   from: From<T.Key>,
   page: Page<T.Key, T.Id, T.Info>,
 ) -> Bool {
-  if page.is_unreadable {
-    return tree.breaks_off(path) and every key: T.Key {
+  if cutoff_in(page) is some(ending) {
+    return break_at(tree, path) == ending and every key: T.Key {
       if is_wanted(key, from) { tree.child_at(path, key) is none }
     }
   }
@@ -314,7 +335,7 @@ pub spec fn cutoff_at<T: Tree>(tree: T, path: [T.Key]) -> Ending? {
   node = try node_at(tree, path)
   if not node.is_branch { return none }
   if node.is_skipped { return :skipped }
-  if tree.breaks_off(path) { :unreadable } else { none }
+  break_at(tree, path)
 }
 
 // The ending for a path at which a steady tree shows nothing. It has vanished, unless the last

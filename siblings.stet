@@ -2,7 +2,7 @@
 
 import ./rules {
   Lasting, Place, child_of, cutoff_at, is_below, is_beyond, is_branch_at, is_cutoff, is_next,
-  is_passed, keeps_top, may_mark, reaches,
+  is_passed, keeps_top, may_cut_off_top, may_mark, reaches,
 }
 import ./treewalk {
   ChildOf, EmptyPage, Ending, From, OutOfOrder, Page, Tree, UnreadableTop, WrongTop,
@@ -25,11 +25,14 @@ pub spec fn Siblings.is_sorted(self) -> Bool {
   }
 }
 
-// Whether the node is below `path`, and reading on will lead to it or to a cutoff.
+// Whether the rest of the children may still be there, though they won't be listed.
+pub spec fn Siblings.are_hidden(self) -> Bool { @cutoff is some(ending) and is_cutoff(ending) }
+
+// Whether the node is below `path`, and reading on will lead to it or to what hides it.
 pub spec fn Siblings.leads_to(self, node: Lasting<T.Key, T.Id>, path: [T.Key]) -> Bool {
   is_below(node.path, path)
     and @is_sorted()
-    and (@cutoff is not none or node.is_offered(path, @waiting, @has_more))
+    and (@are_hidden() or node.is_offered(path, @waiting, @has_more))
 }
 
 // Whether every waiting child came from a page of `path` that was in order, and any cutoff came
@@ -77,7 +80,7 @@ pub fn Siblings.find(edit self, tree: T, top_id: T.Id?, path: [T.Key], key: T.Ke
       if result is some(child) {
         node.fits(path, child)
       } else {
-        @cutoff is not none and @leads_to(node, path)
+        @are_hidden() and @leads_to(node, path)
       }
     } else {
       key > wanted or @leads_to(node, path)
@@ -104,7 +107,7 @@ pub fn Siblings.find(edit self, tree: T, top_id: T.Id?, path: [T.Key], key: T.Ke
 
   claim if tree.is_orderly() { never fails OutOfOrder { .. } | EmptyPage { .. } }
   claim if keeps_top(tree, top_id) { never fails WrongTop {} }
-  claim if not tree.may_cut_off([], :unreadable) { never fails UnreadableTop {} }
+  claim if not may_cut_off_top(tree) { never fails UnreadableTop {} }
 
   @seek(tree, top_id, path, :at(key))
   if @waiting.last() is some(child) and child.key == key { @waiting.pop() } else { none }
@@ -125,7 +128,7 @@ pub fn Siblings.next_after(
       and is_beyond(node.path[path.size], after) {
     wanted = node.path[path.size]
     match result {
-      none => @cutoff is not none
+      none => @are_hidden()
       some(child) if child.key == wanted => node.fits(path, child)
       some(child) => child.key < wanted and @leads_to(node, path)
     }
@@ -150,7 +153,7 @@ pub fn Siblings.next_after(
 
   claim if tree.is_orderly() { never fails OutOfOrder { .. } | EmptyPage { .. } }
   claim if keeps_top(tree, top_id) { never fails WrongTop {} }
-  claim if not tree.may_cut_off([], :unreadable) { never fails UnreadableTop {} }
+  claim if not may_cut_off_top(tree) { never fails UnreadableTop {} }
 
   @seek(tree, top_id, path, if after is some(key) { :after(key) } else { :first })
   @waiting.pop()
@@ -175,7 +178,7 @@ fn Siblings.seek(edit self, tree: T, top_id: T.Id?, path: [T.Key], from: From<T.
 
   claim if tree.is_orderly() { never fails OutOfOrder { .. } | EmptyPage { .. } }
   claim if keeps_top(tree, top_id) { never fails WrongTop {} }
-  claim if not tree.may_cut_off([], :unreadable) { never fails UnreadableTop {} }
+  claim if not may_cut_off_top(tree) { never fails UnreadableTop {} }
 
   @skip_to(from)
   if not @waiting.is_empty() or not @has_more { return }

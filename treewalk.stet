@@ -8,9 +8,10 @@ pub module
 import bytes { Bytes }
 import json { Json }
 import ./rules {
-  Lasting, charged, has_allowed_cutoffs, is_below, is_blocked, is_current, is_elsewhere, is_founded,
-  is_good_page, is_in_order, is_passed, is_true_of, is_true_page, is_wanted, keeps_budget,
-  new_paths, open_after, open_in, place_after, place_in, summaries_after, summaries_in, visits_left,
+  Lasting, charged, cutoff_in, has_allowed_cutoffs, is_below, is_blocked, is_current, is_elsewhere,
+  is_founded, is_good_page, is_in_order, is_passed, is_true_of, is_true_page, is_wanted,
+  keeps_budget, may_cut_off_top, new_paths, open_after, open_in, place_after, place_in,
+  summaries_after, summaries_in, visits_left,
 }
 import ./siblings { check_top }
 import ./walker
@@ -42,11 +43,11 @@ pub trait Tree {
     fails Self.Failure
     claim if succeeds and @lasting() is some(node) and is_below(node.path, path) {
       if from.includes(node.path[path.size]) and not result.is_unreadable {
-        node.is_offered(path, result.children, result.has_more)
+        not result.is_gone and node.is_offered(path, result.children, result.has_more)
       }
     }
     claim if succeeds and @is_orderly() { is_good_page(result, from) }
-    claim if succeeds and not result.is_unreadable and is_in_order(result.children) {
+    claim if succeeds and cutoff_in(result) is none and is_in_order(result.children) {
       every child in result.children { @may_list(path, child) }
     }
     claim if succeeds { has_allowed_cutoffs(self, path, result) }
@@ -78,7 +79,7 @@ pub trait Tree {
 
   // The rest is only for proofs, and you can leave it out. Each is a promise that a tree may make.
 
-  // Names a node that no page leaves out, unless it says unreadable.
+  // Names a node that no page leaves out, unless it says unreadable. No branch above it has gone.
   spec lasting(self) -> Lasting<Self.Key, Self.Id>? { none }
 
   // Whether every page is in order, and gets further unless it's the last.
@@ -89,7 +90,8 @@ pub trait Tree {
     true
   }
 
-  // Whether the tree may say that this branch is `unreadable`, or mark it as `skipped`.
+  // Whether the tree may say that this branch is `unreadable` or `vanished`, or mark it as
+  // `skipped`.
   spec may_cut_off(self, _path: [Self.Key], _ending: Ending) -> Bool { true }
 
   // Whether the tree stays as it is while it's being walked, with the children that `child_at`
@@ -102,6 +104,9 @@ pub trait Tree {
 
   // Whether a steady tree's branch is unreadable beyond the children that `child_at` gives.
   spec breaks_off(self, _path: [Self.Key]) -> Bool { false }
+
+  // Whether a branch that breaks off answers that it has gone, in place of unreadable.
+  spec has_gone(self, _path: [Self.Key]) -> Bool { false }
 
   // Whether `top_id` gives what the next member does, throughout a slice.
   spec has_steady_top(self) -> Bool { false }
@@ -367,7 +372,7 @@ pub fn walk<T: Tree>(
 
   // Good listings are never refused.
   claim if tree.is_orderly() { never fails OutOfOrder { .. } | EmptyPage { .. } }
-  claim if not tree.may_cut_off([], :unreadable) { never fails UnreadableTop {} }
+  claim if not may_cut_off_top(tree) { never fails UnreadableTop {} }
 
   if bookmark.is_finished { return Progress { events: [], bookmark } }
 

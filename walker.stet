@@ -5,9 +5,9 @@ part proofs/walker
 import ./rules {
   Lasting, Place, Visit, charged, ending_of_missing, entered_paths, has_move, is_allowed_ending,
   is_below, is_below_cutoff, is_beyond, is_blocked, is_branch_at, is_current, is_cutoff,
-  is_ending_for, is_founded, is_next, is_passed, is_true_of, keeps_budget, keeps_top, may_mark,
-  new_paths, node_at, open_after, open_id, open_in, place_after, place_in, summaries_after,
-  summaries_in, visits_left,
+  is_ending_for, is_founded, is_next, is_passed, is_true_of, keeps_budget, keeps_top,
+  may_cut_off_top, may_mark, new_paths, node_at, open_after, open_id, open_in, place_after,
+  place_in, summaries_after, summaries_in, visits_left,
 }
 import ./siblings { Siblings }
 import ./treewalk {
@@ -83,7 +83,7 @@ pub fn run<T: Tree>(
   claim if succeeds and tree.is_steady() { is_current(tree, result.bookmark) }
   claim if tree.is_orderly() { never fails OutOfOrder { .. } | EmptyPage { .. } }
   claim if keeps_top(tree, top_id) { never fails WrongTop {} }
-  claim if not tree.may_cut_off([], :unreadable) { never fails UnreadableTop {} }
+  claim if not may_cut_off_top(tree) { never fails UnreadableTop {} }
 
   var walker = Walker<T> {
     bookmark,
@@ -179,7 +179,7 @@ fn Walker.check_path(edit self, tree: T) {
 
   claim if tree.is_orderly() { never fails OutOfOrder { .. } | EmptyPage { .. } }
   claim if keeps_top(tree, @top_id) { never fails WrongTop {} }
-  claim if not tree.may_cut_off([], :unreadable) { never fails UnreadableTop {} }
+  claim if not may_cut_off_top(tree) { never fails UnreadableTop {} }
 
   for depth, level in @bookmark.levels {
     invariant @frames.size == depth + 1 and frames_fit(@frames, @path)
@@ -347,7 +347,7 @@ fn Walker.step(edit self, tree: T) -> Step {
   claim if succeeds and result is not :left and tree.is_steady() { is_current(tree, @bookmark) }
   claim if tree.is_orderly() { never fails OutOfOrder { .. } | EmptyPage { .. } }
   claim if keeps_top(tree, @top_id) { never fails WrongTop {} }
-  claim if not tree.may_cut_off([], :unreadable) { never fails UnreadableTop {} }
+  claim if not may_cut_off_top(tree) { never fails UnreadableTop {} }
 
   if @frames[@path.size].children.next_after(tree, @top_id, @path, @bookmark.after) is some(child) {
     if not @charge(tree, child) and @has_moved() { return :stopped }

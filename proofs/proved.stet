@@ -61,7 +61,7 @@ proof fn open_nodes_are_present(tree: AnyTree, events: [EventOf<AnyTree>]) {
   if events.size > 0 { open_nodes_are_present(tree, events[..events.size - 1]) }
 }
 
-// So if there's no replacement, every leave is `finished` or a cutoff.
+// So if there's no replacement, every leave is `finished` or as the tree asked.
 proof fn leaves_are_ordinary(tree: AnyTree, events: [EventOf<AnyTree>]) {
   require open_after(nothing(), events) is not none
   require every event in events { is_true_of(tree, event) }
@@ -69,7 +69,7 @@ proof fn leaves_are_ordinary(tree: AnyTree, events: [EventOf<AnyTree>]) {
     if event is :enter(node) { not node.is_replacement }
   }
 
-  claim every event in events { is_ordinary(event) }
+  claim every event in events { is_ordinary(tree, event) }
   claim open_after(nothing(), events) is some(open)
     and every visit in open.visits { not visit.is_replacement }
 
@@ -84,7 +84,7 @@ spec fn may_begin(tree: AnyTree, events: [EventOf<AnyTree>]) -> Bool {
   open_after(nothing(), events) is not none
     and summaries_after(tree, zero(), events) is not none
     and place_after(tree, top(), events) is not none
-    and every event in events { is_true_of(tree, event) and is_ordinary(event) }
+    and every event in events { is_true_of(tree, event) and is_ordinary(tree, event) }
 }
 
 spec fn is_complete(tree: AnyTree, events: [EventOf<AnyTree>]) -> Bool {
