@@ -237,7 +237,9 @@ Nodes:
 - In a walk that finishes, a node that keeps its path and its id throughout is entered exactly once,
   even if branches above it are replaced. Or else it's never entered, and a path above it is left as
   `unreadable` or `skipped`. This needs `children` never to leave it out, or any branch above it,
-  except by answering unreadable.
+  except by answering unreadable. Saying that a branch above it has gone is leaving it out.
+- A node is left as `finished` or `remainder` only if, in the same slice, the tree listed it as a
+  leaf or gave the last page of its children. An answer of gone or unreadable is neither.
 - A node is left as `unreadable` or `skipped` only if the tree said just that in the same slice, of
   the branch at its path or one above it.
 - No path is entered twice, except by a replacement. A replacement is entered only at a path that
@@ -273,7 +275,7 @@ The top, in a slice of an unfinished walk:
   page. If that answer is an id, it's the bookmark's, or the bookmark had none and takes it.
 - If `top_id` gives one answer throughout, the slice fails with `WrongTop` exactly when that answer
   and the bookmark both have an id, and they differ.
-- The slice fails if the top answers unreadable. It fails with `UnreadableTop` only then.
+- The slice fails if the top answers unreadable or gone. It fails with `UnreadableTop` only then.
 
 Failures:
 
@@ -283,9 +285,9 @@ Failures:
 
 ### If the tree changes only between slices
 
-These rules also need an unreadable branch to break off at the same child wherever its pages begin.
-A path is *hidden* if it's below a marked branch, or past the place where an unreadable one breaks
-off.
+These rules also need a branch that answers unreadable or gone to break off at the same child, with
+the same answer, wherever its pages begin. A path is *hidden* if it's below a marked branch, or past
+the place where a branch breaks off.
 
 - A slice enters the nodes that are ahead of the bookmark in order, including any that were added.
   It passes over only the hidden ones, and doesn't finish the walk while any other is left.
@@ -293,15 +295,15 @@ off.
 
   | At its path | Ending |
   |-|-|
-  | The path is hidden | `skipped` or `unreadable`, as for the outermost branch that hides it |
+  | The path is hidden | `skipped`, `unreadable` or `vanished`, as for the outermost branch that hides it |
   | There's nothing | `vanished` |
   | There's a node with another id | `replaced` |
   | There's a marked branch | `skipped` |
-  | There's a branch that breaks off | `unreadable` |
+  | There's a branch that breaks off | `unreadable`, or `vanished` if it answers gone |
   | Anything else | `finished`, or `remainder` for a replacement |
 
-- When a slice ends, no leaf, and no marked or vanished branch, is open. The innermost open branch
-  hasn't been replaced, though one further out may have been.
+- When a slice ends, no leaf, and no branch that's marked or no longer listed, is open. The
+  innermost open branch hasn't been replaced, though one further out may have been.
 - A slice stops for its budget only when its very next event would enter a node that doesn't fit. If
   the tree or its costs change during the slice, that's neither proved nor tested.
 
@@ -320,7 +322,9 @@ benchmark, which make none of the promises that those claims need.
 - That a bad page is refused with `OutOfOrder` or `EmptyPage`, and that your tree's failure is
   passed on as it was.
 - That a change of top during a slice is reported as `WrongTop`, and is noticed after each page,
-  even one that says unreadable. That an unreadable top is otherwise reported as `UnreadableTop`.
+  even one that says unreadable or gone. That such a top is otherwise reported as `UnreadableTop`.
+- That a branch which says it has gone is left as `vanished` in that slice, whatever it would answer
+  if it were asked again.
 - That a walk without a budget has the events and bookmarks that it had before there were budgets.
 - That every node is free in a tree that has no `node_cost`.
 - That a marked branch is never asked for its children.
@@ -329,7 +333,7 @@ benchmark, which make none of the promises that those claims need.
 - That a whole walk comes to an end. Only each slice is proved to.
 - That a replaced branch is left before any more children are entered directly under its path.
 - That a node which stays put is left as `finished`, `unreadable` or `skipped`, if the rest of the
-  tree changes during a slice.
+  tree changes during a slice and the node doesn't say that it has gone.
 - That a later build reads what this one saved. tests/layouts.tests pins bookmarks and events in
   both formats, and `stet check` compares the bookmark's type with its record in saved/.
 - How often each of the tree's methods is called, apart from the above, and the demo.

@@ -1,8 +1,8 @@
 // The tree that proved.stet walks. Its answers come from a port, so they may be anything.
 
 import ./rules {
-  Lasting, cutoff_in, has_allowed_cutoffs, is_below, is_good_page, is_in_order, is_true_page,
-  is_wanted,
+  Lasting, cutoff_in, has_allowed_cutoffs, has_allowed_ends, is_below, is_good_page, is_in_order,
+  is_true_page, is_wanted,
 }
 import ./treewalk { Budget, Child, ChildOf, Cost, Ending, From, Limit, Page, Tree }
 
@@ -27,6 +27,8 @@ pub data AnyTree {
   listed: Set<(List<Text>, Child<Text, Int, Int>)>?,
   // Each path that it may say is unreadable, vanished or skipped, with that ending.
   cutoffs: Set<(List<Text>, Ending)>?,
+  // Each path that it may list as a leaf, or give a last page for.
+  finishing: Set<List<Text>>? = none,
   sums: Sums?,
   // Its children by path and key, if it's steady.
   steady: Map<(List<Text>, Text), Child<Text, Int, Int>>?,
@@ -58,6 +60,11 @@ pub AnyTree is Tree {
   spec fn may_cut_off(self, path: [Text], ending: Ending) -> Bool {
     cutoffs = @cutoffs else return true
     cutoffs.has((path, ending))
+  }
+
+  spec fn may_finish(self, path: [Text]) -> Bool {
+    finishing = @finishing else return true
+    finishing.has(path)
   }
 
   spec fn is_steady(self) -> Bool { @steady is not none }
@@ -133,6 +140,7 @@ fn AnyTree.may_give(self, path: [Text], from: From<Text>, page: Page<Text, Int, 
       and (not @is_orderly or is_good_page(page, from))
       and (@steady is none or is_true_page(self, path, from, page))
       and has_allowed_cutoffs(self, path, page)
+      and has_allowed_ends(self, path, page)
       and (cutoff_in(page) is not none
         or not is_in_order(page.children)
         or every child in page.children { @may_list(path, child) }))
@@ -143,7 +151,7 @@ fn AnyTree.may_give(self, path: [Text], from: From<Text>, page: Page<Text, Int, 
 
   if @is_orderly and not is_good(page, from) { return false }
   if @steady is not none and not @has_page(path, from, page) { return false }
-  if not @allows_cutoffs(path, page) { return false }
+  if not @allows_cutoffs(path, page) or not @allows_ends(path, page) { return false }
   page.is_unreadable
     or page.is_gone
     or not is_sorted(page.children)
@@ -165,6 +173,16 @@ fn AnyTree.allows_cutoffs(self, path: [Text], page: Page<Text, Int, Int>) -> Boo
   page.children.all(child => {
     not (child.is_branch and child.is_skipped) or cutoffs.has((copy path + [child.key], :skipped))
   })
+}
+
+fn AnyTree.allows_ends(self, path: [Text], page: Page<Text, Int, Int>) -> Bool {
+  claim result == has_allowed_ends(self, path, page)
+
+  finishing = @finishing else return true
+  if page.is_unreadable or page.is_gone { return true }
+
+  (page.has_more or finishing.has(path))
+    and page.children.all(child => child.is_branch or finishing.has(copy path + [child.key]))
 }
 
 fn AnyTree.has_page(self, path: [Text], from: From<Text>, page: Page<Text, Int, Int>) -> Bool {

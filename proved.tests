@@ -47,6 +47,7 @@ fn promising() -> AnyTree {
     is_orderly: true,
     listed: Set.of([(top, folder), (inside, file)]),
     cutoffs: Set(),
+    finishing: Set.of([top, inside, inside + ["x"]]),
     sums,
     steady: nodes,
     broken: Set(),
@@ -92,6 +93,7 @@ test "a tree that makes every promise can say that a branch has gone" {
     ..promising(),
     node: Lasting { path: inside, id: 1 },
     cutoffs: Set.of([(inside, Ending.vanished)]),
+    finishing: Set.of([top]),
     steady: Map.of_pairs([((top, "a"), folder)]),
     broken: Set.of([inside]),
     gone: Set.of([inside]),

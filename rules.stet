@@ -218,13 +218,38 @@ pub spec fn has_allowed_cutoffs<T: Tree>(
   every child in page.children { may_mark(tree, path, child) }
 }
 
+// Whether the tree may list this child of `path` as a leaf, if it is one.
+pub spec fn may_be_leaf<T: Tree>(tree: T, path: [T.Key], child: ChildOf<T>) -> Bool {
+  child.is_branch or tree.may_finish(path + [child.key])
+}
+
+// Whether the tree may finish the nodes that this page of `path` does. Those are its leaves, and
+// its own branch if it's the last page. An answer of unreadable or gone finishes none.
+pub spec fn has_allowed_ends<T: Tree>(
+  tree: T,
+  path: [T.Key],
+  page: Page<T.Key, T.Id, T.Info>,
+) -> Bool {
+  if cutoff_in(page) is not none { return true }
+
+  (page.has_more or tree.may_finish(path))
+    and every child in page.children { may_be_leaf(tree, path, child) }
+}
+
+// Whether the tree may give all that this child of `path` says.
+pub spec fn is_allowed_child<T: Tree>(tree: T, path: [T.Key], child: ChildOf<T>) -> Bool {
+  tree.may_list(path, child) and may_mark(tree, path, child) and may_be_leaf(tree, path, child)
+}
+
 // Whether the tree may say that its top is unreadable, or has gone.
 pub spec fn may_cut_off_top<T: Tree>(tree: T) -> Bool {
   tree.may_cut_off([], :unreadable) or tree.may_cut_off([], :vanished)
 }
 
-// Whether this ending is no cutoff, or else the tree may give it to this path or one above it.
+// Whether the tree may finish this path, if the ending says that it did. If the ending is a cutoff,
+// whether the tree may give it to this path or one above it.
 pub spec fn is_allowed_ending<T: Tree>(tree: T, path: [T.Key], ending: Ending) -> Bool {
+  if ending is :finished | :remainder { return tree.may_finish(path) }
   not is_cutoff(ending) or any depth in 1..=path.size { tree.may_cut_off(path[..depth], ending) }
 }
 

@@ -1,8 +1,8 @@
 // Reads the children of one branch during a slice, asking the tree for a page only when needed.
 
 import ./rules {
-  Lasting, Place, child_of, cutoff_at, is_below, is_beyond, is_branch_at, is_cutoff, is_next,
-  is_passed, keeps_top, may_cut_off_top, may_mark, reaches,
+  Lasting, Place, child_of, cutoff_at, is_allowed_child, is_below, is_beyond, is_branch_at,
+  is_cutoff, is_next, is_passed, keeps_top, may_cut_off_top, reaches,
 }
 import ./treewalk {
   ChildOf, EmptyPage, Ending, From, OutOfOrder, Page, Tree, UnreadableTop, WrongTop,
@@ -35,11 +35,15 @@ pub spec fn Siblings.leads_to(self, node: Lasting<T.Key, T.Id>, path: [T.Key]) -
     and (@are_hidden() or node.is_offered(path, @waiting, @has_more))
 }
 
-// Whether every waiting child came from a page of `path` that was in order, and any cutoff came
-// from the tree.
+// Whether every waiting child came from a page of `path` that was in order, and any cutoff or
+// end came from the tree.
 pub spec fn Siblings.are_listed(self, tree: T, path: [T.Key]) -> Bool {
-  (every child in @waiting { tree.may_list(path, child) and may_mark(tree, path, child) })
-    and if @cutoff is some(ending) { not path.is_empty() and tree.may_cut_off(path, ending) }
+  (every child in @waiting { is_allowed_child(tree, path, child) })
+    and if @cutoff is some(ending) {
+      not path.is_empty() and tree.may_cut_off(path, ending)
+    } else {
+      @has_more or tree.may_finish(path)
+    }
 }
 
 // Whether these are a steady tree's children, and the tree will only be asked about a branch.
@@ -88,8 +92,7 @@ pub fn Siblings.find(edit self, tree: T, top_id: T.Id?, path: [T.Key], key: T.Ke
   }
 
   claim if succeeds and (old self).are_listed(tree, path) {
-    @are_listed(tree, path)
-      and if result is some(child) { tree.may_list(path, child) and may_mark(tree, path, child) }
+    @are_listed(tree, path) and if result is some(child) { is_allowed_child(tree, path, child) }
   }
 
   claim if succeeds and tree.is_steady() and (old self).hold_rest(tree, path, none) {
@@ -122,6 +125,10 @@ pub fn Siblings.next_after(
   after: T.Key?,
 ) -> ChildOf<T>? {
   claim if succeeds and result is some(child) and after is some(key) { child.key > key }
+  claim if succeeds and result is none and (old self).are_listed(tree, path) {
+    @cutoff is not none or tree.may_finish(path)
+  }
+
   claim if succeeds
       and tree.lasting() is some(node)
       and (old self).leads_to(node, path)
@@ -135,8 +142,7 @@ pub fn Siblings.next_after(
   }
 
   claim if succeeds and (old self).are_listed(tree, path) {
-    @are_listed(tree, path)
-      and if result is some(child) { tree.may_list(path, child) and may_mark(tree, path, child) }
+    @are_listed(tree, path) and if result is some(child) { is_allowed_child(tree, path, child) }
   }
 
   claim if succeeds and tree.is_steady() and (old self).hold_rest(tree, path, after) {

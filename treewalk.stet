@@ -8,10 +8,10 @@ pub module
 import bytes { Bytes }
 import json { Json }
 import ./rules {
-  Lasting, charged, cutoff_in, has_allowed_cutoffs, is_below, is_blocked, is_current, is_elsewhere,
-  is_founded, is_good_page, is_in_order, is_passed, is_true_of, is_true_page, is_wanted,
-  keeps_budget, may_cut_off_top, new_paths, open_after, open_in, place_after, place_in,
-  summaries_after, summaries_in, visits_left,
+  Lasting, charged, cutoff_in, has_allowed_cutoffs, has_allowed_ends, is_below, is_blocked,
+  is_current, is_elsewhere, is_founded, is_good_page, is_in_order, is_passed, is_true_of,
+  is_true_page, is_wanted, keeps_budget, may_cut_off_top, new_paths, open_after, open_in,
+  place_after, place_in, summaries_after, summaries_in, visits_left,
 }
 import ./siblings { check_top }
 import ./walker
@@ -51,6 +51,7 @@ pub trait Tree {
       every child in result.children { @may_list(path, child) }
     }
     claim if succeeds { has_allowed_cutoffs(self, path, result) }
+    claim if succeeds { has_allowed_ends(self, path, result) }
     claim if succeeds and @is_steady() { is_true_page(self, path, from, result) }
 
   // Returns the summary of a node by itself. It's called when the node is entered.
@@ -93,6 +94,9 @@ pub trait Tree {
   // Whether the tree may say that this branch is `unreadable` or `vanished`, or mark it as
   // `skipped`.
   spec may_cut_off(self, _path: [Self.Key], _ending: Ending) -> Bool { true }
+
+  // Whether the tree may list this node as a leaf, or give the last page of its children.
+  spec may_finish(self, _path: [Self.Key]) -> Bool { true }
 
   // Whether the tree stays as it is while it's being walked, with the children that `child_at`
   // gives. It may still be another tree in the next slice.
@@ -326,6 +330,7 @@ pub fn walk<T: Tree>(
 
   // A node is entered only as it was listed, and as a replacement only if its path's id changed.
   // It's left as `unreadable` or `skipped` only if the tree said so, of its path or one above it.
+  // It's left as `finished` or a `remainder` only if it was a leaf, or the tree gave its last page.
   claim if succeeds {
     every event in result.events { is_founded(tree, bookmark, event) }
   }
