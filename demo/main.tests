@@ -1,7 +1,7 @@
 import file_details
 import system { FakeDisk }
 import server/scenarios { run_command }
-import ./meddling { Deed, Meddler, Moments, StepwiseDisk, StepwiseFs, When, exchange }
+import ./meddling { Deed, Meddler, Moments, StepwiseDisk, StepwiseFs, When, exchange, link_copy }
 
 test "a folder that goes during a slice says so, whatever takes its place"
     with Fs, Disk, FileInfo, FileControl = FakeDisk.new() {
@@ -359,7 +359,7 @@ test "a folder is finished only with all its files, whenever it or one above it 
   io.save("file", "")
   file_details.make_symlink("a", "link")
   when = When.moment(each_moment())
-  folder: Path = each("top/m", "top/m/d")
+  folder = each("top/m", "top/m/d")
   var plan: List<(When, Deed)> = [(when, :rename(folder, "away"))]
   if each(false, true) { plan.push((when, :rename(each("file", "link"), folder))) }
 
@@ -369,4 +369,46 @@ test "a folder is finished only with all its files, whenever it or one above it 
     expect lines.has("leave m/d (finished): 2 files, 20 bytes")
       or lines.has("leave m/d (vanished): 0 files, 0 bytes")
   }
+}
+
+// Checks that each file was entered once, and that the total is theirs.
+fn expect_each_file_once(whole: Progress<Folders>, names: Str) {
+  entered = whole.events.filter_map(event => {
+    if event is :enter(node) and not node.is_branch { node.path.join("/") } else { none }
+  })
+
+  expect entered.join(" ") == names
+  expect whole.bookmark.total.files == entered.size
+  expect whole.bookmark.total.bytes == i128(entered.size) * 10
+}
+
+test "no file is missed if its folder is exchanged while it's listed"
+    with Fs, Disk, FileInfo, FileControl = disk_with("a/1 a/2 z") {
+  link_copy("top/a", "spare")
+  deeds: List<Deed> = [
+    :swap("top/a", "spare"),
+    :remove("spare/1"),
+    :remove("spare/2"),
+    :remove_folder("spare"),
+  ]
+
+  whole = scan_during(deeds.map(deed => (When.listing(2), deed)))
+  expect_each_file_once(whole, "a/1 a/2 z")
+  expect lines_of(whole).last() == "done: 3 files, 30 bytes"
+}
+
+test "no file is missed if a folder above is exchanged while it's listed"
+    with Fs, Disk, FileInfo, FileControl = disk_with("a/d/1 a/d/2 z") {
+  link_copy("top/a", "spare")
+  deeds: List<Deed> = [
+    :swap("top/a", "spare"),
+    :remove("spare/d/1"),
+    :remove("spare/d/2"),
+    :remove_folder("spare/d"),
+    :remove_folder("spare"),
+  ]
+
+  whole = scan_during(deeds.map(deed => (When.listing(3), deed)))
+  expect_each_file_once(whole, "a/d/1 a/d/2 z")
+  expect lines_of(whole).last() == "done: 3 files, 30 bytes"
 }

@@ -23,15 +23,33 @@ pub fn exchange(folder: Path) {
   io.remove_tree("spare")
 }
 
-pub type Deed = rename(Path, Path)
+pub type Deed =
+  | rename(Text, Text)
+  | swap(Text, Text)
+  | link(Text, Text)
+  | remove(Text)
+  | remove_folder(Text)
 
 // It calls the ports directly, since io's functions wait, and the calls that it comes between
 // can't.
 fn Deed.apply(self) {
   match self {
-    :rename(from, to) => expect Fs.rename(:path(from), :path(to)) is :done
+    :rename(from, to) => expect FileControl.rename_new_in(parent_of(from), name_of(from), parent_of(to), name_of(to)) is :done
+    :swap(from, to) => expect FileControl.swap_in(parent_of(from), name_of(from), parent_of(to), name_of(to)) is :done
+    :link(from, to) => expect FileControl.link_in(parent_of(from), name_of(from), parent_of(to), name_of(to)) is :done
+    :remove(path) => expect FileControl.remove_in(parent_of(path), name_of(path)) is :done
+    :remove_folder(path) => expect FileControl.remove_folder_in(parent_of(path), name_of(path)) is :done
   }
 }
+
+fn parent_of(path: Str) -> OpenFile {
+  (above, name) = path.cut_last('/')
+  here = io.Folder.open_to_edit(".") catch e { panic("{e}") }
+  if name is none { return here.into_handle() }
+  (here.subfolder(above) catch e { panic("{e}") }).into_handle()
+}
+
+fn name_of(path: Str) -> [u8] { (path.cut_last('/').1 else path).bytes }
 
 // A moment comes before each call that reads the disk, and between the steps of such a call. A
 // listing's is when its folder is open, and hasn't been read. Both count from 1.
