@@ -1,7 +1,9 @@
 import file_details
 import system { FakeDisk }
 import server/scenarios { run_command }
-import ./meddling { Deed, Meddler, Moments, StepwiseDisk, StepwiseFs, When, exchange, link_copy }
+import ./meddling {
+  Deed, Meddler, Moments, StepwiseDisk, StepwiseFs, StepwiseInfo, When, exchange, link_copy,
+}
 
 test "a folder that goes during a slice says so, whatever takes its place"
     with Fs, Disk, FileInfo, FileControl = FakeDisk.new() {
@@ -323,7 +325,10 @@ fn disk_with(names: Str) -> FakeDisk {
 fn scan_during(plan: List<(When, Deed)>, limit: treewalk.Limit = 1000) -> Progress<Folders> {
   tree = Folders { top: "top" }
   var bookmark = treewalk.start(tree, Usage {}), events = List<EventOf<Folders>>()
-  with Moments = Meddler(plan), Disk = StepwiseDisk {}, Fs = StepwiseFs {} {
+  with Moments = Meddler(plan),
+      Disk = StepwiseDisk {},
+      Fs = StepwiseFs {},
+      FileInfo = StepwiseInfo {} {
     while not bookmark.is_finished {
       progress = treewalk.walk(tree, bookmark, limit)
       events += progress.events
@@ -411,4 +416,38 @@ test "no file is missed if a folder above is exchanged while it's listed"
   whole = scan_during(deeds.map(deed => (When.listing(3), deed)))
   expect_each_file_once(whole, "a/d/1 a/d/2 z")
   expect lines_of(whole).last() == "done: 3 files, 30 bytes"
+}
+
+// Exchanges a folder on the way to a/d/1 and a/d/2 with a copy, and then empties the old one.
+// That's either removed, or filled again and put back. Returns the deeds in two parts.
+fn each_exchange() -> (List<Deed>, List<Deed>) {
+  (folder, old_d) = each(("top/a/d", "spare"), ("top/a", "spare/d"))
+  link_copy(if old_d == "spare" { "top/a/d" } else { "top/a" }, "spare")
+  swap = Deed.swap(folder, "spare")
+  emptying: List<Deed> = [:remove("{old_d}/1"), :remove("{old_d}/2")]
+  filling: List<Deed> = [:link("top/a/d/1", "{old_d}/1"), :link("top/a/d/2", "{old_d}/2")]
+  match each(0..3) {
+    0 => ([swap], emptying + [Deed.remove_folder(old_d)])
+    1 => ([swap].list() + emptying, filling + [swap])
+    else => ([swap].list() + emptying[..1], filling[..1] + [swap])
+  }
+}
+
+test "each file is entered once, however and whenever its folders are exchanged"
+    with Fs, Disk, FileInfo, FileControl = disk_with("a/d/1 a/d/2 z") {
+  start = each_moment()
+  (first, second) = each_exchange()
+  later = start + each(0..12)
+  plan =
+    first.map(deed => (When.moment(start), deed)) + second.map(deed => (When.moment(later), deed))
+  expect_each_file_once(scan_during(plan, each(2, 1000)), "a/d/1 a/d/2 z")
+}
+
+test "a folder that gains a file during every listing is still scanned"
+    with Fs, Disk, FileInfo, FileControl = disk_with("a/1 a/2 z") {
+  io.save("empty", "")
+  plan = List.filled_by(50, at => (When.listing(at + 1), Deed.link("empty", "top/a/new{at}")))
+  lines = lines_of(scan_during(plan))
+  expect lines.count(line => line is "enter a/1" | "enter a/2") == 2
+  expect lines.any(line => line.starts_with("leave a (finished)") and line.ends_with(" 20 bytes"))
 }

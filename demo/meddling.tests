@@ -77,6 +77,7 @@ pub Meddler is Moments {
 // A fake disk does each call at once. A real one finds a path a name at a time, and then lists it.
 pub data StepwiseFs {}
 pub data StepwiseDisk {}
+pub data StepwiseInfo {}
 
 // Opens the folder above the last name of a path that has several.
 fn open_parent(at: At) -> (OpenFile, List<u8>)? {
@@ -124,4 +125,19 @@ pub StepwiseDisk is Disk {
   forward create_to_replace, publish, copy_range, read_at, read_at_yielding, write_at, sync
   forward sync_yielding, resize, reserve, truncate_and_reopen, size, lock, is_locked, sync_parent
   forward unlink, keep_open, free_space, close, real_path
+}
+
+pub StepwiseInfo is FileInfo {
+  fn stat(self, at: At, follow: Bool) -> FileInfo.stat {
+    stepwise(at, place => FileInfo.stat(place, follow))
+  }
+
+  fn stat_of(self, file: OpenFile) -> FileInfo.stat_of {
+    Moments.pass(is_listing: false)
+    FileInfo.stat_of(file)
+  }
+
+  forward id_of, open_parent, read_folder, read_names, read_link_in, disk_space, get_attribute
+  forward read_attributes, check_access, has_writer_in, real_path_of, take_cause, forget_causes
+  forward are_new_files_private
 }
