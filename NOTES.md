@@ -1,7 +1,11 @@
 # Notes
 
 ## Open questions
-None.
+- Should the demo refuse a folder that changes during each of five listings in a row, and is at its
+  path after each? It's almost surely just busy, and refusing it would hold up the scan for as long
+  as that lasts. So for now the demo takes all that any of the five had. Against rule 14, a file is
+  then missed if, within every one of them, its folder is exchanged, loses it, gets it back and is
+  put back.
 
 ## Rules that must always hold
 1. Nothing is missed silently. In a finished walk, a node that kept its path throughout was entered
@@ -23,6 +27,8 @@ None.
 12. Without a budget, no cost is asked for, and a walk has the events, bookmarks and speed that it
     had before there were budgets.
 13. A branch that the tree says has gone is never left as `finished` or `remainder`.
+14. The demo counts a file that keeps its path exactly once, however its folders are exchanged,
+    unless it's below an unreadable or skipped one.
 
 ## Other rules
 - The top of the tree has no events and no level. To get them for a root, list it as the top's only
@@ -61,5 +67,7 @@ None.
 - The cases of `Ending` keep their order, so `Int(ending)` is safe to save.
 - The demo's last line counts leaves, so a folder that was open inside an unreadable, skipped or
   vanished one counts too. A count that an older bookmark lacks starts from zero.
+- The demo lists a folder again if it changed or was exchanged meanwhile, up to five times in all.
+  If none of those is clean, and it saw an exchange, the run fails and can be tried again.
 - To the demo, a folder is also unreadable if it can be listed, but looking up one of its entries is
   denied. A top to which access is denied fails the run with the system's error.

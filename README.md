@@ -205,6 +205,11 @@ The walk can't notice:
   each page is checked, so children in another order can be lost with no refusal. As text, `file10`
   comes before `file9`. A store that lists `file1` to `file12` by their numbers, in pages of 3, has
   only 9 of them walked.
+- **A page mustn't leave out a node that's there.** On a disk, an open folder can be exchanged with
+  a copy and emptied while you read it. demo/listing.stet checks afterward that the folder is still
+  at its path and unchanged, and otherwise lists it again, or fails. It can still miss a file if a
+  folder goes and comes back within one tick of the disk's clock, or if exchanges mislead it five
+  times in a row.
 - **Page a very wide branch.** Each slice lists every branch on its path again. To keep that cheap,
   return a few children starting at `from`, and set `has_more`. `from.includes(key)` tests a key.
 - **An id has to stay the same when a branch's contents change.** If you have none, use `()`. A new

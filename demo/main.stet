@@ -6,6 +6,7 @@ import error
 import io
 import json { Json }
 import treewalk { BookmarkOf, Child, Cost, Ending, EventOf, From, Page, Progress, Tree, WrongTop }
+import ./listing
 
 // Scans a little more of a folder, and prints what it found.
 data Options {
@@ -36,16 +37,14 @@ data Folders { top: Path, skipped_names: Set<Text> = Set() }
 
 Folders is Tree {
   fn children(self, path: [Text], _from: From<Text>) -> Page<Text, Int, io.Stat> fails io.Error {
-    top = io.Folder.open_to_read(@top)
-    entries = top.list(path.join("/")) catch e {
-      if not path.is_empty() and e.reason is :denied { return Page.unreadable() }
+    listed = listing.list(@top, path.join("/")) catch e {
+      if path.is_empty() or e.reason is not :denied { fail e }
 
-      // A folder may go while a slice is running. But if the top is missing, its disk may only be
-      // unmounted, and that mustn't end the walk.
-      if path.is_empty() or e.reason is not :missing | :not_folder | :link { fail e }
-      return Page.gone()
+      _ = io.Folder.open_to_read(@top)  // If it's the top that's denied, the run has to fail.
+      return Page.unreadable()
     }
 
+    entries = listed else return Page.gone()
     children = entries.map(entry => Child {
       key: entry.name,
       id: entry.stat.inode,

@@ -42,6 +42,7 @@ test "a top to which access is denied fails, as does any other error"
 
   file_details.chmod("top", each(0o000, 0o100, 0o400))
   expect tree.children([], :first) fails io.Error { reason: :denied, .. }
+  expect tree.children(["a"], :first) fails io.Error { reason: :denied, .. }
 }
 
 // A sparse file takes no room, so anyone can make several of the largest size.
@@ -450,4 +451,25 @@ test "a folder that gains a file during every listing is still scanned"
   lines = lines_of(scan_during(plan))
   expect lines.count(line => line is "enter a/1" | "enter a/2") == 2
   expect lines.any(line => line.starts_with("leave a (finished)") and line.ends_with(" 20 bytes"))
+}
+
+test "an empty folder needs no lookups, so it's readable if it can be listed"
+    with Fs, Disk, FileInfo, FileControl = FakeDisk.new() {
+  io.make_folders("top/empty")
+  file_details.chmod("top/empty", 0o400)
+  expect not Folders { top: "top" }.children(["empty"], :first).is_unreadable
+}
+
+test "a folder that's exchanged during every listing fails the run"
+    with Fs, Disk, FileInfo, FileControl = disk_with("a/1 a/2 z") {
+  link_copy("top/a", "spare")
+  plan = List.filled_by(50, at => (When.listing(at + 2), Deed.swap("top/a", "spare")))
+  expect scan_during(plan) fails io.Error { path: "top/a", reason: :changed, .. }
+}
+
+test "a folder that goes while it's listed has vanished"
+    with Fs, Disk, FileInfo, FileControl = disk_with("m/1") {
+  deeds = each([Deed.rename("top/m", "away")].list(), [:remove("top/m/1"), :remove_folder("top/m")])
+  lines = lines_of(scan_during(deeds.map(deed => (When.listing(2), deed))))
+  expect lines[..2] == ["enter m", "leave m (vanished): 0 files, 0 bytes"]
 }

@@ -33,16 +33,19 @@ pub type Deed =
 // It calls the ports directly, since io's functions wait, and the calls that it comes between
 // can't.
 fn Deed.apply(self) {
-  match self {
-    :rename(from, to) => expect FileControl.rename_new_in(parent_of(from), name_of(from), parent_of(to), name_of(to)) is :done
-    :swap(from, to) => expect FileControl.swap_in(parent_of(from), name_of(from), parent_of(to), name_of(to)) is :done
-    :link(from, to) => expect FileControl.link_in(parent_of(from), name_of(from), parent_of(to), name_of(to)) is :done
-    :remove(path) => expect FileControl.remove_in(parent_of(path), name_of(path)) is :done
-    :remove_folder(path) => expect FileControl.remove_folder_in(parent_of(path), name_of(path)) is :done
+  is_done = match self {
+    :rename(a, b) =>
+      FileControl.rename_new_in(parent(a), name_of(a), parent(b), name_of(b)) is :done
+    :swap(a, b) => FileControl.swap_in(parent(a), name_of(a), parent(b), name_of(b)) is :done
+    :link(a, b) => FileControl.link_in(parent(a), name_of(a), parent(b), name_of(b)) is :done
+    :remove(path) => FileControl.remove_in(parent(path), name_of(path)) is :done
+    :remove_folder(path) => FileControl.remove_folder_in(parent(path), name_of(path)) is :done
   }
+
+  expect is_done
 }
 
-fn parent_of(path: Str) -> OpenFile {
+fn parent(path: Str) -> OpenFile {
   (above, name) = path.cut_last('/')
   here = io.Folder.open_to_edit(".") catch e { panic("{e}") }
   if name is none { return here.into_handle() }
