@@ -5,7 +5,7 @@
   path after each? It's almost surely just busy, and refusing it would hold up the scan for as long
   as that lasts. So for now the demo takes all that any of the five had. Against rule 14, a file is
   then missed if, within every one of them, its folder is exchanged, loses it, gets it back and is
-  put back.
+  put back. It can also be missed if that happens once, within one tick of the disk's clock.
 
 ## Rules that must always hold
 1. Nothing is missed silently. In a finished walk, a node that kept its path throughout was entered
@@ -68,6 +68,7 @@
 - The demo's last line counts leaves, so a folder that was open inside an unreadable, skipped or
   vanished one counts too. A count that an older bookmark lacks starts from zero.
 - The demo lists a folder again if it changed or was exchanged meanwhile, up to five times in all.
-  If none of those is clean, and it saw an exchange, the run fails and can be tried again.
+  If none of those is clean, and it saw an exchange, the run fails and can be tried again. A folder
+  that's exchanged during a run is `replaced` only if it's still open at the next.
 - To the demo, a folder is also unreadable if it can be listed, but looking up one of its entries is
   denied. A top to which access is denied fails the run with the system's error.

@@ -115,12 +115,12 @@ The walk is depth first, in key order, and never goes back.
 
 A branch can also go during a slice, after its parent has listed it. Have `children` return
 `Page.gone()` then, in place of any page, since an empty page would pass for `finished`. The walk
-treats that as it does an unreadable answer (see below), but the ending is `vanished`. The demo answers
-so for a folder below the top that's missing, or is no longer a folder, when it's listed.
+treats that as it does an unreadable answer (see below), but the ending is `vanished`. The demo
+answers so for a folder below the top that's missing, or is no longer a folder, when it's listed.
 
 Every summary goes to `merge` with its ending, so you decide whether a partial one counts. The demo
-counts them all. If it left any folder as `vanished` or `replaced`, it still exits with 0, and its
-last line ends with both counts:
+adds up even those. If it left any folder as `vanished` or `replaced`, it still exits with 0, and
+its last line ends with both counts:
 
     done: 3 files, 30 bytes; 1 vanished, 0 replaced
 
