@@ -212,6 +212,55 @@ test "a bookmark from before those counts carries on, counting from zero" with s
   })
 }
 
+test "an empty folder is done in one run, and stays done" with scenarios {
+  scenarios.run(main, autostart: false, () => {
+    scenarios.main_host().run_function(() => io.make_folders("top"))
+    for _ in 0..2 { expect scan("") == ["done: 0 files, 0 bytes"] }
+  })
+}
+
+test "names are taken in the order of their bytes" with scenarios {
+  scenarios.run(main, autostart: false, () => {
+    make_files("a B file9 file10 é")
+    expect scan("").filter(line => line.starts_with("enter"))
+      == ["enter B", "enter a", "enter file10", "enter file9", "enter é"]
+  })
+}
+
+test "a bookmark that's cut short is refused, and doesn't begin a new scan" with scenarios {
+  scenarios.run(main, autostart: false, () => {
+    make_files("a/1 a/2")
+    _ = scan("-n 2")
+    saved = scenarios.read_file("bookmark.json") else panic("the run saved no bookmark")
+    damaged = saved.first_bytes(each(30, 0))
+    scenarios.write_file("bookmark.json", damaged)
+
+    ran = run_command("top bookmark.json")
+    expect ran.exit_code == 1 and ran.stdout == ""
+    expect scenarios.read_file("bookmark.json") == damaged
+  })
+}
+
+test "a link that takes an open folder's path replaces it, and isn't followed" with scenarios {
+  scenarios.run(main, autostart: false, () => {
+    make_files("a/1 a/2 z")
+    _ = scan("-n 2")
+    scenarios.main_host().run_function(() => {
+      io.rename("top/a", "away")
+      file_details.make_symlink("../away", "top/a")
+    })
+
+    expect scan("") == [
+      "leave a (replaced): 1 file, 10 bytes",
+      "enter a",
+      "leave a (remainder): 0 files, 0 bytes",
+      "enter z",
+      "leave z (finished): 1 file, 10 bytes",
+      "done: 2 files, 20 bytes; 0 vanished, 1 replaced",
+    ]
+  })
+}
+
 type Name = a | m | z
 type Change = rename(Name, Name) | remove(Name) | exchange(Name) | lock(Name) | skip(Name)
 type Changes = List<Change> where it.size <= 6

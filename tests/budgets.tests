@@ -20,10 +20,18 @@ AsListed is Prices {
 with Prices = AsListed {}
 
 // A summary counts leaves. A node's info is its cost, which is zero unless it's given here.
-data Priced { tree: Outline, costs: Map<Text, Int>, marked: List<Text> = [], page_size: Int = 9 }
+data Priced {
+  tree: Outline,
+  costs: Map<Text, Int>,
+  marked: List<Text> = [],
+  gone: List<Text> = [],
+  page_size: Int = 9,
+}
 
 Priced is Tree {
   fn children(self, path: [Text], from: From<Text>) -> Page<Text, Int, Int> {
+    if @gone.has(path.join("/")) { return Page.gone() }
+
     wanted = @tree.children(path, from).children
       .filter(child => from.includes(child.key))
       .map(child => {
@@ -159,6 +167,14 @@ test "a slice that has got out of a branch has moved, so it keeps to its budget"
   if has_vanished { scan.tree.tree = outline("b/ b/1") }
   expect scan.slice(8) == if has_vanished { "-a=2(vanished)" } else { "-a=2" }
   expect scan.slice(8) == "+b"
+}
+
+test "leaving a branch that says it has gone is a move too" {
+  var scan = Walk(Priced { tree: outline("a/ a/1 a/2 b"), costs: Map.of_pairs([("b", 9)]) })
+  expect scan.slice(none, limit: 2) == "+a +a/1 -a/1=1"
+  scan.tree.gone = ["a"]
+  expect scan.slice(5) == "-a=1(vanished)"
+  expect scan.slice(5) == "+b -b=1 total=2"
 }
 
 test "the largest costs and budgets don't overflow" {

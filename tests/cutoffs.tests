@@ -205,6 +205,15 @@ test "a branch that has gone is left as vanished, with all that's open in it" {
   expect_rest(bookmark, "-a/d=1(vanished) -a=1(vanished) +b -b=1", 2)
 }
 
+test "a branch that would have said it had gone is walked as usual if it's back when it's asked" {
+  Storage.tree = outline("a/ a/1 a/2 b")
+  Storage.gone = ["a"]
+  progress = walk(Stored {}, fresh(), 1)
+  expect shown(progress.events) == "+a"
+  Storage.gone = []
+  expect_rest(progress.bookmark, "+a/1 -a/1=1 +a/2 -a/2=1 -a=2 +b -b=1", 3)
+}
+
 test "a top that has gone fails the slice as an unreadable one does" {
   Storage.tree = outline("a/ a/d/ a/d/1 a/d/2 b")
   bookmark = walk(Stored {}, fresh(), 3).bookmark
