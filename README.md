@@ -291,16 +291,17 @@ Failures:
 ### If the tree changes only between slices
 
 These rules also need a branch that answers unreadable or gone to break off at the same child, with
-the same answer, wherever its pages begin. A path is *hidden* if it's below a marked branch, or past
-the place where a branch breaks off.
+the same answer, wherever its pages begin. A path is *cut off* if it's below a marked branch, or
+past the place where a branch breaks off.
 
 - A slice enters the nodes that are ahead of the bookmark in order, including any that were added.
-  It passes over only the hidden ones, and doesn't finish the walk while any other is left.
+  It passes over only those that are cut off, and doesn't finish the walk while any other is
+  left.
 - When a node is left, its ending is the first of these that's true of its path in that slice:
 
   | At its path | Ending |
   |-|-|
-  | The path is hidden | `skipped`, `unreadable` or `vanished`, as for the outermost branch that hides it |
+  | The path is cut off | `skipped`, `unreadable` or `vanished`, as for the outermost branch that cuts it off |
   | There's nothing | `vanished` |
   | There's a node with another id | `replaced` |
   | There's a marked branch | `skipped` |

@@ -7,9 +7,9 @@ import bytes
 import json
 import ./any_tree { Answers, AnyTree, Failed }
 import ./rules {
-  Open, Partial, Place, break_at, cutoff_in, entered_paths, is_below_cutoff, is_current,
-  is_elsewhere, is_founded, is_passed, is_true_of, may_cut_off_top, new_paths, node_at, open_after,
-  open_in, place_after, place_in, summaries_after, summaries_in, visits_left,
+  Open, Partial, Place, break_at, cutoff_in, entered_paths, is_current, is_elsewhere, is_founded,
+  is_hidden, is_passed, is_true_of, may_cut_off_top, new_paths, node_at, open_after, open_in,
+  place_after, place_in, summaries_after, summaries_in, visits_left,
 }
 import ./treewalk { BookmarkOf, Budget, EventOf, Limit, Progress, UnreadableTop, WrongTop }
 
@@ -137,7 +137,7 @@ pub fn whole_walk(tree: AnyTree) -> Progress<AnyTree> {
   // else never, and then a path above it was left as `unreadable` or `skipped`.
   claim if tree.node is some(node) and not node.path.is_empty() {
     visits = entered_paths(result.events).count_of(node.path)
-    visits == 1 or (visits == 0 and is_below_cutoff(node.path, result.events))
+    visits == 1 or (visits == 0 and is_hidden(node.path, result.events))
   }
 
   // Every summary is right, wherever the slices ended.

@@ -72,15 +72,19 @@ pub spec fn is_below<K: Equal>(path: [K], branch: [K]) -> Bool {
   path.size > branch.size and path[..branch.size] == branch
 }
 
-// Whether this ending says that the walk didn't look at the rest of a branch which may still be
-// there.
-pub spec fn is_cutoff(ending: Ending) -> Bool { ending is :unreadable | :skipped }
+// A branch is *cut off* when the tree says that the rest of its children won't be listed. It then
+// has one of these endings.
+pub spec fn is_cutoff(ending: Ending) -> Bool { ending is :unreadable | :vanished | :skipped }
 
-// Whether these events leave a path above this one as `unreadable` or `skipped`.
-pub spec fn is_below_cutoff<K: Equal, I, N, S>(path: [K], events: [Event<K, I, N, S>]) -> Bool {
+// Whether this ending *hides* the rest of a branch, which may still be there. So every cutoff does,
+// except that of a branch which has gone.
+pub spec fn is_hiding(ending: Ending?) -> Bool { ending is some(:unreadable | :skipped) }
+
+// Whether these events leave a path above this one with an ending that hides it.
+pub spec fn is_hidden<K: Equal, I, N, S>(path: [K], events: [Event<K, I, N, S>]) -> Bool {
   event = events.last() else return false
-  is_below_cutoff(path, events[..events.size - 1])
-    or (event is :leave(node) and is_cutoff(node.ending) and is_below(path, node.path))
+  is_hidden(path, events[..events.size - 1])
+    or (event is :leave(node) and is_hiding(node.ending) and is_below(path, node.path))
 }
 
 pub spec fn is_beyond<K: Ordered>(key: K, after: K?) -> Bool {
@@ -139,7 +143,7 @@ pub spec fn Lasting.is_offered<K: Ordered, I: Equal, N>(
 }
 
 // Whether these events, and a walk on from the bookmark after them, enter this node as often as was
-// `due`. If they don't, they never enter it, and they report a cutoff above it.
+// `due`. If they don't, they never enter it, and they report that it's hidden.
 pub spec fn Lasting.is_accounted_for<K: Ordered, I, N, S>(
   self,
   due: Int,
@@ -147,7 +151,7 @@ pub spec fn Lasting.is_accounted_for<K: Ordered, I, N, S>(
   bookmark: Bookmark<K, I, S>,
 ) -> Bool {
   visits = entered_paths(events).count_of(@path) + visits_left(bookmark, @path)
-  visits == due or (visits == 0 and is_below_cutoff(@path, events))
+  visits == due or (visits == 0 and is_hidden(@path, events))
 }
 
 // Whether the bookmark has this node's id, if it has its path open. A new bookmark does.
@@ -246,11 +250,11 @@ pub spec fn may_cut_off_top<T: Tree>(tree: T) -> Bool {
   tree.may_cut_off([], :unreadable) or tree.may_cut_off([], :vanished)
 }
 
-// Whether the tree may finish this path, if the ending says that it did. If the ending is a cutoff,
-// whether the tree may give it to this path or one above it.
+// Whether the tree may finish this path, if the ending says that it did. If it's an ending that
+// hides, whether the tree may give it to this path or one above it.
 pub spec fn is_allowed_ending<T: Tree>(tree: T, path: [T.Key], ending: Ending) -> Bool {
   if ending is :finished | :remainder { return tree.may_finish(path) }
-  not is_cutoff(ending) or any depth in 1..=path.size { tree.may_cut_off(path[..depth], ending) }
+  not is_hiding(ending) or any depth in 1..=path.size { tree.may_cut_off(path[..depth], ending) }
 }
 
 // Whether the tree gave grounds for an event, in a slice that began at `bookmark`.

@@ -2,7 +2,7 @@
 
 import ./rules {
   Lasting, Place, child_of, cutoff_at, is_allowed_child, is_below, is_beyond, is_branch_at,
-  is_cutoff, is_next, is_passed, keeps_top, may_cut_off_top, reaches,
+  is_cutoff, is_hiding, is_next, is_passed, keeps_top, may_cut_off_top, reaches,
 }
 import ./treewalk {
   ChildOf, EmptyPage, Ending, From, OutOfOrder, Page, Tree, UnreadableTop, WrongTop,
@@ -15,9 +15,7 @@ pub type Siblings<T: Tree> {
   // The branch's ending, once the tree has said that the rest of its children won't be listed.
   pub readonly cutoff: Ending? = none,
 }
-  claim if @cutoff is some(ending) {
-    (is_cutoff(ending) or ending is :vanished) and @waiting.is_empty() and not @has_more
-  }
+  claim if @cutoff is some(ending) { is_cutoff(ending) and @waiting.is_empty() and not @has_more }
 
 pub spec fn Siblings.is_sorted(self) -> Bool {
   every at in 0..@waiting.size {
@@ -25,14 +23,11 @@ pub spec fn Siblings.is_sorted(self) -> Bool {
   }
 }
 
-// Whether the rest of the children may still be there, though they won't be listed.
-pub spec fn Siblings.are_hidden(self) -> Bool { @cutoff is some(ending) and is_cutoff(ending) }
-
 // Whether the node is below `path`, and reading on will lead to it or to what hides it.
 pub spec fn Siblings.leads_to(self, node: Lasting<T.Key, T.Id>, path: [T.Key]) -> Bool {
   is_below(node.path, path)
     and @is_sorted()
-    and (@are_hidden() or node.is_offered(path, @waiting, @has_more))
+    and (is_hiding(@cutoff) or node.is_offered(path, @waiting, @has_more))
 }
 
 // Whether every waiting child came from a page of `path` that was in order, and any cutoff or
@@ -84,7 +79,7 @@ pub fn Siblings.find(edit self, tree: T, top_id: T.Id?, path: [T.Key], key: T.Ke
       if result is some(child) {
         node.fits(path, child)
       } else {
-        @are_hidden() and @leads_to(node, path)
+        is_hiding(@cutoff) and @leads_to(node, path)
       }
     } else {
       key > wanted or @leads_to(node, path)
@@ -135,7 +130,7 @@ pub fn Siblings.next_after(
       and is_beyond(node.path[path.size], after) {
     wanted = node.path[path.size]
     match result {
-      none => @are_hidden()
+      none => is_hiding(@cutoff)
       some(child) if child.key == wanted => node.fits(path, child)
       some(child) => child.key < wanted and @leads_to(node, path)
     }

@@ -4,10 +4,10 @@ part proofs/walker
 
 import ./rules {
   Lasting, Place, Visit, charged, ending_of_missing, entered_paths, has_move, is_allowed_ending,
-  is_below, is_below_cutoff, is_beyond, is_blocked, is_branch_at, is_current, is_cutoff,
-  is_ending_for, is_founded, is_next, is_passed, is_true_of, keeps_budget, keeps_top,
-  may_cut_off_top, may_mark, new_paths, node_at, open_after, open_id, open_in, place_after,
-  place_in, summaries_after, summaries_in, visits_left,
+  is_below, is_beyond, is_blocked, is_branch_at, is_current, is_ending_for, is_founded, is_hidden,
+  is_hiding, is_next, is_passed, is_true_of, keeps_budget, keeps_top, may_cut_off_top, may_mark,
+  new_paths, node_at, open_after, open_id, open_in, place_after, place_in, summaries_after,
+  summaries_in, visits_left,
 }
 import ./siblings { Siblings }
 import ./treewalk {
@@ -107,7 +107,7 @@ pub fn run<T: Tree>(
     // No path that's been passed is ahead again.
     invariant every path: List<T.Key> { walker.visits(path) <= visits_left(bookmark, path) }
 
-    // A node that's always listed is never passed without being entered, except by a cutoff.
+    // A node that's always listed is never passed without being entered, unless it's hidden.
     invariant walker.follows(tree)
 
     // The events, the summaries and the frames all agree with the tree.
@@ -156,7 +156,7 @@ type Step = entered | left | stopped
 type Frame<T: Tree> { children: Siblings<T>, replacement: ChildOf<T>? = none }
 
 // Looks for the saved path in the present tree, and leaves the branches that can't be found. If
-// that's because one above them was cut off, they get its ending, since they may still be there.
+// that's because one above them was cut off, they get its ending.
 fn Walker.check_path(edit self, tree: T) {
   proved require @is_nested() and @frames.size == 1 and @frames[0].replacement is none
   proved require @events.is_empty() and identical(@origin, @bookmark) and not @bookmark.is_finished
@@ -259,7 +259,7 @@ fn Walker.switch_to_replacements(edit self, tree: T) {
     invariant new_paths(@events) == new_paths(old @events)
     invariant entered_paths(@events) == entered_paths(old @events)
     invariant if @watched(tree) is some(lasting) { lasting.is_known(@bookmark) }
-    invariant has_same_cutoffs(@events, old @events)
+    invariant hide_same_paths(@events, old @events)
     invariant if (old self).is_paid_up(tree, 0) { @is_paid_up(tree, 0) }
     invariant has_move(@events) == has_move(old @events)
 
@@ -286,7 +286,7 @@ fn Walker.switch_to_replacements(edit self, tree: T) {
           == entered_paths(old @events).count_of(lasting.path)
     }
 
-    invariant has_same_cutoffs(@events, old @events)
+    invariant hide_same_paths(@events, old @events)
     invariant if (old self).is_paid_up(tree, 0) { @is_paid_up(tree, 0) }
     invariant has_move(@events) == has_move(old @events)
     invariant every depth, frame in @frames {
@@ -425,7 +425,7 @@ fn Walker.enter(edit self, tree: T, child: ChildOf<T>, is_replacement: Bool) {
     and not @bookmark.is_finished
   claim if succeeds {
     entered_paths(@events) == entered_paths(old @events) + [@path]
-      and has_same_cutoffs(@events, old @events)
+      and hide_same_paths(@events, old @events)
   }
 
   claim if succeeds {
@@ -477,8 +477,8 @@ fn Walker.leave(edit self, tree: T, ending: Ending) {
   claim @bookmark.after == (old @path).last()
   claim entered_paths(@events) == entered_paths(old @events)
   claim every path: List<T.Key> {
-    is_below_cutoff(path, @events)
-      == (is_below_cutoff(path, old @events) or (is_cutoff(ending) and is_below(path, old @path)))
+    is_hidden(path, @events)
+      == (is_hidden(path, old @events) or (is_hiding(ending) and is_below(path, old @path)))
   }
 
   claim open_in(@bookmark).visits == open_in(old @bookmark).visits[..@path.size]

@@ -10,8 +10,7 @@ proof fn slices_join(
   claim entered_paths(earlier + later) == entered_paths(earlier) + entered_paths(later)
   claim new_paths(earlier + later) == new_paths(earlier) + new_paths(later)
   claim every path: List<Text> {
-    is_below_cutoff(path, earlier + later)
-      == (is_below_cutoff(path, earlier) or is_below_cutoff(path, later))
+    is_hidden(path, earlier + later) == (is_hidden(path, earlier) or is_hidden(path, later))
   }
 
   claim if open_after(first, earlier) is some(open) {

@@ -26,18 +26,18 @@ spec fn Walker.visits(self, path: [T.Key]) -> Int {
   new_paths(@events).count_of(path) + visits_left(@bookmark, path)
 }
 
-// The lasting node has been entered once if the walk has passed it in this slice, other than by a
-// cutoff, and otherwise not at all.
+// The lasting node has been entered once if the walk has passed it in this slice and it wasn't
+// hidden, and otherwise not at all.
 spec fn Walker.has_counted(self, node: Lasting<T.Key, T.Id>) -> Bool {
   node.is_known(@bookmark)
     and node.is_accounted_for(visits_left(@origin, node.path), @events, @bookmark)
 }
 
-spec fn has_same_cutoffs<K: Equal, I, N, S>(
+spec fn hide_same_paths<K: Equal, I, N, S>(
   one: [Event<K, I, N, S>],
   other: [Event<K, I, N, S>],
 ) -> Bool {
-  every path: List<K> { is_below_cutoff(path, one) == is_below_cutoff(path, other) }
+  every path: List<K> { is_hidden(path, one) == is_hidden(path, other) }
 }
 
 // The frame at this depth doesn't take the lasting node to have been replaced, and its children
@@ -58,7 +58,7 @@ spec fn Walker.watched(self, tree: T) -> Lasting<T.Key, T.Id>? {
   if tree.lasting() is some(node) and node.is_known(@origin) { node } else { none }
 }
 
-// The walker is on course to enter the lasting node exactly once, or to report a cutoff above it.
+// The walker is on course to enter the lasting node exactly once, or to report that it's hidden.
 spec fn Walker.follows(self, tree: T) -> Bool {
   node = @watched(tree) else return true
   @has_counted(node) and every depth in 0..@frames.size { @awaits(depth, node) }

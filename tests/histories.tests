@@ -249,14 +249,14 @@ fn Observer.new_paths(self) -> List<Route> {
 fn Observer.see_end(self, bookmark: BookmarkOf<Snapshot>, lasting: [Node], gone: Set<Route>) {
   expect @open.is_empty()
   expect bookmark.total == @covered
-  cut_off = @covered.filter(covered => covered.ending is some(:unreadable | :skipped))
+  hiding = @covered.filter(covered => covered.ending is some(:unreadable | :skipped))
   for node in lasting {
     visits = @entered.filter(visit => visit.path == node.path)
     if visits.is_empty() {
-      expect cut_off.any(above => above.path != node.path and is_within(node.path, above.path))
+      expect hiding.any(above => above.path != node.path and is_within(node.path, above.path))
     } else {
       expect visits.map(visit => visit.id) == [node.id]
-      expect cut_off.any(covered => covered.path == node.path)
+      expect hiding.any(covered => covered.path == node.path)
         or @covered.any(covered => covered.path == node.path and covered.ending == :finished)
         or gone.has(node.path)
     }
