@@ -1,10 +1,10 @@
 // The tree that proved.stet walks. Its answers come from a port, so they may be anything.
 
 import ./rules {
-  Lasting, cutoff_in, has_allowed_cutoffs, has_allowed_ends, is_below, is_good_page, is_in_order,
+  Lasting, break_in, has_allowed_cutoffs, has_allowed_ends, is_below, is_good_page, is_in_order,
   is_true_page, is_wanted,
 }
-import ./treewalk { Budget, Child, ChildOf, Cost, Ending, From, Limit, Page, Tree }
+import ./treewalk { Break, Budget, Child, ChildOf, Cost, Ending, From, Limit, Page, Tree }
 
 pub data Failed {}
 
@@ -32,10 +32,8 @@ pub data AnyTree {
   sums: Sums?,
   // Its children by path and key, if it's steady.
   steady: Map<(List<Text>, Text), Child<Text, Int, Int>>?,
-  // If it's steady, the branches that are unreadable beyond those children.
-  broken: Set<List<Text>>,
-  // Those of them that answer that they've gone instead.
-  gone: Set<List<Text>> = Set(),
+  // If it's steady, the branches that break off beyond those children.
+  breaks: Map<List<Text>, Break>,
   top: SteadyTop?,
   // Its costs by path and info, if they're steady. Any other is zero.
   costs: Map<(List<Text>, Int), Cost>? = none,
@@ -68,8 +66,7 @@ pub AnyTree is Tree {
   }
 
   spec fn is_steady(self) -> Bool { @steady is not none }
-  spec fn breaks_off(self, path: [Text]) -> Bool { @broken.has(path) }
-  spec fn has_gone(self, path: [Text]) -> Bool { @gone.has(path) }
+  spec fn break_at(self, path: [Text]) -> Break? { @breaks.get(path) }
 
   spec fn child_at(self, path: [Text], key: Text) -> ChildOf<AnyTree>? {
     (try @steady).get((path, key))
@@ -141,7 +138,7 @@ fn AnyTree.may_give(self, path: [Text], from: From<Text>, page: Page<Text, Int, 
       and (@steady is none or is_true_page(self, path, from, page))
       and has_allowed_cutoffs(self, path, page)
       and has_allowed_ends(self, path, page)
-      and (cutoff_in(page) is not none
+      and (break_in(page) is not none
         or not is_in_order(page.children)
         or every child in page.children { @may_list(path, child) }))
 
@@ -190,12 +187,12 @@ fn AnyTree.has_page(self, path: [Text], from: From<Text>, page: Page<Text, Int, 
 
   nodes = @steady else return false
   if page.is_unreadable or page.is_gone {
-    return @broken.has(path)
-      and @gone.has(path) != page.is_unreadable
+    ending: Ending = if page.is_unreadable { :unreadable } else { :vanished }
+    return @breaks.get(path) == ending
       and nodes.all(((parent, key), _) => parent != path or not from.includes(key))
   }
 
-  (page.has_more or not @broken.has(path))
+  (page.has_more or not @breaks.has(path))
     and page.children.all(child => nodes.get((copy path, child.key)) == child)
     and nodes.all(((parent, key), _) => {
       parent != path

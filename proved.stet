@@ -7,9 +7,9 @@ import bytes
 import json
 import ./any_tree { Answers, AnyTree, Failed }
 import ./rules {
-  Open, Partial, Place, break_at, cutoff_in, entered_paths, is_current, is_elsewhere, is_founded,
-  is_hidden, is_passed, is_true_of, may_cut_off_top, new_paths, node_at, open_after, open_in,
-  place_after, place_in, summaries_after, summaries_in, visits_left,
+  Open, Partial, Place, break_in, entered_paths, is_current, is_elsewhere, is_founded, is_hidden,
+  is_passed, is_true_of, may_cut_off_top, new_paths, node_at, open_after, open_in, place_after,
+  place_in, summaries_after, summaries_in, visits_left,
 }
 import ./treewalk { BookmarkOf, Budget, EventOf, Limit, Progress, UnreadableTop, WrongTop }
 
@@ -62,7 +62,7 @@ pub fn top_was_readable(
   budget: Budget?,
 ) -> Progress<AnyTree> {
   claim if succeeds {
-    every Answers.children(path, _) returned page { not path.is_empty() or cutoff_in(page) is none }
+    every Answers.children(path, _) returned page { not path.is_empty() or break_in(page) is none }
   }
 
   treewalk.walk(tree, bookmark, limit, budget)
@@ -232,6 +232,6 @@ spec fn is_ordinary(tree: AnyTree, event: EventOf<AnyTree>) -> Bool {
   match event {
     :enter(node) => not node.is_replacement
     :leave(node) =>
-      node.ending is :finished | :unreadable | :skipped or node.ending == break_at(tree, node.path)
+      node.ending is :finished | :unreadable | :skipped or node.ending == tree.break_at(node.path)
   }
 }

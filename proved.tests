@@ -50,7 +50,7 @@ fn promising() -> AnyTree {
     finishing: Set.of([top, inside, inside + ["x"]]),
     sums,
     steady: nodes,
-    broken: Set(),
+    breaks: Map(),
     top: SteadyTop { id: 7 },
     costs: Map.of_pairs([((inside + ["x"], 5), 5)]),
   }
@@ -76,7 +76,7 @@ test "a tree that makes every promise can cut off the branch above its lasting n
     listed: Set.of([(top, listed)]),
     cutoffs: Set.of([(inside, cutoff)]),
     steady: Map.of_pairs([((top, "a"), listed)]),
-    broken: if cutoff is :unreadable { Set.of([inside]) } else { Set() },
+    breaks: if cutoff is :unreadable { Map.of_pairs([(inside, :unreadable)]) } else { Map() },
   }
 
   with Answers = OneFile { slice_size: each(1..=2), cutoff } {
@@ -95,8 +95,7 @@ test "a tree that makes every promise can say that a branch has gone" {
     cutoffs: Set.of([(inside, Ending.vanished)]),
     finishing: Set.of([top]),
     steady: Map.of_pairs([((top, "a"), folder)]),
-    broken: Set.of([inside]),
-    gone: Set.of([inside]),
+    breaks: Map.of_pairs([(inside, :vanished)]),
   }
 
   with Answers = OneFile { slice_size: each(1..=2), cutoff: :vanished } {

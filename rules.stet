@@ -3,7 +3,7 @@
 pub module
 
 import ./treewalk {
-  Bookmark, BookmarkOf, Child, ChildOf, Ending, Enter, Event, EventOf, From, Page, Tree,
+  Bookmark, BookmarkOf, Break, Child, ChildOf, Ending, Enter, Event, EventOf, From, Page, Tree,
 }
 
 // Lists here hold an id or a summary inside a record, since either may be `()`, and the prover
@@ -72,8 +72,8 @@ pub spec fn is_below<K: Equal>(path: [K], branch: [K]) -> Bool {
   path.size > branch.size and path[..branch.size] == branch
 }
 
-// A branch is *cut off* when the tree says that the rest of its children won't be listed. It then
-// has one of these endings.
+// A branch is *cut off* when it's marked or breaks off, so that the rest of its children won't be
+// listed. It then has one of these endings.
 pub spec fn is_cutoff(ending: Ending) -> Bool { ending is :unreadable | :vanished | :skipped }
 
 // Whether this ending *hides* the rest of a branch, which may still be there. So every cutoff does,
@@ -169,15 +169,15 @@ pub spec fn is_in_order<K: Ordered, I, N>(children: [Child<K, I, N>]) -> Bool {
   every at in 1..children.size { children[at - 1].key < children[at].key }
 }
 
-// The ending that a page asks for, if it says that its branch is unreadable or has gone.
-pub spec fn cutoff_in<K, I, N>(page: Page<K, I, N>) -> Ending? {
+// How a page breaks its branch off, if it says that the branch is unreadable or has gone.
+pub spec fn break_in<K, I, N>(page: Page<K, I, N>) -> Break? {
   if page.is_unreadable { :unreadable } else if page.is_gone { :vanished } else { none }
 }
 
 // Whether a page says unreadable or gone, or else is in order, and either has a child that was
 // asked for or is the last.
 pub spec fn is_good_page<K: Ordered, I, N>(page: Page<K, I, N>, from: From<K>) -> Bool {
-  if cutoff_in(page) is not none { return true }
+  if break_in(page) is not none { return true }
 
   is_in_order(page.children)
     and (not page.has_more or any child in page.children { is_wanted(child.key, from) })
@@ -218,7 +218,7 @@ pub spec fn has_allowed_cutoffs<T: Tree>(
   path: [T.Key],
   page: Page<T.Key, T.Id, T.Info>,
 ) -> Bool {
-  if cutoff_in(page) is some(ending) { return tree.may_cut_off(path, ending) }
+  if break_in(page) is some(ending) { return tree.may_cut_off(path, ending) }
   every child in page.children { may_mark(tree, path, child) }
 }
 
@@ -234,7 +234,7 @@ pub spec fn has_allowed_ends<T: Tree>(
   path: [T.Key],
   page: Page<T.Key, T.Id, T.Info>,
 ) -> Bool {
-  if cutoff_in(page) is not none { return true }
+  if break_in(page) is not none { return true }
 
   (page.has_more or tree.may_finish(path))
     and every child in page.children { may_be_leaf(tree, path, child) }
@@ -325,17 +325,6 @@ pub spec fn reaches<K: Ordered, I, N>(children: [Child<K, I, N>], has_more: Bool
     or (has_more and every child in children { child.key < key })
 }
 
-// The ending that a steady tree asks for once this branch has no more to give, if it breaks off.
-pub spec fn break_at<T: Tree>(tree: T, path: [T.Key]) -> Ending? {
-  if not tree.breaks_off(path) {
-    none
-  } else if tree.has_gone(path) {
-    :vanished
-  } else {
-    :unreadable
-  }
-}
-
 // Whether a page has only a steady tree's children, and passes over none that was asked for. A
 // branch that breaks off has no last page, and says why once it has no more to give.
 pub spec fn is_true_page<T: Tree>(
@@ -344,13 +333,13 @@ pub spec fn is_true_page<T: Tree>(
   from: From<T.Key>,
   page: Page<T.Key, T.Id, T.Info>,
 ) -> Bool {
-  if cutoff_in(page) is some(ending) {
-    return break_at(tree, path) == ending and every key: T.Key {
+  if break_in(page) is some(ending) {
+    return tree.break_at(path) == ending and every key: T.Key {
       if is_wanted(key, from) { tree.child_at(path, key) is none }
     }
   }
 
-  (page.has_more or not tree.breaks_off(path))
+  (page.has_more or tree.break_at(path) is none)
     and (every child in page.children { identical(tree.child_at(path, child.key), child) })
     and every key: T.Key {
       if tree.child_at(path, key) is not none and is_wanted(key, from) {
@@ -364,7 +353,7 @@ pub spec fn cutoff_at<T: Tree>(tree: T, path: [T.Key]) -> Ending? {
   node = try node_at(tree, path)
   if not node.is_branch { return none }
   if node.is_skipped { return :skipped }
-  break_at(tree, path)
+  tree.break_at(path)
 }
 
 // The ending for a path at which a steady tree shows nothing. It has vanished, unless the last

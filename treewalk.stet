@@ -8,7 +8,7 @@ pub module
 import bytes { Bytes }
 import json { Json }
 import ./rules {
-  Lasting, charged, cutoff_in, has_allowed_cutoffs, has_allowed_ends, is_below, is_blocked,
+  Lasting, break_in, charged, has_allowed_cutoffs, has_allowed_ends, is_below, is_blocked,
   is_current, is_elsewhere, is_founded, is_good_page, is_in_order, is_passed, is_true_of,
   is_true_page, is_wanted, keeps_budget, may_cut_off_top, new_paths, open_after, open_in,
   place_after, place_in, summaries_after, summaries_in, visits_left,
@@ -47,7 +47,7 @@ pub trait Tree {
       }
     }
     claim if succeeds and @is_orderly() { is_good_page(result, from) }
-    claim if succeeds and cutoff_in(result) is none and is_in_order(result.children) {
+    claim if succeeds and break_in(result) is none and is_in_order(result.children) {
       every child in result.children { @may_list(path, child) }
     }
     claim if succeeds { has_allowed_cutoffs(self, path, result) }
@@ -106,11 +106,8 @@ pub trait Tree {
     none
   }
 
-  // Whether a steady tree's branch is unreadable beyond the children that `child_at` gives.
-  spec breaks_off(self, _path: [Self.Key]) -> Bool { false }
-
-  // Whether a branch that breaks off answers that it has gone, in place of unreadable.
-  spec has_gone(self, _path: [Self.Key]) -> Bool { false }
+  // How a steady tree's branch breaks off beyond the children that `child_at` gives, if it does.
+  spec break_at(self, _path: [Self.Key]) -> Break? { none }
 
   // Whether `top_id` gives what the next member does, throughout a slice.
   spec has_steady_top(self) -> Bool { false }
@@ -191,6 +188,10 @@ pub type Ending =
   | remainder   // It's a replacement that's now finished. Its summary covers what was left to walk.
   | unreadable  // It, or a branch above it, can't be read, so its summary is partial.
   | skipped     // It, or a branch above it, is marked as skipped, so its summary is partial.
+
+// A branch *breaks off* when it answers unreadable or gone in place of a page. This is the ending
+// that it then gets.
+pub type Break = Ending where it is :unreadable | :vanished
 
 // Where a walk has got to. It's plain data, which you can save as JSON or bytes.
 pub data Bookmark<K, I, S> {

@@ -3,8 +3,8 @@
 import bytes
 import random
 import treewalk {
-  BookmarkOf, Budget, Child, Cost, Ending, EventOf, From, Page, Progress, Tree, WrongTop, start,
-  walk,
+  BookmarkOf, Break, Budget, Child, Cost, Ending, EventOf, From, Page, Progress, Tree, WrongTop,
+  start, walk,
 }
 
 type Route = List<Int>
@@ -16,13 +16,13 @@ data Snapshot {
   page_size: Int,
   has_cutoffs: Bool = false,
   marked: Set<Route> = Set(),
-  // For each path that answers unreadable, the first key that it can't list.
-  unreadable_from: Map<Route, Int> = Map(),
-  // Those of them that answer that they've gone instead.
-  gone: Set<Route> = Set(),
+  breaks: Map<Route, BreakFrom> = Map(),
   // Whether a branch that isn't there answers that it has gone, or lists nothing.
   reports_missing: Bool = false,
 }
+
+// How a branch breaks off, and the first key that it can't list.
+data BreakFrom { key: Int, ending: Break }
 
 // A summary lists the nodes that it covers, so that one which is lost or added twice is noticed.
 // Each has what `summarize` was given for it, and the ending that `merge` was given.
@@ -43,12 +43,11 @@ Snapshot is Tree {
         is_skipped: @marked.has(node.path),
       })
       .filter(child => from.includes(child.key) and @can_list(path, child.key))
-    breaks_off = @unreadable_from.has(path)
-    if breaks_off and wanted.is_empty() {
-      return if @gone.has(path) { Page.gone() } else { Page.unreadable() }
+    if @breaks.get(path) is some(broken) and wanted.is_empty() {
+      return if broken.ending is :vanished { Page.gone() } else { Page.unreadable() }
     }
 
-    has_more = breaks_off or wanted.size > @page_size
+    has_more = @breaks.has(path) or wanted.size > @page_size
     Page { children: copy wanted.first_items(@page_size), has_more }
   }
 
@@ -82,8 +81,13 @@ fn Snapshot.has_branch(self, path: [Int]) -> Bool {
 }
 
 fn Snapshot.can_list(self, path: [Int], key: Int) -> Bool {
-  first_lost = @unreadable_from.get(path) else return true
-  key < first_lost
+  broken = @breaks.get(path) else return true
+  key < broken.key
+}
+
+// The paths that break off by saying that they've gone.
+fn Snapshot.gone(self) -> Set<Route> {
+  Set.of(@breaks.filter_map((path, broken) => if broken.ending is :vanished { path } else { none }))
 }
 
 // Whether no branch above this path keeps a walk from it.
@@ -99,7 +103,9 @@ fn Snapshot.is_in_reach(self, path: [Int]) -> Bool {
 fn Snapshot.keeps(self, node: Node) -> Bool {
   for depth in 1..node.path.size {
     above = node.path[..depth]
-    if @gone.has(above) and not @can_list(above, node.path[depth]) { return false }
+    if @breaks.get(above)?.ending == :vanished and not @can_list(above, node.path[depth]) {
+      return false
+    }
   }
 
   @id_at(node.path) == node.id
@@ -171,16 +177,12 @@ fn Snapshot.change(edit self, open: [Int], edit rng: random.Rng) {
 fn Snapshot.change_cutoff(edit self, path: Route, edit rng: random.Rng) {
   match rng.below(5) {
     0 => @marked.add(path)
-    1 => @unreadable_from[path] = 0
-    2 => @unreadable_from[path] = rng.below(4)
-    3 => {
-      @unreadable_from[path] = rng.below(4)
-      @gone.add(path)
-    }
+    1 => @breaks[path] = BreakFrom { key: 0, ending: :unreadable }
+    2 => @breaks[path] = BreakFrom { key: rng.below(4), ending: :unreadable }
+    3 => @breaks[path] = BreakFrom { key: rng.below(4), ending: :vanished }
     else => {
       @marked.retain(other => not is_within(other, path))
-      @unreadable_from.retain((other, _) => not is_within(other, path))
-      @gone.retain(other => not is_within(other, path))
+      @breaks.retain((other, _) => not is_within(other, path))
     }
   }
 }
@@ -315,7 +317,7 @@ test "the rules hold whatever changes between slices" (seed: u32) {
   var rng = random.new(seed)
   var tree = random_tree(edit rng), observer = Observer {}
   var bookmark = start(tree, []), lasting = tree.nodes.filter(node => tree.keeps(node))
-  var gone = copy tree.gone
+  var gone = tree.gone()
   has_budgets = each(false, true)
   while not bookmark.is_finished {
     limit = 1 + rng.below(4)
@@ -362,7 +364,7 @@ test "the rules hold whatever changes between slices" (seed: u32) {
 
     for _ in 0..rng.below(4) { tree.change(observer.open_path(), edit rng) }
     lasting.retain(node => tree.keeps(node))
-    gone.add_all(tree.gone)
+    gone.add_all(tree.gone())
   }
 
   observer.see_end(bookmark, lasting, gone)
