@@ -182,8 +182,8 @@ The demo's id is the folder's inode number. In another folder it prints no event
 bookmark alone and exits with 1, unless you pass `--accept-top`. The bookmark then belongs to that
 folder. A missing folder always fails.
 
-`walk` asks the tree nothing for a finished bookmark. So before you report its total, compare its
-`top_id` with the tree's, as the demo does.
+`walk` asks the tree nothing for a finished bookmark. So before you report its total, call
+`treewalk.check_top(tree, bookmark)`, as the demo does.
 
 The walk can't notice:
 

@@ -5,7 +5,7 @@ import ./rules {
   is_cutoff, is_hiding, is_next, is_passed, keeps_top, may_cut_off_top, reaches,
 }
 import ./treewalk {
-  ChildOf, EmptyPage, Ending, From, OutOfOrder, Page, Tree, UnreadableTop, WrongTop,
+  ChildOf, EmptyPage, Ending, From, OutOfOrder, Page, Tree, UnreadableTop, WrongTop, recheck_top,
 }
 
 pub type Siblings<T: Tree> {
@@ -187,7 +187,7 @@ fn Siblings.seek(edit self, tree: T, top_id: T.Id?, path: [T.Key], from: From<T.
   Page { children, has_more, is_unreadable, is_gone } = take tree.children(path, from)
 
   // The end of the slice would be too late to ask, since the real top may be back by then.
-  check_top(tree, top_id)
+  recheck_top(tree, top_id)
   if is_unreadable or is_gone {
     if path.is_empty() { fail UnreadableTop {} }
     @has_more = false
@@ -213,9 +213,4 @@ fn Siblings.skip_to(edit self, from: From<T.Key>) {
   claim if @waiting.last() is some(child) { from.includes(child.key) }
 
   while @waiting.last() is some(child) and not from.includes(child.key) { _ = @waiting.pop() }
-}
-
-// Fails unless the top's id is still the one that the slice began with.
-pub fn check_top<T: Tree>(tree: T, top_id: T.Id?) {
-  if tree.top_id() != top_id { fail WrongTop {} }
 }

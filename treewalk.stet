@@ -5,6 +5,8 @@
 
 pub module
 
+part top
+
 import bytes { Bytes }
 import json { Json }
 import ./rules {
@@ -13,7 +15,6 @@ import ./rules {
   is_true_page, is_wanted, keeps_budget, may_cut_off_top, new_paths, open_after, open_in,
   place_after, place_in, summaries_after, summaries_in, visits_left,
 }
-import ./siblings { check_top }
 import ./walker
 
 // A hierarchy to walk. A path is the list of keys that leads from the top to a node. The top
@@ -209,9 +210,6 @@ pub data Bookmark<K, I, S> {
 pub Bookmark<K: Json, I: Json, S: Json> is Json
 pub Bookmark<K: Bytes<For>, I: Bytes<For>, S: Bytes<For>> is Bytes
 
-// Lets the walk carry on from the same place in another top, whose id its next slice takes.
-pub fn Bookmark.forget_top_id(edit self) { @top_id = none }
-
 // An open branch. Its summary covers itself and the children that have been left.
 pub data Level<K, I, S> { key: K, id: I, summary: S, is_replacement: Bool }
 
@@ -240,14 +238,6 @@ pub EmptyPage<K: Shown> is Shown {
   fn text(self) -> Text {
     "a page of the children of {@path} has nothing new, and isn't the last"
   }
-}
-
-// The top's id isn't the one in the bookmark, or it changed during the slice. Walking on would pass
-// over nodes of the real top for good. The same bookmark carries on once that's back.
-pub data WrongTop {}
-
-pub WrongTop is Shown {
-  fn text(self) -> Text { "the top isn't the one that the walk was in" }
 }
 
 // The tree answered that the top is unreadable, or has gone. The top has no leave to say so with,
@@ -382,13 +372,9 @@ pub fn walk<T: Tree>(
 
   if bookmark.is_finished { return Progress { events: [], bookmark } }
 
-  top_id = tree.top_id()
-  if bookmark.top_id is some(expected) and top_id is some(found) and found != expected {
-    fail WrongTop {}
-  }
-
+  top_id = check_top(tree, bookmark)
   var progress = walker.run(tree, top_id, bookmark, limit, budget)
-  check_top(tree, top_id)
+  recheck_top(tree, top_id)
   progress.bookmark.top_id = bookmark.top_id else top_id
   progress
 }

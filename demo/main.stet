@@ -117,13 +117,13 @@ fn load_bookmark(tree: Folders, file: Path) -> BookmarkOf<Folders> {
 
 fn run_slice(tree: Folders, options: Options) -> Progress<Folders> {
   var bookmark = load_bookmark(tree, options.bookmark.path())
+
+  // `forget_top_id` would do for a scan that's under way. But a finished one never takes another
+  // id, so its total would then pass for any folder's.
   if options.accept_top { bookmark.top_id = tree.top_id() }
 
-  // A finished walk asks the tree nothing, but its total mustn't pass for another folder's.
-  if bookmark.is_finished {
-    found = tree.top_id()
-    if bookmark.top_id is not none and bookmark.top_id != found { fail WrongTop {} }
-  }
+  // `walk` asks the tree nothing once it's finished.
+  if bookmark.is_finished { _ = treewalk.check_top(tree, bookmark) }
 
   treewalk.walk(tree, bookmark, options.limit, options.bytes)
 }

@@ -3,7 +3,9 @@
 import bytes
 import codec
 import json
-import treewalk { Bookmark, BookmarkOf, Ending, From, Page, Progress, Tree, WrongTop, start, walk }
+import treewalk {
+  Bookmark, BookmarkOf, Ending, From, Page, Progress, Tree, WrongTop, check_top, start, walk,
+}
 import ./outline { Outline, outline, shown }
 
 const real = "a/ a/1 a/2 b/ b/1 b/2"
@@ -158,5 +160,16 @@ test "a finished bookmark asks another top nothing" {
     expect progress.events.is_empty() and progress.bookmark == bookmark
     expect Mount.list never called and Mount.top_id never called
     expect Mount.summarize never called and Mount.merge never called
+  }
+}
+
+test "check_top refuses a finished bookmark only if it and the top have different ids" {
+  saved = each(none, some(7))
+  present = each(none, some(7), some(8))
+  bookmark = walk(disk(real, saved), first_slice(saved), 100).bookmark
+  if saved == 7 and present == 8 {
+    expect check_top(disk(real, present), bookmark) fails WrongTop {}
+  } else {
+    expect check_top(disk(real, present), bookmark) == present
   }
 }
