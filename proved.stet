@@ -13,6 +13,7 @@ import ./rules {
 }
 import ./treewalk { BookmarkOf, Budget, EventOf, Limit, Progress, UnreadableTop, WrongTop }
 
+// The claims of `walk` are proved for that tree because it's called here. These ones add to them.
 pub fn one_slice(
   tree: AnyTree,
   bookmark: BookmarkOf<AnyTree>,
@@ -22,30 +23,13 @@ pub fn one_slice(
   claim never panics
   claim terminates
 
-  // With good listings in the right top, a slice fails only if the tree does, or its top is
-  // unreadable or has gone.
+  // With good listings, a slice fails only if the tree does, or because of its top.
   claim if tree.is_orderly and fails { fails Failed {} | WrongTop {} | UnreadableTop {} }
-  claim if not may_cut_off_top(tree) { never fails UnreadableTop {} }
-  claim if tree.top is some(top) and not is_elsewhere(bookmark, top.id) { never fails WrongTop {} }
 
-  // In the wrong top, a slice says so.
+  // `walk` only claims to fail in the wrong top, since a tree's `top_id` may fail first. This one's
+  // can't, so the slice says why.
   claim if tree.top is some(top) and is_elsewhere(bookmark, top.id) and not bookmark.is_finished {
     fails WrongTop {}
-  }
-
-  // These are four of the claims of `walk`, which explains them.
-  claim if succeeds {
-    every event in result.events { is_founded(tree, bookmark, event) }
-  }
-
-  claim if succeeds and tree.steady is not none {
-    every event in result.events { is_true_of(tree, event) }
-  }
-
-  claim if succeeds and tree.steady is not none { is_current(tree, result.bookmark) }
-  claim if succeeds and tree.steady is not none and not bookmark.is_finished {
-    place_after(tree, place_in(bookmark), result.events) == place_in(result.bookmark)
-      and if result.bookmark.is_finished { is_passed(tree, place_in(result.bookmark)) }
   }
 
   treewalk.walk(tree, bookmark, limit, budget)

@@ -15,6 +15,8 @@ import ./treewalk {
   OutOfOrder, Progress, Tree, UnreadableTop, WrongTop,
 }
 
+// The claims of `walk` say what this does. They're proved from its loop's invariants, and from the
+// claims of the steps below.
 pub fn run<T: Tree>(
   tree: T,
   top_id: T.Id?,
@@ -23,67 +25,6 @@ pub fn run<T: Tree>(
   budget: Budget?,
 ) -> Progress<T> {
   proved require not bookmark.is_finished
-  claim if succeeds {
-    open_after(open_in(bookmark), result.events) == open_in(result.bookmark)
-  }
-
-  claim if succeeds {
-    entered = new_paths(result.events).size
-    entered == limit or (entered < limit and (result.bookmark.is_finished or budget is not none))
-  }
-
-  claim if succeeds {
-    new_paths(result.events).size > 0
-      or result.bookmark.levels.size < bookmark.levels.size
-      or result.bookmark.is_finished
-  }
-
-  claim if succeeds and budget is some(most) and tree.has_steady_costs() {
-    keeps_budget(tree, result.events, most)
-  }
-
-  claim if succeeds and budget is some(most) and tree.has_steady_costs() and tree.is_steady() {
-    new_paths(result.events).size == limit
-      or result.bookmark.is_finished
-      or is_blocked(tree, place_in(result.bookmark), most - charged(tree, result.events))
-  }
-
-  claim if succeeds {
-    every path: List<T.Key> {
-      new_paths(result.events).count_of(path) + visits_left(result.bookmark, path)
-        <= visits_left(bookmark, path)
-    }
-  }
-
-  claim if succeeds and tree.lasting() is some(node) and node.is_known(bookmark) {
-    node.is_known(result.bookmark)
-      and node.is_accounted_for(visits_left(bookmark, node.path), result.events, result.bookmark)
-  }
-
-  claim if succeeds {
-    every event in result.events { is_founded(tree, bookmark, event) }
-  }
-
-  claim if succeeds and tree.has_pure_summaries() {
-    identical(
-      summaries_after(tree, summaries_in(bookmark), result.events),
-      summaries_in(result.bookmark),
-    )
-  }
-
-  claim if succeeds and tree.is_steady() {
-    every event in result.events { is_true_of(tree, event) }
-  }
-
-  claim if succeeds and tree.is_steady() {
-    place_after(tree, place_in(bookmark), result.events) == place_in(result.bookmark)
-      and if result.bookmark.is_finished { is_passed(tree, place_in(result.bookmark)) }
-  }
-
-  claim if succeeds and tree.is_steady() { is_current(tree, result.bookmark) }
-  claim if tree.is_orderly() { never fails OutOfOrder { .. } | EmptyPage { .. } }
-  claim if keeps_top(tree, top_id) { never fails WrongTop {} }
-  claim if not may_cut_off_top(tree) { never fails UnreadableTop {} }
 
   var walker = Walker<T> {
     bookmark,
