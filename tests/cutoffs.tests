@@ -1,74 +1,16 @@
 // Branches that are cut off, because they can't be read, have gone or are marked as skipped.
 
-import treewalk {
-  BookmarkOf, Child, Ending, EventOf, From, Page, Tree, UnreadableTop, WrongTop, start, walk,
-}
-import ./outline { Outline, outline, shown }
+import treewalk { BookmarkOf, Child, Ending, EventOf, Page, UnreadableTop, WrongTop, walk }
+import ./outline { outline, shown }
+import ./storage { Disk, Storage, Stored, fresh }
 
 const sample = "a/ a/1 a/2 b/ b/1 b/d/ b/d/1 b/d/2 b/e c/ c/1"
 const all_of_a = "+a +a/1 -a/1=1 +a/2 -a/2=1 -a=2"
 const all_of_c = "+c +c/1 -c/1=1 -c=1"
 
-port Storage {
-  list(path: Str, from: From<Text>) -> Page<Text, Int, Int>
-  top_id() -> Int
-}
+fn sample_disk() -> Disk { Disk { tree: outline(sample), id: 7 } }
 
-// A summary counts leaves.
-data Stored {}
-
-Stored is Tree {
-  fn children(self, path: [Text], from: From<Text>) -> Page<Text, Int, Int> {
-    Storage.list(path.join("/"), from)
-  }
-
-  fn top_id(self) -> Int? { Storage.top_id() }
-  fn summarize(self, _path: [Text], leaves: Int) -> Int { leaves }
-  fn merge(self, edit parent: Int, child: Int, _ending: Ending) { parent += child }
-}
-
-shared type Disk {
-  tree: Outline = outline(sample),
-  unreadable: List<Text> = [],
-  // Paths that answer that they've gone, though their parents still list them.
-  gone: List<Text> = [],
-  marked: List<Text> = [],
-  // A path that's unreadable only when it's asked for what comes after this key.
-  breaks_after: (Text, Text)? = none,
-  page_size: Int = 9,
-}
-
-Disk is Storage {
-  fn list(self, path: Str, from: From<Text>) -> Page<Text, Int, Int> {
-    if @unreadable.has(path) { return Page.unreadable() }
-    if @gone.has(path) { return Page.gone() }
-    if from is :after(key) and @breaks_after == (copy path, key) { return Page.unreadable() }
-
-    keys = path.split('/').filter(key => not key.is_empty()).map(key => copy key)
-    wanted = @tree.children(keys, from).children
-      .filter(child => from.includes(child.key))
-      .map(child => Child {
-        ..child,
-        info: if child.is_branch { 0 } else { 1 },
-        is_skipped: @marked.has((keys + [child.key]).join("/")),
-      })
-
-    Page { children: copy wanted.first_items(@page_size), has_more: wanted.size > @page_size }
-  }
-
-  fn top_id(self) -> Int { 7 }
-}
-
-with Storage = Disk {}
-
-// Gives these branches another id.
-fn replace_branches(paths: [Text]) {
-  for edit node in Storage.tree.nodes {
-    if paths.has(node.path.join("/")) { node.id += 1 }
-  }
-}
-
-fn fresh() -> BookmarkOf<Stored> { start(Stored {}, 0) }
+with Storage = sample_disk()
 
 // Stops just after b/d/1.
 fn stopped_inside() -> BookmarkOf<Stored> {
@@ -109,20 +51,20 @@ test "the branches above an unreadable one end as usual" {
 test "a branch that's open inside an unreadable one hasn't vanished, or been replaced" {
   bookmark = stopped_inside()
   Storage.unreadable = ["b"]
-  if each(false, true) { replace_branches(["b/d"]) }
+  if each(false, true) { Storage.replace_branches(["b/d"]) }
   expect_rest(bookmark, "-b/d=1(unreadable) -b=2(unreadable) {all_of_c}", 5)
 }
 
 test "an unreadable branch with another id is replaced, and its replacement is unreadable" {
   bookmark = stopped_inside()
-  replace_branches(["b"])
+  Storage.replace_branches(["b"])
   Storage.unreadable = ["b"]
   expect_rest(bookmark, "-b/d=1(unreadable) -b=2(replaced) *b -b=0(unreadable) {all_of_c}", 5)
 }
 
 test "a branch that answered unreadable isn't asked again for its replacement" {
   bookmark = stopped_inside()
-  replace_branches(["b"])
+  Storage.replace_branches(["b"])
   Storage.list.answer_next(Disk { tree: Storage.tree }.list("", :first))
   Storage.list.answer_next(Page.unreadable())
   expect shown(walk(Stored {}, bookmark, 100).events)
@@ -148,7 +90,7 @@ test "an unreadable answer's other fields are ignored" {
   bookmark = walk(Stored {}, fresh(), 4).bookmark
   child = Child<Text, Int, Int> { key: "x", id: 1, info: 1, is_branch: false }
   children = List.filled(each(0..=2), child)
-  Storage.list.answer_next(Disk {}.list("", :first))
+  Storage.list.answer_next(sample_disk().list("", :first))
   Storage.list.answer_next(Page { children, has_more: each(false, true), is_unreadable: true })
   expect shown(walk(Stored {}, bookmark, 100).events) == "-b=0(unreadable) {all_of_c}"
 }
@@ -229,7 +171,7 @@ test "a top that has gone fails the slice as an unreadable one does" {
 
 test "a replacement that has gone is left as vanished, and not as a remainder" {
   bookmark = stopped_inside()
-  replace_branches(["b"])
+  Storage.replace_branches(["b"])
   Storage.gone = ["b"]
   expect_rest(bookmark, "-b/d=1(vanished) -b=2(replaced) *b -b=0(vanished) {all_of_c}", 5)
 }
@@ -240,7 +182,7 @@ test "a gone answer's children are ignored, and one that's also unreadable is un
   children = List.filled(each(0..=2), child)
   (is_unreadable, ending) = each((false, "vanished"), (true, "unreadable"))
   page = Page { children, has_more: each(false, true), is_unreadable, is_gone: true }
-  Storage.list.answer_next(Disk {}.list("", :first))
+  Storage.list.answer_next(sample_disk().list("", :first))
   Storage.list.answer_next(page)
   expect shown(walk(Stored {}, bookmark, 100).events) == "-b=0({ending}) {all_of_c}"
 }
@@ -259,7 +201,7 @@ test "the first branch on the saved path that's marked is skipped, with all that
   before = (listings_of("b"), listings_of("b/d"))
   Storage.marked = ["b"]
   Storage.unreadable = each([], ["b"], ["b/d"])
-  if each(false, true) { replace_branches(["b/d"]) }
+  if each(false, true) { Storage.replace_branches(["b/d"]) }
   expect_rest(bookmark, "-b/d=1(skipped) -b=2(skipped) {all_of_c}", 5)
   expect (listings_of("b"), listings_of("b/d")) == before
 }
@@ -273,14 +215,14 @@ test "a mark inside an unreadable branch isn't seen" {
 
 test "a marked branch with another id is replaced, and its replacement is skipped" {
   bookmark = stopped_inside()
-  replace_branches(["b"])
+  Storage.replace_branches(["b"])
   Storage.marked = ["b"]
   expect_rest(bookmark, "-b/d=1(skipped) -b=2(replaced) *b -b=0(skipped) {all_of_c}", 5)
 }
 
 test "a replacement is walked on from a branch that was skipped inside the old one" {
   bookmark = stopped_inside()
-  replace_branches(["b"])
+  Storage.replace_branches(["b"])
   Storage.marked = ["b/d"]
   in_b = "-b/d=1(skipped) -b=2(replaced) *b +b/e -b/e=1 -b=1(remainder)"
   expect_rest(bookmark, "{in_b} {all_of_c}", 6)
@@ -288,7 +230,7 @@ test "a replacement is walked on from a branch that was skipped inside the old o
 
 test "a replacement that's cut off inside another is entered after it" {
   bookmark = stopped_inside()
-  replace_branches(["b", "b/d"])
+  Storage.replace_branches(["b", "b/d"])
   ending = each(Ending.unreadable, :skipped)
   if ending is :skipped { Storage.marked = ["b/d"] } else { Storage.unreadable = ["b/d"] }
   swap = "-b/d=1(replaced) -b=2(replaced) *b *b/d -b/d=0({ending.name})"
