@@ -3,8 +3,8 @@
 import bytes
 import random
 import treewalk {
-  BookmarkOf, Break, Budget, Child, Cost, Ending, EventOf, From, Page, Progress, Tree, WrongTop,
-  start, walk,
+  BookmarkOf, Break, Budget, Child, Cost, Ending, EventOf, From, Limit, Page, Progress, Tree,
+  WrongTop, start, walk,
 }
 
 type Route = List<Int>
@@ -28,9 +28,32 @@ data BreakFrom { key: Int, ending: Break }
 // Each has what `summarize` was given for it, and the ending that `merge` was given.
 data Covered { path: Route, info: Node, ending: Ending? = none }
 
-// A child's info is the whole node, so that no other child's can pass for it.
-Snapshot is Tree {
+port Source {
+  list(path: [Int], from: From<Int>) -> Page<Int, Int, Node>
+  top_id() -> Int?
+}
+
+// The tree that's walked. A child's info is the whole node, so that no other child's can pass for
+// it.
+data Live {}
+
+Live is Tree {
   fn children(self, path: [Int], from: From<Int>) -> Page<Int, Int, Node> {
+    Source.list(path, from)
+  }
+
+  fn top_id(self) -> Int? { Source.top_id() }
+  fn node_cost(self, _path: [Int], info: Node) -> Cost { info.cost() }
+  fn summarize(self, path: [Int], info: Node) -> List<Covered> { [Covered { path, info }] }
+
+  fn merge(self, edit parent: List<Covered>, child: List<Covered>, ending: Ending) {
+    parent.push(Covered { ..child[0], ending })
+    parent.extend(child[1..])
+  }
+}
+
+Snapshot is Source {
+  fn list(self, path: [Int], from: From<Int>) -> Page<Int, Int, Node> {
     if @reports_missing and not path.is_empty() and not @has_branch(path) { return Page.gone() }
 
     wanted = @nodes
@@ -51,11 +74,19 @@ Snapshot is Tree {
     Page { children: copy wanted.first_items(@page_size), has_more }
   }
 
-  fn node_cost(self, _path: [Int], info: Node) -> Cost { info.cost() }
-  fn summarize(self, path: [Int], info: Node) -> List<Covered> { [Covered { path, info }] }
-  fn merge(self, edit parent: List<Covered>, child: List<Covered>, ending: Ending) {
-    parent += with_ending(child, ending)
-  }
+  fn top_id(self) -> Int? { none }
+}
+
+fn first_bookmark() -> BookmarkOf<Live> { start(Live {}, []) }
+
+// Runs one slice, during which the tree stays as it is.
+fn Snapshot.walk(
+  self,
+  bookmark: BookmarkOf<Live>,
+  limit: Limit,
+  budget: Budget? = none,
+) -> Progress<Live> {
+  with Source = self { treewalk.walk(Live {}, bookmark, limit, budget) }
 }
 
 // A cost changes with the node's id or name, and many are zero.
@@ -66,10 +97,6 @@ fn Node.cost(self) -> Cost {
 // A quarter of the slices have none, even in a walk that has budgets.
 fn random_budget(has_budgets: Bool, edit rng: random.Rng) -> Budget? {
   if has_budgets and rng.below(4) > 0 { 1 + rng.below(6) } else { none }
-}
-
-fn with_ending(summary: [Covered], ending: Ending) -> List<Covered> {
-  [Covered { ..summary[0], ending }].list() + summary[1..]
 }
 
 fn is_within(path: [Int], branch: [Int]) -> Bool { path.first_items(branch.size) == branch }
@@ -116,7 +143,7 @@ fn Snapshot.keeps(self, node: Node) -> Bool {
 fn Snapshot.cutoff(self, path: [Int], lowest: Int) -> Ending? {
   if not @has_branch(path) { return none }
   if @marked.has(path) { return :skipped }
-  page = @children(path, :at(lowest))
+  page = @list(path, :at(lowest))
   if page.is_unreadable { :unreadable } else if page.is_gone { :vanished } else { none }
 }
 
@@ -204,7 +231,7 @@ data Visit { path: Route, id: Int, parent_id: Int?, since: Int, is_replacement: 
 data Observer { entered: List<Visit> = [], covered: List<Covered> = [], open: List<Visit> = [] }
 
 // Checks that enters and leaves pair up, and that each summary covers just what lay between them.
-fn Observer.see(edit self, events: [EventOf<Snapshot>], bookmark: BookmarkOf<Snapshot>) {
+fn Observer.see(edit self, events: [EventOf<Live>], bookmark: BookmarkOf<Live>) {
   for event in events {
     match event {
       :enter(node) => {
@@ -248,7 +275,7 @@ fn Observer.new_paths(self) -> List<Route> {
 
 // `lasting` has the nodes that kept their path throughout. `gone` has each path that was said to
 // have gone, which still counts as kept while its parent lists it.
-fn Observer.see_end(self, bookmark: BookmarkOf<Snapshot>, lasting: [Node], gone: Set<Route>) {
+fn Observer.see_end(self, bookmark: BookmarkOf<Live>, lasting: [Node], gone: Set<Route>) {
   expect @open.is_empty()
   expect bookmark.total == @covered
   hiding = @covered.filter(covered => covered.ending is some(:unreadable | :skipped))
@@ -274,7 +301,7 @@ fn cutoff_above(path: [Int], tree: Snapshot) -> Ending? {
   none
 }
 
-fn check_endings(events: [EventOf<Snapshot>], tree: Snapshot) {
+fn check_endings(events: [EventOf<Live>], tree: Snapshot) {
   for event in events {
     match event {
       :enter(node) => expect tree.nodes.has(node.info)
@@ -291,7 +318,7 @@ fn check_endings(events: [EventOf<Snapshot>], tree: Snapshot) {
 
 // Checks that a slice entered a new node that didn't fit only if it hadn't yet moved, and that it
 // did move. Returns the cost of all that it entered.
-fn check_charges(progress: Progress<Snapshot>, budget: Budget) -> Int {
+fn check_charges(progress: Progress<Live>, budget: Budget) -> Int {
   var spent = 0, has_moved = false
   for event in progress.events {
     match event {
@@ -309,14 +336,14 @@ fn check_charges(progress: Progress<Snapshot>, budget: Budget) -> Int {
   spent
 }
 
-fn restarted(bookmark: BookmarkOf<Snapshot>) -> BookmarkOf<Snapshot> {
-  bytes.try_decode<BookmarkOf<Snapshot>>(bytes.encode(bookmark)) else panic("it didn't read back")
+fn restarted(bookmark: BookmarkOf<Live>) -> BookmarkOf<Live> {
+  bytes.try_decode<BookmarkOf<Live>>(bytes.encode(bookmark)) else panic("it didn't read back")
 }
 
 test "the rules hold whatever changes between slices" (seed: u32) {
   var rng = random.new(seed)
   var tree = random_tree(edit rng), observer = Observer {}
-  var bookmark = start(tree, []), lasting = tree.nodes.filter(node => tree.keeps(node))
+  var bookmark = first_bookmark(), lasting = tree.nodes.filter(node => tree.keeps(node))
   var gone = tree.gone()
   has_budgets = each(false, true)
   while not bookmark.is_finished {
@@ -325,7 +352,7 @@ test "the rules hold whatever changes between slices" (seed: u32) {
     before = observer.new_paths()
     was_open = observer.open_path()
     seen = observer.entered.size
-    progress = walk(tree, bookmark, limit, budget)
+    progress = tree.walk(bookmark, limit, budget)
     bookmark = restarted(progress.bookmark)
     observer.see(progress.events, bookmark)
     check_endings(progress.events, tree)
@@ -373,14 +400,14 @@ test "the rules hold whatever changes between slices" (seed: u32) {
 test "slices of a tree that doesn't change add up to one long walk" (seed: u32) {
   var rng = random.new(seed)
   var tree = random_tree(edit rng)
-  whole = walk(tree, start(tree, []), Int.max_value())
+  whole = tree.walk(first_bookmark(), Int.max_value())
 
-  var bookmark = start(tree, []), events = List<EventOf<Snapshot>>()
+  var bookmark = first_bookmark(), events = List<EventOf<Live>>()
   has_budgets = each(false, true)
   while not bookmark.is_finished {
     tree.page_size = 1 + rng.below(4)
     limit = 1 + rng.below(4)
-    progress = walk(tree, bookmark, limit, random_budget(has_budgets, edit rng))
+    progress = tree.walk(bookmark, limit, random_budget(has_budgets, edit rng))
     events += progress.events
     bookmark = restarted(progress.bookmark)
   }
@@ -388,25 +415,7 @@ test "slices of a tree that doesn't change add up to one long walk" (seed: u32) 
   expect events == whole.events and bookmark == whole.bookmark
 }
 
-port Storage {
-  list(path: [Int], from: From<Int>) -> Page<Int, Int, Node>
-}
-
-data Live {}
-
-Live is Tree {
-  fn children(self, path: [Int], from: From<Int>) -> Page<Int, Int, Node> {
-    Storage.list(path, from)
-  }
-
-  fn node_cost(self, _path: [Int], info: Node) -> Cost { info.cost() }
-  fn summarize(self, path: [Int], info: Node) -> List<Covered> { [Covered { path, info }] }
-  fn merge(self, edit parent: List<Covered>, child: List<Covered>, ending: Ending) {
-    parent += with_ending(child, ending)
-  }
-}
-
-// Storage that may change each time that it's listed, as a real disk does.
+// A source that may change each time that it's listed, as a real disk does.
 data Restless {
   tree: Snapshot,
   lasting: List<Node>,
@@ -415,14 +424,14 @@ data Restless {
   said: List<(Route, Ending)> = [],
 }
 
-Restless is Storage {
+Restless is Source {
   fn list(edit self, path: [Int], from: From<Int>) -> Page<Int, Int, Node> {
     if @rng.below(4) == 0 {
       @tree.change(path, edit @rng)
       @lasting.retain(node => @tree.keeps(node))
     }
 
-    page = @tree.children(path, from)
+    page = @tree.list(path, from)
     if page.is_unreadable { @said.push((copy path, :unreadable)) }
     if page.is_gone { @said.push((copy path, :vanished)) }
     for child in page.children {
@@ -431,6 +440,8 @@ Restless is Storage {
 
     page
   }
+
+  fn top_id(self) -> Int? { none }
 }
 
 test "the rules hold when the tree changes in the middle of a slice" (seed: u32) {
@@ -438,22 +449,22 @@ test "the rules hold when the tree changes in the middle of a slice" (seed: u32)
   tree = random_tree(edit rng)
   limit = 1 + rng.below(8)
   budget = random_budget(each(false, true), edit rng)
-  var storage = Restless { tree, lasting: tree.nodes.filter(node => tree.keeps(node)), rng }
-  var bookmark = start(Live {}, []), observer = Observer {}, gone = Set<Route>()
+  var source = Restless { tree, lasting: tree.nodes.filter(node => tree.keeps(node)), rng }
+  var bookmark = first_bookmark(), observer = Observer {}, gone = Set<Route>()
   while not bookmark.is_finished {
-    progress = with Storage = edit storage { walk(Live {}, bookmark, limit, budget) }
+    progress = with Source = edit source { walk(Live {}, bookmark, limit, budget) }
     bookmark = progress.bookmark
     observer.see(progress.events, bookmark)
     for event in progress.events {
       if event is :leave(node) and node.ending is :unreadable | :skipped {
-        expect storage.said.any(
+        expect source.said.any(
           ((path, ending)) => ending == node.ending and is_within(node.path, path)
         )
       }
     }
 
     // A branch that said it had gone is left in that slice, and never as finished or a remainder.
-    for (path, ending) in storage.said {
+    for (path, ending) in source.said {
       if ending is not :vanished { continue }
 
       gone.add(path)
@@ -464,10 +475,10 @@ test "the rules hold when the tree changes in the middle of a slice" (seed: u32)
       expect endings == [:vanished] or endings == [:replaced, :vanished]
     }
 
-    storage.said.clear()
+    source.said.clear()
   }
 
-  observer.see_end(bookmark, storage.lasting, gone)
+  observer.see_end(bookmark, source.lasting, gone)
 }
 
 test "a branch that's removed during a slice, and listed as empty, is left as finished" {
@@ -477,28 +488,11 @@ test "a branch that's removed during a slice, and listed as empty, is left as fi
     page_size: 9,
   }
 
-  Storage.list.answer_next(before.children([], :first))
-  Storage.list.answer_next(Page { children: [] })
+  Source.list.answer_next(before.list([], :first))
+  Source.list.answer_next(Page { children: [] })
 
-  progress = walk(Live {}, start(Live {}, []), 9)
+  progress = before.walk(first_bookmark(), 9)
   expect progress.bookmark.total == [Covered { path: [0], info: branch, ending: :finished }]
-}
-
-port Mount {
-  list(path: [Int], from: From<Int>) -> Page<Int, Int, Node>
-  top_id() -> Int
-}
-
-data Mounted {}
-
-Mounted is Tree {
-  fn children(self, path: [Int], from: From<Int>) -> Page<Int, Int, Node> { Mount.list(path, from) }
-  fn top_id(self) -> Int? { Mount.top_id() }
-  fn node_cost(self, _path: [Int], info: Node) -> Cost { info.cost() }
-  fn summarize(self, path: [Int], info: Node) -> List<Covered> { [Covered { path, info }] }
-  fn merge(self, edit parent: List<Covered>, child: List<Covered>, ending: Ending) {
-    parent += with_ending(child, ending)
-  }
 }
 
 // A top that another may take the place of at any call, and that may be back for any listing.
@@ -511,14 +505,14 @@ fn Unsteady.may_go(edit self) {
   }
 }
 
-Unsteady is Mount {
+Unsteady is Source {
   fn list(edit self, path: [Int], from: From<Int>) -> Page<Int, Int, Node> {
     if @rng.below(2) == 0 { @is_away = false }
     @may_go()
-    if @is_away { @other.children(path, from) } else { @real.children(path, from) }
+    if @is_away { @other.list(path, from) } else { @real.list(path, from) }
   }
 
-  fn top_id(edit self) -> Int {
+  fn top_id(edit self) -> Int? {
     id = if @is_away { 8 } else { 7 }
     @may_go()
     id
@@ -529,18 +523,18 @@ test "a top that goes and comes back, even within a slice, leaves no mark on the
   var rng = random.new(seed)
   real = random_tree(edit rng)
   other = if rng.below(2) == 0 { random_tree(edit rng) } else { Snapshot { ..real, nodes: [] } }
-  var mount = Unsteady { real, other, rng: random.new(seed), is_away: false, has_gone: false }
-  var bookmark = start(Mounted {}, []), events = List<EventOf<Mounted>>()
+  var source = Unsteady { real, other, rng: random.new(seed), is_away: false, has_gone: false }
+  var bookmark = first_bookmark(), events = List<EventOf<Live>>()
   budget = random_budget(each(false, true), edit rng)
   while not bookmark.is_finished {
     // A walk can't tell that it began in the wrong top.
-    mount.is_away = bookmark.top_id is not none and rng.below(3) == 0
-    mount.has_gone = mount.is_away
+    source.is_away = bookmark.top_id is not none and rng.below(3) == 0
+    source.has_gone = source.is_away
     limit = 1 + rng.below(4)
-    progress = with Mount = edit mount {
-      walk(Mounted {}, bookmark, limit, budget)
+    progress = with Source = edit source {
+      walk(Live {}, bookmark, limit, budget)
     } catch WrongTop {} {
-      expect mount.has_gone
+      expect source.has_gone
       continue
     }
 
@@ -548,6 +542,6 @@ test "a top that goes and comes back, even within a slice, leaves no mark on the
     bookmark = restarted(progress.bookmark)
   }
 
-  whole = walk(real, start(real, []), Int.max_value())
+  whole = real.walk(first_bookmark(), Int.max_value())
   expect events == whole.events and bookmark.total == whole.bookmark.total
 }
