@@ -2,11 +2,11 @@
 // scan carries on from its bookmark.
 
 import cli
-import error
 import io
-import json { Json }
-import treewalk { BookmarkOf, Child, Cost, Ending, EventOf, From, Page, Progress, Tree, WrongTop }
-import ./listing
+import json
+import treewalk { BookmarkOf, Progress, WrongTop }
+import ./folders { Folders, Usage }
+import ./report { last_line, line_for }
 
 // Scans a little more of a folder, and prints what it found.
 data Options {
@@ -20,94 +20,6 @@ data Options {
 
 Options is cli.Cli {
   folder as "FOLDER", bookmark as "BOOKMARK", limit as "-n", skip as "--skip NAME"
-}
-
-data Usage is Json {
-  files: Int = 0,
-  // A few sparse files can add up to more bytes than an Int holds.
-  bytes: i128 = 0,
-  // How many folders further down were left with each of these endings.
-  unreadable: Int = 0,
-  skipped: Int = 0,
-  vanished: Int = 0,
-  replaced: Int = 0,
-}
-
-data Folders { top: Path, skipped_names: Set<Text> = Set() }
-
-Folders is Tree {
-  fn children(self, path: [Text], _from: From<Text>) -> Page<Text, Int, io.Stat> fails io.Error {
-    listed = listing.list(@top, path.join("/")) catch e {
-      if path.is_empty() or e.reason is not :denied { fail e }
-
-      _ = io.Folder.open_to_read(@top)  // If it's the top that's denied, the run has to fail.
-      return Page.unreadable()
-    }
-
-    entries = listed else return Page.gone()
-    children = entries.map(entry => Child {
-      key: entry.name,
-      id: entry.stat.inode,
-      info: entry.stat,
-      is_branch: entry.stat.kind is :folder,
-      is_skipped: @skipped_names.has(entry.name),
-    })
-
-    Page { children }
-  }
-
-  // The device is left out, since its number can change between mounts. A missing top has to fail,
-  // because the walk checks nothing if it's given none.
-  fn top_id(self) -> Int? fails io.Error {
-    stat = io.stat(@top) else fail io.Error { path: "{@top}", reason: :missing }
-    if stat.kind is not :folder { fail io.Error { path: "{@top}", reason: :not_folder } }
-    stat.inode
-  }
-
-  fn node_cost(self, _path: [Text], stat: io.Stat) -> Cost {
-    if stat.kind is :file { stat.size } else { 0 }
-  }
-
-  fn summarize(self, _path: [Text], stat: io.Stat) -> Usage {
-    if stat.kind is :file { Usage { files: 1, bytes: stat.size } } else { Usage {} }
-  }
-
-  fn merge(self, edit parent: Usage, child: Usage, ending: Ending) {
-    parent.files += child.files
-    parent.bytes += child.bytes
-    parent.unreadable += child.unreadable + if ending is :unreadable { 1 } else { 0 }
-    parent.skipped += child.skipped + if ending is :skipped { 1 } else { 0 }
-    parent.vanished += child.vanished + if ending is :vanished { 1 } else { 0 }
-    parent.replaced += child.replaced + if ending is :replaced { 1 } else { 0 }
-  }
-}
-
-fn describe(usage: Usage) -> Text {
-  unit = if usage.bytes == 1 { "byte" } else { "bytes" }
-  "{usage.files.with_noun("file", "files")}, {usage.bytes.text().with_commas()} {unit}"
-}
-
-// A name may have a line break or a terminal's escape in it.
-fn shown(path: [Text]) -> Text { error.printable(path.join("/"), Int.max_value()) }
-
-fn line_for(event: EventOf<Folders>) -> Text {
-  match event {
-    :enter(node) => "enter {shown(node.path)}\n"
-    :leave(node) => "leave {shown(node.path)} ({node.ending.name}): {describe(node.summary)}\n"
-  }
-}
-
-fn last_line(total: Usage) -> Text {
-  var line = "done: {describe(total)}"
-  if total.unreadable > 0 or total.skipped > 0 {
-    line += "; {total.unreadable} unreadable, {total.skipped} skipped"
-  }
-
-  if total.vanished > 0 or total.replaced > 0 {
-    line += "; {total.vanished} vanished, {total.replaced} replaced"
-  }
-
-  line
 }
 
 fn load_bookmark(tree: Folders, file: Path) -> BookmarkOf<Folders> {
