@@ -5,15 +5,11 @@ import system { FakeDisk }
 import treewalk { EventOf, Progress }
 import ./folders { Folders, Usage }
 import ./meddling {
-  Deed, Meddler, Moments, StepwiseDisk, StepwiseFs, StepwiseInfo, When, link_copy,
+  Deed, Meddler, Moments, StepwiseDisk, StepwiseFs, StepwiseInfo, When, link_copy, make_files,
 }
 import ./report { last_line, line_for }
 
-fn disk_with(names: Str) -> FakeDisk {
-  var disk = FakeDisk.new()
-  for name in names.words() { disk.write_file("top/{name}", "0123456789") }
-  disk
-}
+with Fs, Disk, FileInfo, FileControl = FakeDisk.new()
 
 // Returns the events and the last bookmark of a scan during which the disk changes as planned.
 fn scan_during(plan: List<(When, Deed)>, limit: treewalk.Limit = 1000) -> Progress<Folders> {
@@ -57,9 +53,9 @@ fn expect_each_file_once(whole: Progress<Folders>, names: Str) {
 // Exchanges a folder on the way to a/d/1 and a/d/2 with a copy, and then empties the old one.
 // That's either removed, or filled again and put back. Returns the deeds in two parts.
 fn each_exchange() -> (List<Deed>, List<Deed>) {
-  (folder, old_d) = each(("top/a/d", "spare"), ("top/a", "spare/d"))
-  link_copy(if old_d == "spare" { "top/a/d" } else { "top/a" }, "spare")
-  swap = Deed.swap(folder, "spare")
+  (folder, old_d) = each<(Path, Str)>(("top/a/d", "spare"), ("top/a", "spare/d"))
+  link_copy(folder, "spare")
+  swap = Deed.swap("{folder}", "spare")
   emptying: List<Deed> = [:remove("{old_d}/1"), :remove("{old_d}/2")]
   filling: List<Deed> = [:link("top/a/d/1", "{old_d}/1"), :link("top/a/d/2", "{old_d}/2")]
   match each(0..3) {
@@ -69,8 +65,8 @@ fn each_exchange() -> (List<Deed>, List<Deed>) {
   }
 }
 
-test "a folder that's renamed during a run, before it's listed, has vanished"
-    with Fs, Disk, FileInfo, FileControl = disk_with("a/1 m/1 m/2") {
+test "a folder that's renamed during a run, before it's listed, has vanished" {
+  make_files("top", "a/1 m/1 m/2")
   lines = lines_of(scan_during([(:listing(2), :rename("top/m", "top/z"))]))
   expect lines.last_items(3) == [
     "enter m",
@@ -79,15 +75,15 @@ test "a folder that's renamed during a run, before it's listed, has vanished"
   ]
 }
 
-test "a folder that goes while it's listed has vanished"
-    with Fs, Disk, FileInfo, FileControl = disk_with("m/1") {
+test "a folder that goes while it's listed has vanished" {
+  make_files("top", "m/1")
   deeds = each([Deed.rename("top/m", "away")].list(), [:remove("top/m/1"), :remove_folder("top/m")])
   lines = lines_of(scan_during(deeds.map(deed => (When.listing(2), deed))))
   expect lines[..2] == ["enter m", "leave m (vanished): 0 files, 0 bytes"]
 }
 
-test "a folder is finished only with all its files, whenever it or one above it goes"
-    with Fs, Disk, FileInfo, FileControl = disk_with("a/1 m/d/1 m/d/2") {
+test "a folder is finished only with all its files, whenever it or one above it goes" {
+  make_files("top", "a/1 m/d/1 m/d/2")
   io.save("file", "")
   file_details.make_symlink("a", "link")
   when = When.moment(each_moment())
@@ -103,8 +99,8 @@ test "a folder is finished only with all its files, whenever it or one above it 
   }
 }
 
-test "no file is missed if its folder is exchanged while it's listed"
-    with Fs, Disk, FileInfo, FileControl = disk_with("a/1 a/2 z") {
+test "no file is missed if its folder is exchanged while it's listed" {
+  make_files("top", "a/1 a/2 z")
   link_copy("top/a", "spare")
   deeds: List<Deed> = [
     :swap("top/a", "spare"),
@@ -118,8 +114,8 @@ test "no file is missed if its folder is exchanged while it's listed"
   expect lines_of(whole).last() == "done: 3 files, 30 bytes"
 }
 
-test "no file is missed if a folder above is exchanged while it's listed"
-    with Fs, Disk, FileInfo, FileControl = disk_with("a/d/1 a/d/2 z") {
+test "no file is missed if a folder above is exchanged while it's listed" {
+  make_files("top", "a/d/1 a/d/2 z")
   link_copy("top/a", "spare")
   deeds: List<Deed> = [
     :swap("top/a", "spare"),
@@ -134,8 +130,8 @@ test "no file is missed if a folder above is exchanged while it's listed"
   expect lines_of(whole).last() == "done: 3 files, 30 bytes"
 }
 
-test "each file is entered once, however and whenever its folders are exchanged"
-    with Fs, Disk, FileInfo, FileControl = disk_with("a/d/1 a/d/2 z") {
+test "each file is entered once, however and whenever its folders are exchanged" {
+  make_files("top", "a/d/1 a/d/2 z")
   start = each_moment()
   (first, second) = each_exchange()
   later = start + each(0..12)
@@ -144,8 +140,8 @@ test "each file is entered once, however and whenever its folders are exchanged"
   expect_each_file_once(scan_during(plan, each(2, 1000)), "a/d/1 a/d/2 z")
 }
 
-test "a folder that gains a file during every listing is still scanned"
-    with Fs, Disk, FileInfo, FileControl = disk_with("a/1 a/2 z") {
+test "a folder that gains a file during every listing is still scanned" {
+  make_files("top", "a/1 a/2 z")
   io.save("empty", "")
   plan = List.filled_by(50, at => (When.listing(at + 1), Deed.link("empty", "top/a/new{at}")))
   lines = lines_of(scan_during(plan))
@@ -153,8 +149,8 @@ test "a folder that gains a file during every listing is still scanned"
   expect lines.any(line => line.starts_with("leave a (finished)") and line.ends_with(" 20 bytes"))
 }
 
-test "a folder that's exchanged during every listing fails the run"
-    with Fs, Disk, FileInfo, FileControl = disk_with("a/1 a/2 z") {
+test "a folder that's exchanged during every listing fails the run" {
+  make_files("top", "a/1 a/2 z")
   link_copy("top/a", "spare")
   plan = List.filled_by(50, at => (When.listing(at + 2), Deed.swap("top/a", "spare")))
   expect scan_during(plan) fails io.Error { path: "top/a", reason: :changed, .. }

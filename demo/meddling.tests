@@ -1,8 +1,18 @@
-// Changes a fake disk in the middle of a run, as another program could.
+// Fills a fake disk, and changes it between runs or during one, as another program could.
 
 import file_details
 import io
 import system { At, FileAccess, OpenFile, OpenMode }
+
+// Makes files of 10 bytes below a folder, from a list such as "a/1 a/2 z".
+pub fn make_files(folder: Str, names: Str) {
+  here = io.Folder.open_to_edit(".")
+  for name in names.words() {
+    path = "{folder}/{name}"
+    here.make_folders(path.cut_last('/').0)
+    here.save(path, "0123456789")
+  }
+}
 
 // Makes a copy of a folder, whose files are hard links.
 pub fn link_copy(from: Path, to: Path) {
