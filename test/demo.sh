@@ -1,11 +1,7 @@
 #!/bin/sh
 # Runs the demo on a real folder that changes between its runs.
 set -eu
-
-work=$(mktemp -d)
-trap 'rm -r "$work"' EXIT
-stet build demo/main.stet -o "$work/scan"
-cd "$work"
+. test/built_demo.sh
 
 mkdir -p top/docs/old top/music
 printf 1 > top/docs/old/a

@@ -1,12 +1,8 @@
 #!/bin/sh
 # Runs the demo on a real folder of 50,000 files, which is exchanged with a hard-linked copy while
-# it's being listed. demo/main.tests tries every moment, on a fake disk.
+# it's being listed. demo/listing.tests tries every moment, on a fake disk.
 set -eu
-
-work=$(mktemp -d)
-trap 'rm -r "$work"' EXIT
-stet build demo/main.stet -o "$work/scan"
-cd "$work"
+. test/built_demo.sh
 
 cat > exchange.stet <<'END'
 import io

@@ -1,11 +1,7 @@
 #!/bin/sh
 # Runs the demo on folders that anyone who can write to the scanned tree could make.
 set -eu
-
-work=$(mktemp -d)
-trap 'rm -r "$work"' EXIT
-stet build demo/main.stet -o "$work/scan"
-cd "$work"
+. test/built_demo.sh
 
 # A path of 6,000 bytes is longer than the system takes in one call, so it's made from the inside.
 long=$(printf '%0200d' 0)

@@ -1,11 +1,7 @@
 #!/bin/sh
 # Runs the demo on a folder that another takes the place of, as a mount point does its disk's.
 set -eu
-
-work=$(mktemp -d)
-trap 'rm -r "$work"' EXIT
-stet build demo/main.stet -o "$work/scan"
-cd "$work"
+. test/built_demo.sh
 
 mkdir -p disk/a disk/b
 for file in a/1 a/2 b/1 b/2; do printf 0123456789 > "disk/$file"; done
