@@ -155,3 +155,14 @@ test "a folder that's exchanged during every listing fails the run" {
   plan = List.filled_by(50, at => (When.listing(at + 2), Deed.swap("top/a", "spare")))
   expect scan_during(plan) fails io.Error { path: "top/a", reason: :changed, .. }
 }
+
+test "one lookup that misses doesn't show that a folder has gone" {
+  make_files("top", "a/1")
+  away = each(1..=8)
+  plan: List<(When, Deed)> = [
+    (:moment(away), :rename("top/a", "away")),
+    (:moment(away + 1), :rename("away", "top/a")),
+  ]
+
+  with Moments = Meddler(plan), Disk = StepwiseDisk {} { expect list("top", "a")?.size == 1 }
+}
