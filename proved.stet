@@ -7,9 +7,9 @@ import bytes
 import json
 import ./any_tree { Answers, AnyTree, Failed }
 import ./rules {
-  Open, Partial, Place, break_in, entered_paths, is_current, is_elsewhere, is_founded, is_hidden,
-  is_passed, is_true_of, may_cut_off_top, new_paths, node_at, open_after, open_in, place_after,
-  place_in, summaries_after, summaries_in, visits_left,
+  Open, Partial, Place, break_in, entered_paths, is_elsewhere, is_hidden, is_passed, is_true_of,
+  new_paths, node_at, open_after, open_in, place_after, place_in, summaries_after, summaries_in,
+  visits_left,
 }
 import ./treewalk { BookmarkOf, Budget, EventOf, Limit, Progress, UnreadableTop, WrongTop }
 

@@ -5,9 +5,9 @@ part proofs/walker
 import ./rules {
   Lasting, Place, Visit, charged, ending_of_missing, entered_paths, has_move, is_allowed_ending,
   is_below, is_beyond, is_blocked, is_branch_at, is_current, is_ending_for, is_founded, is_hidden,
-  is_hiding, is_next, is_passed, is_true_of, keeps_budget, keeps_top, may_cut_off_top, may_mark,
-  new_paths, node_at, open_after, open_id, open_in, place_after, place_in, summaries_after,
-  summaries_in, visits_left,
+  is_hiding, is_next, is_passed, is_true_of, keeps_budget, keeps_top, may_cut_off_top, new_paths,
+  node_at, open_after, open_id, open_in, place_after, place_in, summaries_after, summaries_in,
+  visits_left,
 }
 import ./siblings { Siblings }
 import ./treewalk {
